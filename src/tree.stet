@@ -1,0 +1,52 @@
+// Each member's tree of folders and files. It knows nothing about links.
+import codec
+import error
+import server/store
+
+// Every member has this folder, which has no row.
+pub const root = "root"
+
+// A visitor's program may use a name as a file's name, so it can't be one that leaves its folder.
+pub type Name = Text
+  where is_name(it), "must be 1 to 255 bytes, not . or .., with no slash or control character"
+
+fn is_name(text: Str) -> Bool {
+  not text.is_blank()
+    and text.size <= 255
+    and text != "."
+    and text != ".."
+    and text.bytes.all(byte => byte >= ' ' and byte != 0x7f and byte != '/' and byte != '\\')
+}
+
+// Says where a file's contents live, such as a URL or a storage key. It's never followed here.
+pub type Reference = Text where 1 <= it.size <= 1_024
+
+pub type Kind = folder | file(Reference)
+pub data Item { parent: Text, name: Name, kind: Kind }
+
+// By owner and id.
+pub type Tree { pub readonly items: store.Table<(Text, Text), Item> = store.Table() }
+pub Tree is store.Tables
+
+pub fn Tree.empty() -> Tree { Tree {} }
+
+// Visitors see ids, and the gaps in a counter would tell them how much is hidden.
+pub fn new_id() -> Text { codec.hex(Random.bytes(12)) }
+
+// Someone else's item gets 404, as if it didn't exist.
+pub fn Tree.item(self, owner: Str, id: Str) -> Item { error.found(@items.get((owner, id))) }
+
+// Fails unless items can be put in this folder.
+pub fn Tree.check_folder(self, owner: Str, id: Str) {
+  if id == root { return }
+  if @item(owner, id).kind is not :folder {
+    fail error.conflict("That is a file, and not a folder.", code: "not_a_folder")
+  }
+}
+
+pub fn Tree.add(edit self, owner: Str, id: Str, take item: Item) {
+  @check_folder(owner, item.parent)
+  @items.insert((owner, id), item)
+}
+
+pub fn Tree.remove_owner(edit self, owner: Str) { _ = @items.remove_range(:under(owner)) }

@@ -1,0 +1,16 @@
+// What replies show. They have their own types, so that a field that's added to a stored row isn't
+// sent by accident.
+import json { Json }
+import ./tree { Item }
+
+pub type KindName = folder | file
+
+pub data ItemView is Json { id: Text, parent: Text, name: Text, kind: KindName, content: Text? }
+
+pub fn item(id: Str, stored: Item) -> ItemView {
+  Item { parent, name, kind } = stored
+  match kind {
+    :folder => ItemView { id, parent, name, kind: :folder, content: none }
+    :file(content) => ItemView { id, parent, name, kind: :file, content }
+  }
+}
