@@ -23,3 +23,8 @@ pub fn add_file(owner: TestClient, parent: Str, name: Str) -> Text {
 
 // A refusal's status and code, as in "409 in_trash".
 pub fn refusal(reply: Reply) -> Text { "{reply.status()} {reply.text_at("error")}" }
+
+// The names in a reply's "items", in order, with spaces between them.
+pub fn names(reply: Reply) -> Text {
+  List.filled_by(Size(reply.int_at("items.size")), i => reply.text_at("items.{i}.name")).join(" ")
+}

@@ -5,9 +5,29 @@ import server/http { Created, Reply, Request, Response, SignedIn }
 import server/verbs { Verbs }
 import ./state { database }
 import ./tree { Item, Kind, Name, Reference }
-import ./views { KindName }
+import ./views { ItemView, KindName, Paging }
 
-pub fn add_routes(edit router: http.Router<Text>) { router.write("POST /items", add) }
+pub fn add_routes(edit router: http.Router<Text>) {
+  router.read("GET /items/:id", show)
+  router.read("GET /items/:id/children", list_children)
+  router.write("POST /items", add)
+  router.write("PATCH /items/:id", rename)
+}
+
+fn show(caller: SignedIn<Text>, request: Request, id: Str) -> ItemView {
+  database.read(request, state => views.item(id, state.tree.item(caller.id, id)))
+}
+
+data Children is Json { items: List<ItemView>, next: Text? }
+
+fn list_children(caller: SignedIn<Text>, request: Request, id: Str, paging: Paging) -> Children {
+  database.read(request, state => {
+    if id != tree.root { _ = state.tree.item(caller.id, id) }
+    rows = state.tree.items.all_by(it => it.place).under((caller.id, id))
+    page = rows.page(paging.from, paging.limit, ((_, child), item) => views.item(child, item))
+    Children { items: page.items, next: page.next }
+  })
+}
 
 data NewItem is Json { parent: Text, name: Name, kind: KindName, content: Reference? }
 
@@ -27,5 +47,14 @@ fn add(caller: SignedIn<Text>, request: Request, new: NewItem) -> Response {
   database.write(request, caller, (state, tx) => {
     state.tree.add(tx.user_id, id, item)
     Created(views.item(id, item)).respond()
+  })
+}
+
+data Renaming is Json { name: Name }
+
+fn rename(caller: SignedIn<Text>, request: Request, id: Str, renaming: Renaming) -> Response {
+  database.write(request, caller, (state, tx) => {
+    state.tree.rename(tx.user_id, id, renaming.name)
+    http.json_of(200, views.item(id, state.tree.item(tx.user_id, id)))
   })
 }

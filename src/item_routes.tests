@@ -1,5 +1,5 @@
 import server/scenarios
-import ./helpers { add_file, add_folder, post_folder, refusal, sign_up }
+import ./helpers { add_file, add_folder, names, post_folder, refusal, sign_up }
 import ./main
 
 with scenarios
@@ -27,5 +27,29 @@ test "an item needs a plain name, and only a file has content" {
     expect ann.post("/items", `{"parent":"root","name":"a","kind":"file"}`).status() == 400
     filled_folder = `{"parent":"root","name":"a","kind":"folder","content":"x"}`
     expect ann.post("/items", filled_folder).status() == 400
+  })
+}
+
+test "a folder lists its own items by name, a page at a time" {
+  scenarios.run(main.main, () => {
+    ann = sign_up("ann")
+    docs = add_folder(ann, "root", "docs")
+    for name in ["c", "a", "b", "a"] { _ = add_file(ann, docs, name) }
+    expect names(ann.get("/items/root/children")) == "docs"
+    first = ann.get("/items/{docs}/children?limit=3")
+    expect names(first) == "a a b"
+    expect names(ann.get("/items/{docs}/children?from={first.text_at("next")}")) == "c"
+    expect ann.get("/items/missing/children").status() == 404
+  })
+}
+
+test "renaming changes only the name" {
+  scenarios.run(main.main, () => {
+    ann = sign_up("ann")
+    plan = add_file(ann, "root", "plan")
+    expect ann.patch("/items/{plan}", `{"name":"final"}`).status() == 200
+    shown = ann.get("/items/{plan}")
+    expect shown.text_at("name") == "final" and shown.text_at("content") == "blob:plan"
+    expect ann.patch("/items/root", `{"name":"top"}`).status() == 404
   })
 }

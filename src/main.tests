@@ -2,7 +2,8 @@
 import server/access_test { Customer }
 import server/request_search
 import server/scenarios { TestClient, anonymous, as_user, day, wait }
-import ./helpers { add_file, add_folder, sign_up }
+import server/two_worlds
+import ./helpers { add_file, add_folder, post_folder, sign_up }
 
 with scenarios
 
@@ -28,6 +29,18 @@ test "each route keeps members apart" {
 
 test "no sequence of requests breaks a rule" (seed: request_search.Seed) {
   request_search.run(with_server, seed, set_up_customer)
+}
+
+test "nobody else can tell that Ann has a folder" {
+  two_worlds.run(with_server, worlds => {
+    (ann, bo) = (set_up_customer("ann").people[0], set_up_customer("bo").people[0])
+    _ = worlds.secretly(
+      owner: ann,
+      outsiders: [bo, anonymous()],
+      () => post_folder(ann, "root", "diary"),
+    )
+    worlds.also_get(["/items/root/children"])
+  })
 }
 
 test "an old session needs the password to delete the account" {

@@ -24,8 +24,19 @@ pub type Reference = Text where 1 <= it.size <= 1_024
 pub type Kind = folder | file(Reference)
 pub data Item { parent: Text, name: Name, kind: Kind }
 
-// By owner and id.
-pub type Tree { pub readonly items: store.Table<(Text, Text), Item> = store.Table() }
+pub data ItemIndexes { place: store.Index<(Text, Text, Text)> }  // owner, parent and name
+
+pub ItemIndexes is store.Indexes<(Text, Text), Item> {
+  fn add_keys(edit self, key: (Text, Text), item: Item) {
+    @place.add((key.0, item.parent, item.name))
+  }
+}
+
+pub type Tree {
+  // By owner and id.
+  pub readonly items: store.Table<(Text, Text), Item, store.InMemory, ItemIndexes> = store.Table(),
+}
+
 pub Tree is store.Tables
 
 pub fn Tree.empty() -> Tree { Tree {} }
@@ -47,6 +58,10 @@ pub fn Tree.check_folder(self, owner: Str, id: Str) {
 pub fn Tree.add(edit self, owner: Str, id: Str, take item: Item) {
   @check_folder(owner, item.parent)
   @items.insert((owner, id), item)
+}
+
+pub fn Tree.rename(edit self, owner: Str, id: Str, name: Name) {
+  @items.put((owner, id), Item { ..@item(owner, id), name })
 }
 
 pub fn Tree.remove_owner(edit self, owner: Str) { _ = @items.remove_range(:under(owner)) }

@@ -1,7 +1,13 @@
 // What replies show. They have their own types, so that a field that's added to a stored row isn't
 // sent by accident.
 import json { Json }
+import server/http
 import ./tree { Item }
+
+pub type PageSize = Int where 1 <= it <= 1_000
+
+// Which page of a list to show. `from` is the previous page's `next`.
+pub data Paging is http.Query { from: Text = "", limit: PageSize = 100 }
 
 pub type KindName = folder | file
 
