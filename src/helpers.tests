@@ -28,3 +28,38 @@ pub fn refusal(reply: Reply) -> Text { "{reply.status()} {reply.text_at("error")
 pub fn names(reply: Reply) -> Text {
   List.filled_by(Size(reply.int_at("items.size")), i => reply.text_at("items.{i}.name")).join(" ")
 }
+
+// A scene starts on 2027-03-01, just after 09:00.
+const tomorrow = "2027-03-02T09:00:00Z"
+
+pub fn post_link(
+  owner: TestClient,
+  folder: Str,
+  depth: Int = 9,
+  max_openings: Int = 5,
+  expires_at: Str = tomorrow,
+) -> Reply {
+  body = json.object()
+    .put("folder", folder)
+    .put("recipient", "{owner.name}'s friend")
+    .put("expires_at", expires_at)
+    .put("depth", depth)
+    .put("max_openings", max_openings)
+  owner.post("/links", body.finish())
+}
+
+pub data Shared { id: Text, token: Text }
+
+pub fn share(
+  owner: TestClient,
+  folder: Str,
+  depth: Int = 9,
+  max_openings: Int = 5,
+  expires_at: Str = tomorrow,
+) -> Shared {
+  reply = post_link(owner, folder, depth, max_openings, expires_at)
+  Shared { id: reply.text_at("id"), token: reply.text_at("token") }
+}
+
+// The names that a link shows, as its owner is told.
+pub fn shown(owner: TestClient, link: Shared) -> Text { names(owner.get("/links/{link.id}")) }

@@ -11,11 +11,13 @@ import server/members
 import server/saved_state
 import ./accounts
 import ./item_routes
+import ./link_routes
 import ./state { database }
 
 fn add_routes(edit router: http.Router<Text>) {
   accounts.add_routes(edit router)
   item_routes.add_routes(edit router)
+  link_routes.add_routes(edit router)
   router.health("/healthz", () => true)
 }
 

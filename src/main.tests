@@ -3,7 +3,7 @@ import server/access_test { Customer }
 import server/request_search
 import server/scenarios { TestClient, anonymous, as_user, day, wait }
 import server/two_worlds
-import ./helpers { add_file, add_folder, post_folder, sign_up }
+import ./helpers { add_file, add_folder, post_folder, share, sign_up }
 
 with scenarios
 
@@ -19,6 +19,7 @@ fn set_up_customer(name: Str) -> Customer {
   (owner, spare) = (sign_up(name), log_in(name))
   docs = add_folder(owner, "root", "{name} docs")
   _ = add_file(owner, docs, "{name} plan")
+  _ = share(owner, docs, max_openings: 2)
   Customer { people: [owner], leavers: [(spare, spare.new_request("POST", "/logout", ""))] }
 }
 

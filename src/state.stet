@@ -2,19 +2,32 @@
 // the member who owns the row, so a lookup for one member can't find another's.
 import server/saved_state { Tx }
 import server/store
+import ./links { Links }
+import ./sights { Sights }
 import ./tree { Tree }
 
-pub const max_items = 10_000
+// Each member's quotas.
+const max_items = 10_000
+const max_links = 1_000
+pub const max_sights = 100_000
 
-pub type State { pub tree: Tree = Tree.empty() }
+pub type State {
+  pub tree: Tree = Tree.empty(),
+  pub links: Links = store.Table(),
+  pub sights: Sights = Sights.empty(),
+}
+
 pub State is store.Tables
 
 pub const database = saved_state.Database<State>.new()
 
 // Deletes a removed member's rows. The library calls it as that member.
 pub fn State.remove_member(edit self, edit tx: Tx, _member_id: Str) {
-  State { tree: _ } = self  // A new table won't compile until it's listed here.
+  // A new table won't compile until it's listed here.
+  State { tree: _, links: _, sights: _ } = self
   @tree.remove_owner(tx.user_id)
+  _ = @links.remove_range(:under(tx.user_id))
+  @sights.remove_owner(tx.user_id)
 }
 
 pub State is saved_state.Stored {
@@ -23,18 +36,41 @@ pub State is saved_state.Stored {
   // This runs after every change, whichever route or job made it. If a rule is broken, nothing is
   // saved. state.tests breaks each one on purpose.
   fn rules(before: State, after: State, edit tx: Tx) {
-    State { tree: _ } = after  // A new table won't compile until it's listed here.
+    // A new table won't compile until it's listed here.
+    State { tree: _, links, sights: _ } = after
     items = after.tree.items
+    sights = after.sights.rows
 
     only_own_items = items.all_changes(before.tree.items, ((owner, _), _, _) => owner == tx.user_id)
     kept_own_items = tx.keeps_rule("only its owner can change an item", only_own_items)
     proved require kept_own_items
+
+    only_own_links = links.all_changes(before.links, ((owner, _), _, _) => owner == tx.user_id)
+    kept_own_links = tx.keeps_rule("only its owner can change a link", only_own_links)
+    proved require kept_own_links
+
+    only_own_sights = sights.all_changes(before.sights.rows, ((owner, _, _), _, sight) => {
+      owner == tx.user_id or sight is none
+    })
+
+    kept_own_sights = tx.keeps_rule("only its owner can make a link show more", only_own_sights)
+    proved require kept_own_sights
 
     // A request may go over a quota, and then gets 409 with the message.
     tx.guard_rule(
       "the quota of items",
       items.count_under(tx.user_id) <= max_items,
       message: "You have too many items.",
+    )
+    tx.guard_rule(
+      "the quota of links",
+      links.count_under(tx.user_id) <= max_links,
+      message: "You have too many links.",
+    )
+    tx.guard_rule(
+      "the quota of sights",
+      sights.count_under(tx.user_id) <= max_sights,
+      message: "Your links cover too many items.",
     )
   }
 }

@@ -1,14 +1,34 @@
 // These tests break each rule in `State.rules` on purpose. The routes never do, so nothing else
 // would notice if a rule were weakened or removed.
+import sha256
+import ./links { Link, Terms }
 import ./tree { Item }
 
 const start = Moment.epoch()
 
-// Ann has the folder "docs".
+// Ann has the folder "docs", and shares it by the link "first".
 fn sample() -> State {
   var state = State {}
   add_folder(edit state, "ann", "docs")
+  add_link(edit state, "ann", "first")
+  state.sights.start_link("ann", "first", ["docs"])
   state
+}
+
+fn add_link(edit state: State, owner: Str, id: Str) {
+  terms = Terms {
+    folder: "docs",
+    recipient: "Cy",
+    expires_at: start + 1h,
+    depth: 1,
+    max_openings: 2,
+  }
+
+  state.links.insert((owner, id), Link { terms, token_hash: sha256.sha256("{owner} {id}") })
+}
+
+fn show_more(edit state: State, count: Size) {
+  state.sights.start_link("ann", "first", List.filled_by(count, i => "{i}"))
 }
 
 fn add_folder(edit state: State, owner: Str, id: Str) {
@@ -31,6 +51,19 @@ test "only its owner can change an item" {
   expect broken_by("", state => state.tree.remove_owner("ann")) == rule
 }
 
+test "only its owner can change a link" {
+  rule = "only its owner can change a link"
+  expect broken_by("ann", state => add_link(edit state, "ann", "new")) is none
+  expect broken_by("bo", state => add_link(edit state, "ann", "new")) == rule
+  expect broken_by("", state => state.links.remove(("ann", "first"))) == rule
+}
+
+test "only its owner can make a link show more" {
+  rule = "only its owner can make a link show more"
+  expect broken_by("ann", state => show_more(edit state, 1)) is none
+  expect broken_by("", state => show_more(edit state, 1)) == rule
+}
+
 test "a member has at most 10,000 items" {
   expect broken_by("ann", state => for i in 1..10_000 { add_folder(edit state, "ann", "{i}") })
     is none
@@ -38,9 +71,26 @@ test "a member has at most 10,000 items" {
     == "You have too many items."
 }
 
+test "a member has at most 1,000 links" {
+  expect broken_by("ann", state => for i in 1..1_000 { add_link(edit state, "ann", "{i}") }) is none
+  expect broken_by("ann", state => for i in 0..1_000 { add_link(edit state, "ann", "{i}") })
+    == "You have too many links."
+}
+
+test "a member's links cover at most 100,000 items" {
+  set_time_limit(120s)
+  expect broken_by("ann", state => show_more(edit state, 99_999)) is none
+  expect broken_by("ann", state => show_more(edit state, 100_000))
+    == "Your links cover too many items."
+}
+
 test "a removed member's rows are deleted, and nobody else's are" {
   var state = sample(), tx = saved_state.fake_tx("bo", start)
   add_folder(edit state, "bo", "docs")
+  add_link(edit state, "bo", "first")
+  state.sights.start_link("bo", "first", ["docs"])
   state.remove_member(edit tx, "bo")
   expect state.tree.items.all().keys() == [("ann", "docs")]
+  expect state.links.all().keys() == [("ann", "first")]
+  expect state.sights.rows.all().keys() == [("ann", "first", "docs")]
 }

@@ -47,6 +47,29 @@ pub fn new_id() -> Text { codec.hex(Random.bytes(12)) }
 // Someone else's item gets 404, as if it didn't exist.
 pub fn Tree.item(self, owner: Str, id: Str) -> Item { error.found(@items.get((owner, id))) }
 
+// The ids of `top` and of what's at most `levels` below it, with each item after its parent. An
+// item that `keeps` refuses is left out, along with all that's inside it.
+pub fn Tree.walk(self, owner: Str, top: Str, levels: Int, keeps: fn(Str) -> Bool) -> List<Text> {
+  var found = List<Text>()
+  if levels < 0 or not keeps(top) { return found }
+  found.push(top)
+
+  var done = 0
+  for _ in 0..levels {
+    level_end = found.size
+    if done == level_end { break }
+    for at in done..level_end {
+      for (_, child) in @items.all_by(it => it.place).under((owner, found[at])).keys() {
+        if keeps(child) { found.push(child) }
+      }
+    }
+
+    done = level_end
+  }
+
+  found
+}
+
 // Fails unless items can be put in this folder.
 pub fn Tree.check_folder(self, owner: Str, id: Str) {
   if id == root { return }

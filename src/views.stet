@@ -2,6 +2,7 @@
 // sent by accident.
 import json { Json }
 import server/http
+import ./links { Link, Terms }
 import ./tree { Item }
 
 pub type PageSize = Int where 1 <= it <= 1_000
@@ -19,4 +20,18 @@ pub fn item(id: Str, stored: Item) -> ItemView {
     :folder => ItemView { id, parent, name, kind: :folder, content: none }
     :file(content) => ItemView { id, parent, name, kind: :file, content }
   }
+}
+
+pub data LinkView is Json {
+  id: Text,
+  folder: Text,
+  recipient: Text,
+  expires_at: Moment,
+  depth: Int,
+  max_openings: Int,
+}
+
+pub fn link(id: Str, stored: Link) -> LinkView {
+  Terms { folder, recipient, expires_at, depth, max_openings } = stored.terms
+  LinkView { id, folder, recipient, expires_at, depth, max_openings }
 }

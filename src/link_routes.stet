@@ -1,0 +1,60 @@
+// The routes by which a member works with their links.
+import json { Json }
+import server/auth
+import server/http { Created, Reply, Request, Response, SignedIn }
+import server/verbs { Verbs }
+import ./links { Link, Positive, Recipient, Terms }
+import ./sharing
+import ./state { database }
+import ./views { ItemView, LinkView, Paging }
+
+pub fn add_routes(edit router: http.Router<Text>) {
+  router.read("GET /links", list)
+  router.read("GET /links/:id", show)
+  router.write("POST /links", create)
+}
+
+data LinkPage is Json { links: List<LinkView>, next: Text? }
+
+fn list(caller: SignedIn<Text>, request: Request, paging: Paging) -> LinkPage {
+  database.read(request, state => {
+    rows = state.links.all().under(caller.id)
+    page = rows.page(paging.from, paging.limit, ((_, id), link) => views.link(id, link))
+    LinkPage { links: page.items, next: page.next }
+  })
+}
+
+data LinkDetail is Json { link: LinkView, items: List<ItemView> }
+
+// Lets the owner see what a visitor would, without using an opening.
+fn show(caller: SignedIn<Text>, request: Request, id: Str) -> LinkDetail {
+  database.read(request, state => {
+    link = sharing.link(state, caller.id, id)
+    shown = sharing.shown_items(state, caller.id, id, link.terms)
+    items = shown.map(item => views.item(item, state.tree.item(caller.id, item)))
+    LinkDetail { link: views.link(id, link), items }
+  })
+}
+
+// No limit has a default, so a link is never wider than its owner said.
+data NewLink is Json {
+  folder: Text,
+  recipient: Recipient,
+  expires_at: Moment,
+  depth: Positive,
+  max_openings: Positive,
+}
+
+fn create(caller: SignedIn<Text>, request: Request, new: NewLink) -> Response {
+  NewLink { folder, recipient, expires_at, depth, max_openings } = new
+  token = auth.new_token()
+  terms = Terms { folder, recipient, expires_at, depth, max_openings }
+  link = Link { terms, token_hash: token.hash }
+  response = database.write(request, caller, (state, tx) => {
+    id = tx.new_id()
+    sharing.share(edit state, tx.user_id, id, link, tx.now)
+    Created(views.link(id, link)).respond()
+  })
+
+  response.with_token("token", token)
+}

@@ -1,0 +1,45 @@
+import server/scenarios
+import ./helpers { add_file, add_folder, post_link, refusal, share, shown, sign_up }
+import ./main
+
+with scenarios
+
+test "a link shows its folder, down to its depth" {
+  scenarios.run(main.main, () => {
+    ann = sign_up("ann")
+    docs = add_folder(ann, "root", "docs")
+    _ = add_file(ann, "root", "diary")
+    _ = add_file(ann, docs, "plan")
+    _ = add_file(ann, add_folder(ann, docs, "old"), "draft")
+    expect shown(ann, share(ann, docs, depth: 1)) == "docs old plan"
+    expect shown(ann, share(ann, docs, depth: 2)) == "docs old plan draft"
+    expect shown(ann, share(ann, docs, depth: Int.max_value())) == "docs old plan draft"
+    expect ann.get("/links").int_at("links.size") == 3
+  })
+}
+
+test "a link needs one of the member's own folders, and limits that allow something" {
+  scenarios.run(main.main, () => {
+    (ann, bo) = (sign_up("ann"), sign_up("bo"))
+    docs = add_folder(ann, "root", "docs")
+    expect post_link(bo, docs).status() == 404
+    expect refusal(post_link(ann, add_file(ann, docs, "plan"))) == "409 not_a_folder"
+    expect refusal(post_link(ann, "root")) == "409 is_root"
+    expect post_link(ann, docs, depth: 0).status() == 400
+    expect post_link(ann, docs, max_openings: 0).status() == 400
+    expect post_link(ann, docs, expires_at: "2027-03-01T08:00:00Z").status() == 400
+    expect post_link(ann, docs, expires_at: "9999-12-31T23:59:59Z").status() == 201
+  })
+}
+
+test "a token is shown only once" {
+  scenarios.run(main.main, () => {
+    ann = sign_up("ann")
+    docs = add_folder(ann, "root", "docs")
+    with_key = ann.with_header("idempotency-key", "k")
+    link = share(with_key, docs)
+    expect refusal(post_link(with_key, docs)) == "409 already_done"
+    expect not ann.get("/links").contains(link.token)
+    expect not ann.get("/links/{link.id}").contains(link.token)
+  })
+}

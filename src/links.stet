@@ -1,0 +1,31 @@
+// A share link: its terms, and what's left of them.
+import server/store
+
+// Who the link is for, in its owner's words. Visitors aren't shown it.
+pub type Recipient = Text
+  where not it.is_blank() and it.size <= 255, "must be 1 to 255 bytes, and not blank"
+
+pub type Positive = Int where it >= 1
+
+// What the owner chose when they made the link. At depth 1, it reaches just the folder's own items.
+pub data Terms {
+  folder: Text,
+  recipient: Recipient,
+  expires_at: Moment,
+  depth: Positive,
+  max_openings: Positive,
+}
+
+// The token itself isn't saved, so a copy of the data opens no link.
+pub type TokenHash = [u8; 32]
+
+pub data Link { terms: Terms, token_hash: TokenHash }
+
+pub data LinkIndexes { token: store.Index<TokenHash> }
+
+pub LinkIndexes is store.Indexes<(Text, Text), Link> {
+  fn add_keys(edit self, _key: (Text, Text), link: Link) { @token.add_unique(link.token_hash) }
+}
+
+// By owner and id.
+pub type Links = store.Table<(Text, Text), Link, store.InMemory, LinkIndexes>

@@ -1,0 +1,25 @@
+// Which items each link may show. A link shows nothing without a row here, wherever the item is in
+// the tree, so a mistake about the tree hides an item and doesn't expose it.
+import server/store
+
+pub type Sight = shown | excluded
+
+pub type Sights {
+  // By owner, link and item.
+  pub readonly rows: store.Table<(Text, Text, Text), Sight> = store.Table(),
+}
+
+pub Sights is store.Tables
+
+pub fn Sights.empty() -> Sights { Sights {} }
+
+pub fn Sights.shows(self, owner: Str, link: Str, item: Str) -> Bool {
+  @rows.get((owner, link, item)) == :shown
+}
+
+// Gives a new link what's in its folder, which its owner agrees to by making it.
+pub fn Sights.start_link(edit self, owner: Str, link: Str, items: [Text]) {
+  for item in items { @rows.insert((owner, link, item), :shown) }
+}
+
+pub fn Sights.remove_owner(edit self, owner: Str) { _ = @rows.remove_range(:under(owner)) }
