@@ -63,3 +63,5 @@ pub fn share(
 
 // The names that a link shows, as its owner is told.
 pub fn shown(owner: TestClient, link: Shared) -> Text { names(owner.get("/links/{link.id}")) }
+
+pub fn open_link(link: Shared) -> Reply { anonymous().post("/open/{link.token}", "") }

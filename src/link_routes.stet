@@ -17,9 +17,10 @@ pub fn add_routes(edit router: http.Router<Text>) {
 data LinkPage is Json { links: List<LinkView>, next: Text? }
 
 fn list(caller: SignedIn<Text>, request: Request, paging: Paging) -> LinkPage {
+  now = Clock.now()
   database.read(request, state => {
     rows = state.links.all().under(caller.id)
-    page = rows.page(paging.from, paging.limit, ((_, id), link) => views.link(id, link))
+    page = rows.page(paging.from, paging.limit, ((_, id), link) => views.link(id, link, now))
     LinkPage { links: page.items, next: page.next }
   })
 }
@@ -28,11 +29,11 @@ data LinkDetail is Json { link: LinkView, items: List<ItemView> }
 
 // Lets the owner see what a visitor would, without using an opening.
 fn show(caller: SignedIn<Text>, request: Request, id: Str) -> LinkDetail {
+  now = Clock.now()
   database.read(request, state => {
     link = sharing.link(state, caller.id, id)
     shown = sharing.shown_items(state, caller.id, id, link.terms)
-    items = shown.map(item => views.item(item, state.tree.item(caller.id, item)))
-    LinkDetail { link: views.link(id, link), items }
+    LinkDetail { link: views.link(id, link, now), items: views.items(state.tree, caller.id, shown) }
   })
 }
 
@@ -53,7 +54,7 @@ fn create(caller: SignedIn<Text>, request: Request, new: NewLink) -> Response {
   response = database.write(request, caller, (state, tx) => {
     id = tx.new_id()
     sharing.share(edit state, tx.user_id, id, link, tx.now)
-    Created(views.link(id, link)).respond()
+    Created(views.link(id, link, tx.now)).respond()
   })
 
   response.with_token("token", token)

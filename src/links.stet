@@ -19,7 +19,23 @@ pub data Terms {
 // The token itself isn't saved, so a copy of the data opens no link.
 pub type TokenHash = [u8; 32]
 
-pub data Link { terms: Terms, token_hash: TokenHash }
+pub type Ending = expired | used_up
+
+// An ending is saved, so that it's final even if the machine's clock is set back.
+pub data Link { terms: Terms, token_hash: TokenHash, openings: Int = 0, ending: Ending? = none }
+  where 0 <= openings <= terms.max_openings
+
+// Returns why the link doesn't work at this time, or none if it's live.
+pub fn Link.ending_at(self, now: Moment) -> Ending? {
+  claim (result is none)
+    == (@ending is none and now < @terms.expires_at and @openings < @terms.max_openings)
+
+  if @ending is some(ending) { return ending }
+  if @openings == @terms.max_openings { return :used_up }
+  if now >= @terms.expires_at { :expired } else { none }
+}
+
+pub fn Link.is_live(self, now: Moment) -> Bool { @ending_at(now) is none }
 
 pub data LinkIndexes { token: store.Index<TokenHash> }
 

@@ -3,7 +3,7 @@ import server/access_test { Customer }
 import server/request_search
 import server/scenarios { TestClient, anonymous, as_user, day, wait }
 import server/two_worlds
-import ./helpers { add_file, add_folder, post_folder, share, sign_up }
+import ./helpers { add_file, add_folder, open_link, post_folder, share, sign_up }
 
 with scenarios
 
@@ -19,13 +19,17 @@ fn set_up_customer(name: Str) -> Customer {
   (owner, spare) = (sign_up(name), log_in(name))
   docs = add_folder(owner, "root", "{name} docs")
   _ = add_file(owner, docs, "{name} plan")
-  _ = share(owner, docs, max_openings: 2)
+  _ = open_link(share(owner, docs, max_openings: 50))
   Customer { people: [owner], leavers: [(spare, spare.new_request("POST", "/logout", ""))] }
 }
 
 test "each route keeps members apart" {
   set_time_limit(5m)
-  access_test.run(with_server, set_up_customer)
+  access_test.run(with_server, set_up_customer, [
+    // A link works for whoever has it, even after its owner has logged out.
+    :shared_input("POST /open/:token", "token"),
+    :outlives_removal("POST /open/:token"),
+  ])
 }
 
 test "no sequence of requests breaks a rule" (seed: request_search.Seed) {

@@ -1,6 +1,6 @@
-// The life of a link: making it, and what it shows.
+// The life of a link: making it, opening it and ending it.
 import error
-import ./links { Link, Terms }
+import ./links { Ending, Link, Terms }
 import ./state { State }
 import ./tree
 
@@ -26,4 +26,25 @@ pub fn link(state: State, owner: Str, id: Str) -> Link { error.found(state.links
 // The ids of what a link shows: its folder first, and each item after its parent.
 pub fn shown_items(state: State, owner: Str, id: Str, terms: Terms) -> List<Text> {
   state.tree.walk(owner, terms.folder, terms.depth, item => state.sights.shows(owner, id, item))
+}
+
+// Counts one opening, and returns the ids of what the visitor may see.
+pub fn open(edit state: State, owner: Str, id: Str, now: Moment) -> List<Text> {
+  opened = link(state, owner, id)
+  if opened.ending_at(now) is some(ending) {
+    fail error.new(410, "This link no longer works.", code: "{ending}")
+  }
+
+  shown = shown_items(state, owner, id, opened.terms)
+  openings = opened.openings + 1
+  state.links.put((owner, id), Link { ..opened, openings })
+  if openings == opened.terms.max_openings { end(edit state, owner, id, :used_up) }
+  shown
+}
+
+// A link keeps its first ending. It also forgets its items, so there's nothing left to revive.
+pub fn end(edit state: State, owner: Str, id: Str, ending: Ending) {
+  ended = link(state, owner, id)
+  state.links.put((owner, id), Link { ..ended, ending: ended.ending else ending })
+  state.sights.remove_link(owner, id)
 }

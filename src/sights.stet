@@ -22,4 +22,8 @@ pub fn Sights.start_link(edit self, owner: Str, link: Str, items: [Text]) {
   for item in items { @rows.insert((owner, link, item), :shown) }
 }
 
+pub fn Sights.remove_link(edit self, owner: Str, link: Str) {
+  _ = @rows.remove_range(:under((owner, link)))
+}
+
 pub fn Sights.remove_owner(edit self, owner: Str) { _ = @rows.remove_range(:under(owner)) }

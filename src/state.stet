@@ -45,9 +45,33 @@ pub State is saved_state.Stored {
     kept_own_items = tx.keeps_rule("only its owner can change an item", only_own_items)
     proved require kept_own_items
 
-    only_own_links = links.all_changes(before.links, ((owner, _), _, _) => owner == tx.user_id)
-    kept_own_links = tx.keeps_rule("only its owner can change a link", only_own_links)
+    // Visitors count openings, and so can use a link up.
+    only_own_links = links.all_changes(before.links, ((owner, _), was, link) => {
+      owner == tx.user_id or (was is not none and link is not none)
+    })
+
+    kept_own_links = tx.keeps_rule("only its owner can make or delete a link", only_own_links)
     proved require kept_own_links
+
+    // Link's own `where` keeps the count within the limit.
+    only_runs_down = links.all_changes(before.links, (_, was, link) => match (was, link) {
+      (some(earlier), some(later)) => later.terms == earlier.terms
+        and later.token_hash == earlier.token_hash
+        and later.openings >= earlier.openings
+      else => true
+    })
+
+    kept_runs_down =
+      tx.keeps_rule("a link keeps its terms, and never gets an opening back", only_runs_down)
+    proved require kept_runs_down
+
+    stays_ended = links.all_changes(before.links, (_, was, link) => match (was, link) {
+      (some(earlier), some(later)) => earlier.ending is none or later.ending == earlier.ending
+      else => true
+    })
+
+    kept_ended = tx.keeps_rule("a link that has ended stays ended", stays_ended)
+    proved require kept_ended
 
     only_own_sights = sights.all_changes(before.sights.rows, ((owner, _, _), _, sight) => {
       owner == tx.user_id or sight is none

@@ -6,12 +6,16 @@ import ./tree { Item }
 
 const start = Moment.epoch()
 
-// Ann has the folder "docs", and shares it by the link "first".
+// Ann has the folder "docs", and shares it by the link "first", which has been opened once.
+// Her link "ended" has expired.
 fn sample() -> State {
   var state = State {}
   add_folder(edit state, "ann", "docs")
   add_link(edit state, "ann", "first")
+  change_link(edit state, "first", link => link.openings = 1)
   state.sights.start_link("ann", "first", ["docs"])
+  add_link(edit state, "ann", "ended")
+  change_link(edit state, "ended", link => link.ending = :expired)
   state
 }
 
@@ -25,6 +29,10 @@ fn add_link(edit state: State, owner: Str, id: Str) {
   }
 
   state.links.insert((owner, id), Link { terms, token_hash: sha256.sha256("{owner} {id}") })
+}
+
+fn change_link(edit state: State, id: Str, change: fn(edit Link)) {
+  expect state.links.update(("ann", id), change)
 }
 
 fn show_more(edit state: State, count: Size) {
@@ -44,6 +52,10 @@ fn broken_by<E>(user_id: Str, make_edit: fn(edit State) fails E) -> Text? {
   tx.broken_rule.map(broken => "{broken.text()}")
 }
 
+fn broken_by_link_change(id: Str, change: fn(edit Link)) -> Text? {
+  broken_by("ann", state => change_link(edit state, id, change))
+}
+
 test "only its owner can change an item" {
   rule = "only its owner can change an item"
   expect broken_by("ann", state => add_folder(edit state, "ann", "new")) is none
@@ -51,11 +63,26 @@ test "only its owner can change an item" {
   expect broken_by("", state => state.tree.remove_owner("ann")) == rule
 }
 
-test "only its owner can change a link" {
-  rule = "only its owner can change a link"
+test "only its owner can make or delete a link" {
+  rule = "only its owner can make or delete a link"
   expect broken_by("ann", state => add_link(edit state, "ann", "new")) is none
   expect broken_by("bo", state => add_link(edit state, "ann", "new")) == rule
   expect broken_by("", state => state.links.remove(("ann", "first"))) == rule
+}
+
+test "a link keeps its terms, and never gets an opening back" {
+  rule = "a link keeps its terms, and never gets an opening back"
+  expect broken_by_link_change("first", link => link.openings = 2) is none
+  expect broken_by_link_change("first", link => link.openings = 0) == rule
+  expect broken_by_link_change("first", link => link.terms.max_openings = 3) == rule
+  expect broken_by_link_change("first", link => link.terms.expires_at += 1h) == rule
+  expect broken_by_link_change("first", link => link.token_hash = [0; 32]) == rule
+}
+
+test "a link that has ended stays ended" {
+  expect broken_by_link_change("first", link => link.ending = :expired) is none
+  expect broken_by_link_change("ended", link => link.ending = none)
+    == "a link that has ended stays ended"
 }
 
 test "only its owner can make a link show more" {
@@ -72,8 +99,8 @@ test "a member has at most 10,000 items" {
 }
 
 test "a member has at most 1,000 links" {
-  expect broken_by("ann", state => for i in 1..1_000 { add_link(edit state, "ann", "{i}") }) is none
-  expect broken_by("ann", state => for i in 0..1_000 { add_link(edit state, "ann", "{i}") })
+  expect broken_by("ann", state => for i in 2..1_000 { add_link(edit state, "ann", "{i}") }) is none
+  expect broken_by("ann", state => for i in 1..1_000 { add_link(edit state, "ann", "{i}") })
     == "You have too many links."
 }
 
@@ -91,6 +118,6 @@ test "a removed member's rows are deleted, and nobody else's are" {
   state.sights.start_link("bo", "first", ["docs"])
   state.remove_member(edit tx, "bo")
   expect state.tree.items.all().keys() == [("ann", "docs")]
-  expect state.links.all().keys() == [("ann", "first")]
+  expect state.links.all().keys() == [("ann", "ended"), ("ann", "first")]
   expect state.sights.rows.all().keys() == [("ann", "first", "docs")]
 }

@@ -3,7 +3,7 @@
 import json { Json }
 import server/http
 import ./links { Link, Terms }
-import ./tree { Item }
+import ./tree { Item, Tree }
 
 pub type PageSize = Int where 1 <= it <= 1_000
 
@@ -22,6 +22,10 @@ pub fn item(id: Str, stored: Item) -> ItemView {
   }
 }
 
+pub fn items(tree: Tree, owner: Str, ids: [Text]) -> List<ItemView> {
+  ids.map(id => item(id, tree.item(owner, id)))
+}
+
 pub data LinkView is Json {
   id: Text,
   folder: Text,
@@ -29,9 +33,21 @@ pub data LinkView is Json {
   expires_at: Moment,
   depth: Int,
   max_openings: Int,
+  openings: Int,
+  status: Text,
 }
 
-pub fn link(id: Str, stored: Link) -> LinkView {
+pub fn link(id: Str, stored: Link, now: Moment) -> LinkView {
   Terms { folder, recipient, expires_at, depth, max_openings } = stored.terms
-  LinkView { id, folder, recipient, expires_at, depth, max_openings }
+  status = if stored.ending_at(now) is some(ending) { ending.name } else { "live" }
+  LinkView {
+    id,
+    folder,
+    recipient,
+    expires_at,
+    depth,
+    max_openings,
+    openings: stored.openings,
+    status,
+  }
 }

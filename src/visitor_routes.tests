@@ -1,0 +1,80 @@
+import tasks
+import server/scenarios { anonymous, day, kill, start, wait }
+import ./helpers { add_file, add_folder, names, open_link, refusal, share, sign_up }
+import ./main
+
+with scenarios
+
+test "a visitor gets the folder's items, and nothing about what's around them" {
+  scenarios.run(main.main, () => {
+    ann = sign_up("ann")
+    work = add_folder(ann, "root", "work")
+    docs = add_folder(ann, work, "docs")
+    _ = add_file(ann, docs, "plan")
+    draft = add_file(ann, add_folder(ann, docs, "old"), "draft")
+    listing = open_link(share(ann, docs, depth: 1))
+    expect listing.text_at("name") == "docs" and names(listing) == "old plan"
+    expect listing.text_at("items.1.content") == "blob:plan"
+    expect listing.int_at("openings_left") == 4
+    for hidden in [work, draft, "friend"] { expect not listing.contains(hidden) }
+  })
+}
+
+test "only a POST of the token opens a link" {
+  scenarios.run(main.main, () => {
+    ann = sign_up("ann")
+    link = share(ann, add_folder(ann, "root", "docs"))
+    expect anonymous().get("/open/{link.token}").status() == 405
+    expect anonymous().post("/open/{link.id}", "").status() == 404
+    expect ann.get("/links/{link.id}").int_at("link.openings") == 0
+  })
+}
+
+test "five openings succeed and the sixth doesn't, even under one idempotency key" {
+  scenarios.run(main.main, () => {
+    ann = sign_up("ann")
+    link = share(ann, add_folder(ann, "root", "docs"), max_openings: 5)
+    visitor = anonymous().with_header("idempotency-key", "k")
+    for left in reverse 0..5 {
+      expect visitor.post("/open/{link.token}", "").int_at("openings_left") == left
+    }
+
+    expect refusal(visitor.post("/open/{link.token}", "")) == "410 used_up"
+    kill()
+    start([])
+    expect refusal(open_link(link)) == "410 used_up"
+    expect ann.get("/links/{link.id}").text_at("link.status") == "used_up"
+  })
+}
+
+test "of eight visitors at once, exactly five get in" {
+  scenarios.run(main.main, () => {
+    ann = sign_up("ann")
+    link = share(ann, add_folder(ann, "root", "docs"), max_openings: 5)
+    statuses = simulate(only: [], () => tasks.map_index(8, _ => open_link(link).status()))
+    expect statuses.sorted() == [200, 200, 200, 200, 200, 410, 410, 410]
+  })
+}
+
+test "whatever fails, no more listings are sent than a link allows" {
+  scenarios.run(main.main, () => {
+    ann = sign_up("ann")
+    link = share(ann, add_folder(ann, "root", "docs"), max_openings: 2)
+    during = simulate(() => tasks.map_index(3, _ => open_link(link)))
+    counted = ann.get("/links/{link.id}").int_at("link.openings")
+    expect during.count(reply => reply.end is :status(200)) <= counted
+    later = tasks.map_index(3, _ => open_link(link))
+    expect later.count(reply => reply.status() == 200) == 2 - counted
+  })
+}
+
+test "a link stops opening when it expires" {
+  scenarios.run(main.main, () => {
+    ann = sign_up("ann")
+    link = share(ann, add_folder(ann, "root", "docs"))
+    wait(day - 2m)
+    expect open_link(link).status() == 200
+    wait(2m)
+    expect refusal(open_link(link)) == "410 expired"
+  })
+}
