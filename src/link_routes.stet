@@ -2,16 +2,21 @@
 import json { Json }
 import server/auth
 import server/http { Created, Reply, Request, Response, SignedIn }
+import server/jobs
+import server/saved_state { Tx }
 import server/verbs { Verbs }
 import ./links { Link, Positive, Recipient, Terms }
 import ./sharing
-import ./state { database }
+import ./state { State, database }
 import ./views { ItemView, LinkView, Paging }
 
 pub fn add_routes(edit router: http.Router<Text>) {
   router.read("GET /links", list)
   router.read("GET /links/:id", show)
   router.write("POST /links", create)
+  router.write("POST /links/:id/withdraw", withdraw)
+  router.write("DELETE /links/:id", delete)
+  router.background(() => jobs.when_due(database, s => s.links.times(it => it.expires), expire))
 }
 
 data LinkPage is Json { links: List<LinkView>, next: Text? }
@@ -58,4 +63,25 @@ fn create(caller: SignedIn<Text>, request: Request, new: NewLink) -> Response {
   })
 
   response.with_token("token", token)
+}
+
+fn withdraw(caller: SignedIn<Text>, request: Request, id: Str) -> Response {
+  database.write(request, caller, (state, tx) => {
+    tx.allow_when_full()
+    sharing.end(edit state, tx.user_id, id, :withdrawn, tx.now)
+    http.json_of(200, views.link(id, sharing.link(state, tx.user_id, id), tx.now))
+  })
+}
+
+fn delete(caller: SignedIn<Text>, request: Request, id: Str) -> Response {
+  database.write(request, caller, (state, tx) => {
+    tx.allow_when_full()
+    sharing.delete(edit state, tx.user_id, id)
+    http.empty(204)
+  })
+}
+
+// Each use of a link checks its expiry. Saving it too makes it final, and frees the link's quota.
+fn expire(edit state: State, edit tx: Tx, key: (Text, Text)) {
+  sharing.end(edit state, key.0, key.1, :expired, tx.now)
 }

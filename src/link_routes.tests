@@ -1,5 +1,5 @@
-import server/scenarios
-import ./helpers { add_file, add_folder, post_link, refusal, share, shown, sign_up }
+import server/scenarios { day, move_clock, wait }
+import ./helpers { add_file, add_folder, open_link, post_link, refusal, share, shown, sign_up }
 import ./main
 
 with scenarios
@@ -41,5 +41,32 @@ test "a token is shown only once" {
     expect refusal(post_link(with_key, docs)) == "409 already_done"
     expect not ann.get("/links").contains(link.token)
     expect not ann.get("/links/{link.id}").contains(link.token)
+  })
+}
+
+test "a withdrawn link stops at once, and can be deleted" {
+  scenarios.run(main.main, () => {
+    ann = sign_up("ann")
+    docs = add_folder(ann, "root", "docs")
+    (link, other) = (share(ann, docs), share(ann, docs))
+    for _ in 0..2 {
+      expect ann.post("/links/{link.id}/withdraw", "").text_at("status") == "withdrawn"
+    }
+
+    expect refusal(open_link(link)) == "410 withdrawn" and shown(ann, link) == ""
+    expect ann.delete("/links/{link.id}").status() == 204
+    expect open_link(link).status() == 404
+    expect open_link(other).status() == 200
+  })
+}
+
+test "an expired link stays expired, even if it's withdrawn or the clock is set back" {
+  scenarios.run(main.main, () => {
+    ann = sign_up("ann")
+    link = share(ann, add_folder(ann, "root", "docs"))
+    wait(day + 5m)
+    move_clock(-2h)
+    expect refusal(open_link(link)) == "410 expired"
+    expect ann.post("/links/{link.id}/withdraw", "").text_at("status") == "expired"
   })
 }

@@ -19,7 +19,7 @@ pub data Terms {
 // The token itself isn't saved, so a copy of the data opens no link.
 pub type TokenHash = [u8; 32]
 
-pub type Ending = expired | used_up
+pub type Ending = expired | used_up | withdrawn
 
 // An ending is saved, so that it's final even if the machine's clock is set back.
 pub data Link { terms: Terms, token_hash: TokenHash, openings: Int = 0, ending: Ending? = none }
@@ -37,10 +37,13 @@ pub fn Link.ending_at(self, now: Moment) -> Ending? {
 
 pub fn Link.is_live(self, now: Moment) -> Bool { @ending_at(now) is none }
 
-pub data LinkIndexes { token: store.Index<TokenHash> }
+pub data LinkIndexes { token: store.Index<TokenHash>, expires: store.Due }
 
 pub LinkIndexes is store.Indexes<(Text, Text), Link> {
-  fn add_keys(edit self, _key: (Text, Text), link: Link) { @token.add_unique(link.token_hash) }
+  fn add_keys(edit self, _key: (Text, Text), link: Link) {
+    @token.add_unique(link.token_hash)
+    if link.ending is none { @expires.add(link.terms.expires_at) }
+  }
 }
 
 // By owner and id.

@@ -38,13 +38,19 @@ pub fn open(edit state: State, owner: Str, id: Str, now: Moment) -> List<Text> {
   shown = shown_items(state, owner, id, opened.terms)
   openings = opened.openings + 1
   state.links.put((owner, id), Link { ..opened, openings })
-  if openings == opened.terms.max_openings { end(edit state, owner, id, :used_up) }
+  if openings == opened.terms.max_openings { end(edit state, owner, id, :used_up, now) }
   shown
 }
 
 // A link keeps its first ending. It also forgets its items, so there's nothing left to revive.
-pub fn end(edit state: State, owner: Str, id: Str, ending: Ending) {
+pub fn end(edit state: State, owner: Str, id: Str, ending: Ending, now: Moment) {
   ended = link(state, owner, id)
-  state.links.put((owner, id), Link { ..ended, ending: ended.ending else ending })
+  state.links.put((owner, id), Link { ..ended, ending: ended.ending_at(now) else ending })
+  state.sights.remove_link(owner, id)
+}
+
+pub fn delete(edit state: State, owner: Str, id: Str) {
+  _ = link(state, owner, id)
+  state.links.remove((owner, id))
   state.sights.remove_link(owner, id)
 }

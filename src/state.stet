@@ -45,12 +45,16 @@ pub State is saved_state.Stored {
     kept_own_items = tx.keeps_rule("only its owner can change an item", only_own_items)
     proved require kept_own_items
 
-    // Visitors count openings, and so can use a link up.
+    // Anyone else may only count an opening, or save that the link has run out.
     only_own_links = links.all_changes(before.links, ((owner, _), was, link) => {
-      owner == tx.user_id or (was is not none and link is not none)
+      owner == tx.user_id
+        or (was is some(earlier)
+          and link is some(later)
+          and (later.ending != :withdrawn or earlier.ending == :withdrawn))
     })
 
-    kept_own_links = tx.keeps_rule("only its owner can make or delete a link", only_own_links)
+    kept_own_links =
+      tx.keeps_rule("only its owner can make, withdraw or delete a link", only_own_links)
     proved require kept_own_links
 
     // Link's own `where` keeps the count within the limit.

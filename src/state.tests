@@ -63,11 +63,13 @@ test "only its owner can change an item" {
   expect broken_by("", state => state.tree.remove_owner("ann")) == rule
 }
 
-test "only its owner can make or delete a link" {
-  rule = "only its owner can make or delete a link"
+test "only its owner can make, withdraw or delete a link" {
+  rule = "only its owner can make, withdraw or delete a link"
   expect broken_by("ann", state => add_link(edit state, "ann", "new")) is none
   expect broken_by("bo", state => add_link(edit state, "ann", "new")) == rule
   expect broken_by("", state => state.links.remove(("ann", "first"))) == rule
+  expect broken_by("", state => change_link(edit state, "first", link => link.ending = :withdrawn))
+    == rule
 }
 
 test "a link keeps its terms, and never gets an opening back" {
