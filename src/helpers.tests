@@ -65,3 +65,26 @@ pub fn share(
 pub fn shown(owner: TestClient, link: Shared) -> Text { names(owner.get("/links/{link.id}")) }
 
 pub fn open_link(link: Shared) -> Reply { anonymous().post("/open/{link.token}", "") }
+
+// Pairs of a link and an item, as a request's "confirm" or "exclude".
+fn choices(pairs: [(Shared, Text)]) -> Map<Text, List<Text>> {
+  var by_link = Map<Text, List<Text>>()
+  for (link, item) in pairs { by_link.get_or_insert(link.id, []).push(item) }
+  by_link
+}
+
+pub fn add_answering(
+  owner: TestClient,
+  parent: Str,
+  name: Str,
+  confirm: [Shared] = [],
+  exclude: [Shared] = [],
+) -> Reply {
+  body = json.object()
+    .put("parent", parent)
+    .put("name", name)
+    .put("kind", "folder")
+    .put("confirm", choices(confirm.map(link => (link, "new"))))
+    .put("exclude", choices(exclude.map(link => (link, "new"))))
+  owner.post("/items", body.finish())
+}

@@ -1,16 +1,14 @@
-// The routes by which a member works with their tree.
-import error
+// The routes by which a member browses their tree and renames its items.
 import json { Json }
-import server/http { Created, Reply, Request, Response, SignedIn }
+import server/http { Request, Response, SignedIn }
 import server/verbs { Verbs }
 import ./state { database }
-import ./tree { Item, Kind, Name, Reference }
-import ./views { ItemView, KindName, Paging }
+import ./tree { Name }
+import ./views { ItemView, Paging }
 
 pub fn add_routes(edit router: http.Router<Text>) {
   router.read("GET /items/:id", show)
   router.read("GET /items/:id/children", list_children)
-  router.write("POST /items", add)
   router.write("PATCH /items/:id", rename)
 }
 
@@ -26,27 +24,6 @@ fn list_children(caller: SignedIn<Text>, request: Request, id: Str, paging: Pagi
     rows = state.tree.items.all_by(it => it.place).under((caller.id, id))
     page = rows.page(paging.from, paging.limit, ((_, child), item) => views.item(child, item))
     Children { items: page.items, next: page.next }
-  })
-}
-
-data NewItem is Json { parent: Text, name: Name, kind: KindName, content: Reference? }
-
-fn NewItem.item(self) -> Item {
-  kind: Kind = match (@kind, @content) {
-    (:folder, none) => :folder
-    (:file, some(content)) => :file(content)
-    else => fail error.bad_request("A file needs content, and a folder can't have any.")
-  }
-
-  Item { parent: @parent, name: @name, kind }
-}
-
-fn add(caller: SignedIn<Text>, request: Request, new: NewItem) -> Response {
-  item = new.item()
-  id = tree.new_id()
-  database.write(request, caller, (state, tx) => {
-    state.tree.add(tx.user_id, id, item)
-    Created(views.item(id, item)).respond()
   })
 }
 

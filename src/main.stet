@@ -12,12 +12,14 @@ import server/saved_state
 import ./accounts
 import ./item_routes
 import ./link_routes
+import ./placing_routes
 import ./state { database }
 import ./visitor_routes
 
 fn add_routes(edit router: http.Router<Text>) {
   accounts.add_routes(edit router)
   item_routes.add_routes(edit router)
+  placing_routes.add_routes(edit router)
   link_routes.add_routes(edit router)
   visitor_routes.add_routes(edit router)
   router.health("/healthz", () => true)

@@ -49,6 +49,13 @@ pub fn end(edit state: State, owner: Str, id: Str, ending: Ending, now: Moment) 
   state.sights.remove_link(owner, id)
 }
 
+pub fn end_expired(edit state: State, owner: Str, now: Moment) {
+  for (_, id) in state.links.all().under(owner).keys() {
+    each = link(state, owner, id)
+    if each.ending is none and not each.is_live(now) { end(edit state, owner, id, :expired, now) }
+  }
+}
+
 pub fn delete(edit state: State, owner: Str, id: Str) {
   _ = link(state, owner, id)
   state.links.remove((owner, id))

@@ -17,6 +17,19 @@ pub fn Sights.shows(self, owner: Str, link: Str, item: Str) -> Bool {
   @rows.get((owner, link, item)) == :shown
 }
 
+pub fn Sights.excludes(self, owner: Str, link: Str, item: Str) -> Bool {
+  @rows.get((owner, link, item)) == :excluded
+}
+
+pub fn Sights.show(edit self, owner: Str, link: Str, item: Str) {
+  @rows.put((owner, link, item), :shown)
+}
+
+// An exclusion lasts as long as the link and the item do, wherever the item goes.
+pub fn Sights.exclude(edit self, owner: Str, link: Str, item: Str) {
+  @rows.put((owner, link, item), :excluded)
+}
+
 // Gives a new link what's in its folder, which its owner agrees to by making it.
 pub fn Sights.start_link(edit self, owner: Str, link: Str, items: [Text]) {
   for item in items { @rows.insert((owner, link, item), :shown) }

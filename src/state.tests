@@ -40,7 +40,7 @@ fn show_more(edit state: State, count: Size) {
 }
 
 fn add_folder(edit state: State, owner: Str, id: Str) {
-  state.tree.add(owner, id, Item { parent: tree.root, name: "a folder", kind: :folder })
+  state.tree.put(owner, id, Item { parent: tree.root, name: "a folder", kind: :folder })
 }
 
 // Returns the rule that `user_id` would break by making this edit to the sample.

@@ -70,6 +70,17 @@ pub fn Tree.walk(self, owner: Str, top: Str, levels: Int, keeps: fn(Str) -> Bool
   found
 }
 
+// The folders above an item in `parent`, and how far up each is. `parent` is 1, and the root is
+// last.
+pub fn Tree.distances_above(self, owner: Str, parent: Str) -> Map<Text, Int> {
+  var distances = Map<Text, Int>(), folder: Text = parent
+  loop {
+    if distances.has(folder) { panic("a folder is never inside itself") }
+    distances[folder] = distances.size + 1
+    folder = @items.get((owner, folder))?.parent else return distances
+  }
+}
+
 // Fails unless items can be put in this folder.
 pub fn Tree.check_folder(self, owner: Str, id: Str) {
   if id == root { return }
@@ -78,10 +89,8 @@ pub fn Tree.check_folder(self, owner: Str, id: Str) {
   }
 }
 
-pub fn Tree.add(edit self, owner: Str, id: Str, take item: Item) {
-  @check_folder(owner, item.parent)
-  @items.insert((owner, id), item)
-}
+// This is for placing.stet, which keeps the links in step.
+pub fn Tree.put(edit self, owner: Str, id: Str, take item: Item) { @items.put((owner, id), item) }
 
 pub fn Tree.rename(edit self, owner: Str, id: Str, name: Name) {
   @items.put((owner, id), Item { ..@item(owner, id), name })

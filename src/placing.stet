@@ -1,0 +1,30 @@
+// The one way that an item gets a place in the tree, which keeps the links in step with it.
+import ./review { Answers, Plan }
+import ./sharing
+import ./state { State }
+import ./tree { Item }
+
+pub type Outcome = placed | unanswered(Plan)
+
+// Saves `item` under `id`, if the answers settle all that the links would gain by it.
+pub fn place(
+  edit state: State,
+  owner: Str,
+  id: Str,
+  take item: Item,
+  answers: Answers,
+  now: Moment,
+) -> Outcome {
+  planned = review.plan(state, owner, id, item, now)
+  to_show = review.decide(state, owner, planned, answers) else return :unanswered(planned)
+
+  state.tree.put(owner, id, planned.item)
+  for (link, gain) in to_show { state.sights.show(owner, link, gain) }
+  for link, items in answers.exclude {
+    for excluded in items { state.sights.exclude(owner, link, excluded) }
+  }
+
+  // The plan left these out, so they mustn't come back if the clock is set back.
+  sharing.end_expired(edit state, owner, now)
+  :placed
+}

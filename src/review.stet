@@ -1,0 +1,104 @@
+// Works out what putting an item somewhere would do to each link, and whether its owner's answers
+// settle that. Nothing here changes the State.
+import error
+import ./links { Terms }
+import ./state { State, max_sights }
+import ./tree { Item }
+
+// The items that one link would come to show, or cease to. Each gain comes after its parent.
+pub data Effect { link: Text, gains: List<Text>, losses: List<Text> }
+
+// `item` is as it would be afterward. A link that's not affected has no Effect.
+pub data Plan { id: Text, item: Item, effects: List<Effect> }
+
+pub fn plan(state: State, owner: Str, id: Str, take item: Item, now: Moment) -> Plan {
+  new_path = state.tree.distances_above(owner, item.parent)
+  var effects = List<Effect>(), gain_count = 0
+  for row in state.links.all().under(owner) {
+    (_, link_id) = row.key()
+    link = row.value()
+    if not link.is_live(now) { continue }
+
+    levels = levels_below(state, owner, link_id, link.terms, item.parent, new_path)
+    gains =
+      state.tree.walk(owner, id, levels, each => not state.sights.excludes(owner, link_id, each))
+    if gains.is_empty() { continue }
+
+    // Without this, a preview could list every item once for every link.
+    gain_count += gains.size
+    if gain_count > max_sights {
+      fail error.conflict("Your links would cover too many items.", code: "too_much_to_review")
+    }
+
+    effects.push(Effect { link: link_id, gains, losses: [] })
+  }
+
+  Plan { id, item, effects }
+}
+
+// How many levels a link reaches below an item in `parent`. It's negative if the link doesn't reach
+// the item itself.
+fn levels_below(
+  state: State,
+  owner: Str,
+  link_id: Str,
+  terms: Terms,
+  parent: Str,
+  path: Map<Text, Int>,
+) -> Int {
+  distance = path.get(terms.folder) else return -1
+  if state.sights.shows(owner, link_id, parent) { terms.depth - distance } else { -1 }
+}
+
+pub fn Plan.item_after(self, state: State, owner: Str, id: Str) -> Item {
+  if id == @id { @item } else { state.tree.item(owner, id) }
+}
+
+// Item ids, by link id.
+pub type Choices = Map<Text, Set<Text>>
+
+// An owner names each item, and can't say "all". So whatever has turned up since their preview is
+// left unanswered.
+pub data Answers { confirm: Choices, exclude: Choices }
+
+pub fn Answers.confirms(self, link: Str, item: Str) -> Bool {
+  @confirm.get(link) is some(items) and items.has(item)
+}
+
+pub fn Answers.excludes(self, link: Str, item: Str) -> Bool {
+  @exclude.get(link) is some(items) and items.has(item)
+}
+
+// Returns the links and items to show, or none unless the answers are to exactly this plan. An
+// exclusion beats a confirmation, and answers for all that's inside a folder.
+pub fn decide(state: State, owner: Str, planned: Plan, answers: Answers) -> List<(Text, Text)>? {
+  if not is_about(planned, answers.confirm) or not is_about(planned, answers.exclude) {
+    return none
+  }
+
+  var to_show = List<(Text, Text)>()
+  for effect in planned.effects {
+    var hidden = Set<Text>()
+    for gain in effect.gains {
+      if answers.excludes(effect.link, gain)
+          or hidden.has(planned.item_after(state, owner, gain).parent) {
+        hidden.add(gain)
+      } else if answers.confirms(effect.link, gain) {
+        to_show.push((effect.link, gain))
+      } else {
+        return none
+      }
+    }
+  }
+
+  to_show
+}
+
+// Whether each choice is one of the plan's gains. If a stray exclusion were ignored, its owner
+// would believe that the item was hidden.
+fn is_about(planned: Plan, choices: Choices) -> Bool {
+  choices.all((link, items) => {
+    effect = planned.effects.first_where(each => each.link == link) else return items.is_empty()
+    Set.of(effect.gains).has_all(items)
+  })
+}
