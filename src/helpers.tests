@@ -88,3 +88,29 @@ pub fn add_answering(
     .put("exclude", choices(exclude.map(link => (link, "new"))))
   owner.post("/items", body.finish())
 }
+
+// Sends a move or a restore.
+pub fn relocate(
+  owner: TestClient,
+  action: Str,
+  id: Str,
+  to: Str,
+  confirm: [(Shared, Text)] = [],
+  exclude: [(Shared, Text)] = [],
+) -> Reply {
+  body =
+    json.object().put("to", to).put("confirm", choices(confirm)).put("exclude", choices(exclude))
+  owner.post("/items/{id}/{action}", body.finish())
+}
+
+data Named is json.Json { id: Text, name: Text }
+data Change is json.Json { id: Text, gains: List<Text>, loses: List<Text> }
+data Changes is json.Json { links: List<Change>, items: List<Named> }
+
+// What a preview says of one link, as in "+plan -draft".
+pub fn effect_on(link: Shared, preview: Reply) -> Text {
+  changes = json.try_decode<Changes>(preview.body) else panic("not a preview: {preview.body}")
+  change = changes.links.first_where(each => each.id == link.id) else return ""
+  name = Map.of(changes.items, item => (item.id, item.name))
+  (change.gains.map(id => "+{name[id]}") + change.loses.map(id => "-{name[id]}")).join(" ")
+}

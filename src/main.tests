@@ -3,7 +3,9 @@ import server/access_test { Customer }
 import server/request_search
 import server/scenarios { TestClient, anonymous, as_user, day, wait }
 import server/two_worlds
-import ./helpers { add_answering, add_file, add_folder, open_link, post_folder, share, sign_up }
+import ./helpers {
+  add_answering, add_file, add_folder, open_link, post_folder, relocate, share, sign_up,
+}
 
 with scenarios
 
@@ -19,10 +21,15 @@ fn set_up_customer(name: Str) -> Customer {
   (owner, spare) = (sign_up(name), log_in(name))
   docs = add_folder(owner, "root", "{name} docs")
   _ = add_file(owner, docs, "{name} plan")
-  (wide, narrow) =
-    (share(owner, docs, max_openings: 50), share(owner, docs, depth: 1, max_openings: 2))
-  _ = open_link(wide)
-  _ = add_answering(owner, docs, "{name} taxes", confirm: [wide], exclude: [narrow])
+  links = [share(owner, docs, max_openings: 50), share(owner, docs, depth: 2, max_openings: 2)]
+  _ = open_link(links[0])
+  _ = add_answering(owner, docs, "{name} diary", confirm: links, exclude: links)
+
+  taxes = add_folder(owner, "root", "{name} taxes")
+  ids = [taxes, add_file(owner, taxes, "{name} return")]
+  gains = links.flat_map(link => ids.map(id => (link, id)))
+  _ = owner.get("/items/{taxes}/move-preview?to={docs}")
+  _ = relocate(owner, "move", taxes, docs, confirm: gains, exclude: gains)
   Customer { people: [owner], leavers: [(spare, spare.new_request("POST", "/logout", ""))] }
 }
 

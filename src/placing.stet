@@ -19,6 +19,10 @@ pub fn place(
   to_show = review.decide(state, owner, planned, answers) else return :unanswered(planned)
 
   state.tree.put(owner, id, planned.item)
+  for effect in planned.effects {
+    for loss in effect.losses { state.sights.forget(owner, effect.link, loss) }
+  }
+
   for (link, gain) in to_show { state.sights.show(owner, link, gain) }
   for link, items in answers.exclude {
     for excluded in items { state.sights.exclude(owner, link, excluded) }

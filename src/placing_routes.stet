@@ -7,12 +7,17 @@ import ./placing
 import ./review { Answers, Choices, Plan }
 import ./sharing
 import ./state { State, database }
-import ./tree { Item, Kind, Name, Reference }
+import ./tree { Item, Kind, Name, Reference, Tree }
 import ./views { ItemView, KindName }
 
 pub fn add_routes(edit router: http.Router<Text>) {
+  router.read("GET /items/:id/move-preview", preview_move)
+
   // The answers may name as many items as a member's links can cover.
-  router.with(http.Options { max_body: 8 << 20 }, group => { group.write("POST /items", add) })
+  router.with(http.Options { max_body: 8 << 20 }, group => {
+    group.write("POST /items", add)
+    group.write("POST /items/:id/move", move)
+  })
 }
 
 data EffectView is Json { id: Text, recipient: Text, gains: List<Text>, loses: List<Text> }
@@ -42,6 +47,48 @@ fn ask(state: State, owner: Str, planned: Plan) -> Response {
   }
 
   http.json(409, json.encode(question))
+}
+
+// `placed` gives the item as it would be afterward, or fails if that isn't possible.
+fn preview_placing(
+  caller: SignedIn<Text>,
+  request: Request,
+  id: Str,
+  placed: pure fn(Tree, Str) -> Item fails error.Error,
+) -> Preview {
+  now = Clock.now()
+  database.read(request, state => {
+    item = placed(state.tree, caller.id)
+    preview(state, caller.id, review.plan(state, caller.id, id, item, now))
+  })
+}
+
+fn place(
+  caller: SignedIn<Text>,
+  request: Request,
+  id: Str,
+  answers: Answers,
+  placed: pure fn(Tree, Str) -> Item fails error.Error,
+) -> Response {
+  database.write(request, caller, (state, tx) => {
+    item = placed(state.tree, tx.user_id)
+    match placing.place(edit state, tx.user_id, id, item, answers, tx.now) {
+      :placed => http.json_of(200, views.item(id, item))
+      :unanswered(planned) => ask(state, tx.user_id, planned)
+    }
+  })
+}
+
+data MoveQuery is http.Query { to: Text }
+data Move is Json { to: Text, confirm: Choices = Map(), exclude: Choices = Map() }
+
+fn preview_move(caller: SignedIn<Text>, request: Request, id: Str, query: MoveQuery) -> Preview {
+  preview_placing(caller, request, id, (items, owner) => items.moved(owner, id, query.to))
+}
+
+fn move(caller: SignedIn<Text>, request: Request, id: Str, body: Move) -> Response {
+  answers = Answers { confirm: body.confirm, exclude: body.exclude }
+  place(caller, request, id, answers, (items, owner) => items.moved(owner, id, body.to))
 }
 
 // What a preview and its answers call an item that has no id yet.

@@ -1,7 +1,8 @@
-import server/scenarios
+import tasks
+import server/scenarios { TestClient }
 import ./helpers {
-  add_answering, add_file, add_folder, names, open_link, post_folder, refusal, share, shown,
-  sign_up,
+  Shared, add_answering, add_file, add_folder, effect_on, names, open_link, post_folder, refusal,
+  relocate, share, shown, sign_up,
 }
 import ./main
 
@@ -46,5 +47,131 @@ test "adding doesn't ask about a link that's too shallow, or has ended" {
     expect open_link(used).status() == 200
     expect post_folder(ann, inner, "taxes").status() == 201
     expect shown(ann, shallow) == "docs inner"
+  })
+}
+
+// Ann shares docs. Outside it, the folder taxes holds the file return.
+data Desk { ann: TestClient, docs: Text, taxes: Text, file: Text, link: Shared }
+
+fn with_desk(scene: fn(Desk)) {
+  scenarios.run(main.main, () => {
+    ann = sign_up("ann")
+    (docs, taxes) = (add_folder(ann, "root", "docs"), add_folder(ann, "root", "taxes"))
+    scene(Desk { ann, docs, taxes, file: add_file(ann, taxes, "return"), link: share(ann, docs) })
+  })
+}
+
+fn Desk.whole(self) -> List<(Shared, Text)> { [(@link, @taxes), (@link, @file)] }
+
+test "a move goes ahead only once each gain is confirmed" {
+  with_desk(desk => {
+    Desk { ann, docs, taxes, link, .. } = desk
+    expect effect_on(link, ann.get("/items/{taxes}/move-preview?to={docs}")) == "+taxes +return"
+    expect refusal(relocate(ann, "move", taxes, docs)) == "409 needs_confirmation"
+    expect relocate(ann, "move", taxes, docs, confirm: [(link, taxes)]).status() == 409
+    expect ann.get("/items/{taxes}").text_at("parent") == "root"
+    expect relocate(ann, "move", taxes, docs, confirm: desk.whole()).status() == 200
+    expect names(open_link(link)) == "taxes return"
+  })
+}
+
+test "an item that moves out is lost at once, and is asked about if it comes back" {
+  with_desk(desk => {
+    Desk { ann, docs, taxes, link, .. } = desk
+    expect relocate(ann, "move", taxes, docs, confirm: desk.whole()).status() == 200
+    expect effect_on(link, ann.get("/items/{taxes}/move-preview?to=root")) == "-taxes -return"
+    expect relocate(ann, "move", taxes, "root").status() == 200
+    expect names(open_link(link)) == ""
+    expect relocate(ann, "move", taxes, docs).status() == 409
+  })
+}
+
+test "an excluded item stays hidden wherever it goes" {
+  with_desk(desk => {
+    Desk { ann, docs, taxes, file, link } = desk
+    expect relocate(ann, "move", taxes, docs, desk.whole(), exclude: [(link, file)]).status() == 200
+    for to in [docs, "root", taxes] {
+      expect relocate(ann, "move", file, to).status() == 200
+      expect names(open_link(link)) == "taxes"
+    }
+  })
+}
+
+test "excluding a folder answers for what's in it, until that moves out" {
+  with_desk(desk => {
+    Desk { ann, docs, taxes, file, link } = desk
+    expect relocate(ann, "move", taxes, docs, exclude: [(link, taxes)]).status() == 200
+    expect names(open_link(link)) == ""
+    expect effect_on(link, ann.get("/items/{file}/move-preview?to={docs}")) == "+return"
+  })
+}
+
+test "moving a folder up asks about what comes within a link's depth" {
+  with_desk(desk => {
+    Desk { ann, docs, taxes, link, .. } = desk
+    inner = add_answering(ann, docs, "inner", confirm: [link]).text_at("id")
+    expect relocate(ann, "move", taxes, inner, confirm: desk.whole()).status() == 200
+    shallow = share(ann, docs, depth: 2)
+    preview = ann.get("/items/{taxes}/move-preview?to={docs}")
+    expect effect_on(shallow, preview) == "+return" and effect_on(link, preview) == ""
+  })
+}
+
+test "a link follows its own folder" {
+  with_desk(desk => {
+    expect relocate(desk.ann, "move", desk.docs, desk.taxes).status() == 200
+    expect shown(desk.ann, desk.link) == "docs"
+  })
+}
+
+test "answers to an old preview don't cover a new item or a new link" {
+  with_desk(desk => {
+    Desk { ann, docs, taxes, .. } = desk
+    if each(true, false) { _ = add_file(ann, taxes, "diary") } else { _ = share(ann, docs) }
+    expect relocate(ann, "move", taxes, docs, confirm: desk.whole()).status() == 409
+  })
+}
+
+test "an exclusion that isn't about a gain is refused, and not ignored" {
+  with_desk(desk => {
+    Desk { ann, docs, taxes, link, .. } = desk
+    expect relocate(ann, "move", taxes, docs, desk.whole(), exclude: [(link, docs)]).status() == 409
+  })
+}
+
+test "an item that's added during a move isn't shown" {
+  with_desk(desk => {
+    Desk { ann, docs, taxes, link, .. } = desk
+    statuses = simulate(only: [], () => tasks.map_index(2, i => {
+      if i == 0 { return post_folder(ann, taxes, "diary").status() }
+      relocate(ann, "move", taxes, docs, confirm: desk.whole()).status()
+    }))
+
+    expect statuses == [201, 409] or statuses == [409, 200]
+    expect not open_link(link).contains("diary")
+  })
+}
+
+test "two moves at once can't put folders inside each other" {
+  scenarios.run(main.main, () => {
+    ann = sign_up("ann")
+    ids = [add_folder(ann, "root", "a"), add_folder(ann, "root", "b")]
+    expect refusal(relocate(ann, "move", ids[0], ids[0])) == "409 inside_itself"
+    statuses = simulate(only: [], () => {
+      tasks.map_index(2, i => relocate(ann, "move", ids[i], ids[1 - i]).status())
+    })
+
+    expect statuses.sorted() == [200, 409]
+  })
+}
+
+test "whatever fails, a move and its answers are saved together" {
+  with_desk(desk => {
+    Desk { ann, docs, taxes, file, link } = desk
+    reply =
+      simulate(() => relocate(ann, "move", taxes, docs, desk.whole(), exclude: [(link, file)]))
+    is_moved = ann.get("/items/{taxes}").text_at("parent") == docs
+    expect is_moved or reply.end is not :status(200)
+    expect names(open_link(link)) == if is_moved { "taxes" } else { "" }
   })
 }

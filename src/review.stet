@@ -12,42 +12,65 @@ pub data Effect { link: Text, gains: List<Text>, losses: List<Text> }
 pub data Plan { id: Text, item: Item, effects: List<Effect> }
 
 pub fn plan(state: State, owner: Str, id: Str, take item: Item, now: Moment) -> Plan {
-  new_path = state.tree.distances_above(owner, item.parent)
+  from = state.tree.items.get((owner, id)).map(current => spot_in(state, owner, current.parent))
+  to = spot_in(state, owner, item.parent)
   var effects = List<Effect>(), gain_count = 0
   for row in state.links.all().under(owner) {
-    (_, link_id) = row.key()
     link = row.value()
     if not link.is_live(now) { continue }
 
-    levels = levels_below(state, owner, link_id, link.terms, item.parent, new_path)
-    gains =
-      state.tree.walk(owner, id, levels, each => not state.sights.excludes(owner, link_id, each))
-    if gains.is_empty() { continue }
+    lens = Lens { state, owner, link: row.key().1, terms: link.terms }
+    before = if from is some(spot) { lens.shown(id, lens.levels_at(spot)) } else { [] }
+    effect = lens.effect(before, after: lens.reachable(id, lens.levels_at(to)))
+    if effect.gains.is_empty() and effect.losses.is_empty() { continue }
 
     // Without this, a preview could list every item once for every link.
-    gain_count += gains.size
+    gain_count += effect.gains.size
     if gain_count > max_sights {
       fail error.conflict("Your links would cover too many items.", code: "too_much_to_review")
     }
 
-    effects.push(Effect { link: link_id, gains, losses: [] })
+    effects.push(effect)
   }
 
   Plan { id, item, effects }
 }
 
-// How many levels a link reaches below an item in `parent`. It's negative if the link doesn't reach
-// the item itself.
-fn levels_below(
-  state: State,
-  owner: Str,
-  link_id: Str,
-  terms: Terms,
-  parent: Str,
-  path: Map<Text, Int>,
-) -> Int {
-  distance = path.get(terms.folder) else return -1
-  if state.sights.shows(owner, link_id, parent) { terms.depth - distance } else { -1 }
+// Where an item is or would be: its parent, and how far up each folder above it is.
+data Spot { parent: Text, distances: Map<Text, Int> }
+
+fn spot_in(state: State, owner: Str, parent: Str) -> Spot {
+  Spot { parent, distances: state.tree.distances_above(owner, parent) }
+}
+
+// The tree as one link sees it.
+type Lens { state: read State, owner: Str, link: Text, terms: Terms }
+
+fn Lens.shows(self, id: Str) -> Bool { @state.sights.shows(@owner, @link, id) }
+
+// How many levels the link reaches below an item at this spot. It's negative if the link doesn't
+// reach the item itself.
+fn Lens.levels_at(self, spot: Spot) -> Int {
+  distance = spot.distances.get(@terms.folder) else return -1
+  if @shows(spot.parent) { @terms.depth - distance } else { -1 }
+}
+
+fn Lens.shown(self, top: Str, levels: Int) -> List<Text> {
+  @state.tree.walk(@owner, top, levels, id => @shows(id))
+}
+
+// What the link would show if its owner confirmed everything.
+fn Lens.reachable(self, top: Str, levels: Int) -> List<Text> {
+  @state.tree.walk(@owner, top, levels, id => not @state.sights.excludes(@owner, @link, id))
+}
+
+fn Lens.effect(self, before: [Text], after: [Text]) -> Effect {
+  kept = Set.of(after)
+  Effect {
+    link: @link,
+    gains: after.filter(id => not @shows(id)),
+    losses: before.filter(id => not kept.has(id)),
+  }
 }
 
 pub fn Plan.item_after(self, state: State, owner: Str, id: Str) -> Item {

@@ -25,6 +25,10 @@ pub fn Sights.show(edit self, owner: Str, link: Str, item: Str) {
   @rows.put((owner, link, item), :shown)
 }
 
+pub fn Sights.forget(edit self, owner: Str, link: Str, item: Str) {
+  @rows.remove((owner, link, item))
+}
+
 // An exclusion lasts as long as the link and the item do, wherever the item goes.
 pub fn Sights.exclude(edit self, owner: Str, link: Str, item: Str) {
   @rows.put((owner, link, item), :excluded)

@@ -89,6 +89,17 @@ pub fn Tree.check_folder(self, owner: Str, id: Str) {
   }
 }
 
+// Returns the item as it would be in the folder `to`, or fails if it can't go there.
+pub fn Tree.moved(self, owner: Str, id: Str, to: Str) -> Item {
+  item = @item(owner, id)
+  @check_folder(owner, to)
+  if @distances_above(owner, to).has(id) {
+    fail error.conflict("A folder can't go inside itself.", code: "inside_itself")
+  }
+
+  Item { ..item, parent: to }
+}
+
 // This is for placing.stet, which keeps the links in step.
 pub fn Tree.put(edit self, owner: Str, id: Str, take item: Item) { @items.put((owner, id), item) }
 
