@@ -20,7 +20,11 @@ fn log_in(name: Str) -> TestClient {
 fn set_up_customer(name: Str) -> Customer {
   (owner, spare) = (sign_up(name), log_in(name))
   docs = add_folder(owner, "root", "{name} docs")
-  _ = add_file(owner, docs, "{name} plan")
+  plan = add_file(owner, "root", "{name} plan")
+  _ = owner.post("/items/{plan}/trash", "")
+  _ = relocate(owner, "restore", plan, "root")
+  _ = relocate(owner, "move", plan, docs)
+
   links = [share(owner, docs, max_openings: 50), share(owner, docs, depth: 2, max_openings: 2)]
   _ = open_link(links[0])
   _ = add_answering(owner, docs, "{name} diary", confirm: links, exclude: links)
@@ -30,6 +34,14 @@ fn set_up_customer(name: Str) -> Customer {
   gains = links.flat_map(link => ids.map(id => (link, id)))
   _ = owner.get("/items/{taxes}/move-preview?to={docs}")
   _ = relocate(owner, "move", taxes, docs, confirm: gains, exclude: gains)
+
+  old_work = add_folder(owner, "root", "{name} work")
+  work_ids = [old_work, add_file(owner, old_work, "{name} draft")]
+  work_gains = links.flat_map(link => work_ids.map(id => (link, id)))
+  _ = owner.post("/items/{old_work}/trash", "")
+  _ = owner.get("/items/{old_work}/restore-preview?to={docs}")
+  _ = relocate(owner, "restore", old_work, docs, confirm: work_gains, exclude: work_gains)
+  _ = owner.post("/items/{old_work}/trash", "")
   Customer { people: [owner], leavers: [(spare, spare.new_request("POST", "/logout", ""))] }
 }
 

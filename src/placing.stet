@@ -26,6 +26,11 @@ pub fn place(
   for (link, gain) in to_show { state.sights.show(owner, link, gain) }
   for link, items in answers.exclude {
     for excluded in items { state.sights.exclude(owner, link, excluded) }
+
+    // A restore may exclude a link's own folder, which leaves it nothing to show, ever.
+    if state.links.get((owner, link)) is some(found) and items.has(found.terms.folder) {
+      sharing.end(edit state, owner, link, :withdrawn, now)
+    }
   }
 
   // The plan left these out, so they mustn't come back if the clock is set back.

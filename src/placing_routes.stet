@@ -12,11 +12,15 @@ import ./views { ItemView, KindName }
 
 pub fn add_routes(edit router: http.Router<Text>) {
   router.read("GET /items/:id/move-preview", preview_move)
+  router.read("GET /items/:id/trash-preview", preview_trash)
+  router.read("GET /items/:id/restore-preview", preview_restore)
 
   // The answers may name as many items as a member's links can cover.
   router.with(http.Options { max_body: 8 << 20 }, group => {
     group.write("POST /items", add)
     group.write("POST /items/:id/move", move)
+    group.write("POST /items/:id/trash", trash)
+    group.write("POST /items/:id/restore", restore)
   })
 }
 
@@ -89,6 +93,33 @@ fn preview_move(caller: SignedIn<Text>, request: Request, id: Str, query: MoveQu
 fn move(caller: SignedIn<Text>, request: Request, id: Str, body: Move) -> Response {
   answers = Answers { confirm: body.confirm, exclude: body.exclude }
   place(caller, request, id, answers, (items, owner) => items.moved(owner, id, body.to))
+}
+
+fn preview_trash(caller: SignedIn<Text>, request: Request, id: Str) -> Preview {
+  preview_placing(caller, request, id, (items, owner) => items.trashed(owner, id))
+}
+
+// No link gains by this, so there's nothing to answer.
+fn trash(caller: SignedIn<Text>, request: Request, id: Str) -> Response {
+  answers = Answers { confirm: Map(), exclude: Map() }
+  place(caller, request, id, answers, (items, owner) => items.trashed(owner, id))
+}
+
+data RestoreQuery is http.Query { to: Text? }
+data Restore is Json { to: Text?, confirm: Choices = Map(), exclude: Choices = Map() }
+
+fn preview_restore(
+  caller: SignedIn<Text>,
+  request: Request,
+  id: Str,
+  query: RestoreQuery,
+) -> Preview {
+  preview_placing(caller, request, id, (items, owner) => items.restored(owner, id, query.to))
+}
+
+fn restore(caller: SignedIn<Text>, request: Request, id: Str, body: Restore) -> Response {
+  answers = Answers { confirm: body.confirm, exclude: body.exclude }
+  place(caller, request, id, answers, (items, owner) => items.restored(owner, id, body.to))
 }
 
 // What a preview and its answers call an item that has no id yet.

@@ -1,8 +1,8 @@
 import tasks
-import server/scenarios { TestClient }
+import server/scenarios { TestClient, day, move_clock, wait }
 import ./helpers {
-  Shared, add_answering, add_file, add_folder, effect_on, names, open_link, post_folder, refusal,
-  relocate, share, shown, sign_up,
+  Shared, add_answering, add_file, add_folder, effect_on, names, open_link, post_folder, post_link,
+  refusal, relocate, share, shown, sign_up,
 }
 import ./main
 
@@ -173,5 +173,89 @@ test "whatever fails, a move and its answers are saved together" {
     is_moved = ann.get("/items/{taxes}").text_at("parent") == docs
     expect is_moved or reply.end is not :status(200)
     expect names(open_link(link)) == if is_moved { "taxes" } else { "" }
+  })
+}
+
+fn Desk.trash(self, id: Str) { expect @ann.post("/items/{id}/trash", "").status() == 200 }
+
+test "a link is paused while its folder is in the trash, and a restore asks about it" {
+  with_desk(desk => {
+    Desk { ann, docs, taxes, link, .. } = desk
+    expect relocate(ann, "move", docs, taxes).status() == 200
+    expect effect_on(link, ann.get("/items/{taxes}/trash-preview")) == "-docs"
+    desk.trash(taxes)
+    expect names(ann.get("/items/trash/children")) == "taxes"
+    expect refusal(open_link(link)) == "410 unavailable"
+
+    expect effect_on(link, ann.get("/items/{taxes}/restore-preview")) == "+docs"
+    expect refusal(ann.post("/items/{taxes}/restore", `{}`)) == "409 needs_confirmation"
+    expect relocate(ann, "restore", taxes, "root", confirm: [(link, docs)]).status() == 200
+    expect open_link(link).int_at("openings_left") == 4
+  })
+}
+
+test "a restore asks about a link that was made in the meantime" {
+  with_desk(desk => {
+    Desk { ann, taxes, file, .. } = desk
+    desk.trash(file)
+    later = share(ann, taxes)
+    expect effect_on(later, ann.get("/items/{file}/restore-preview")) == "+return"
+    expect relocate(ann, "restore", file, taxes, exclude: [(later, file)]).status() == 200
+    expect shown(ann, later) == "taxes"
+  })
+}
+
+test "a restore doesn't revive a link that ended before or during its time in the trash" {
+  with_desk(desk => {
+    Desk { ann, docs, link, .. } = desk
+    (ending, ends_first) = (each("expired", "withdrawn"), each(true, false))
+    if not ends_first { desk.trash(docs) }
+    if ending == "expired" { wait(day) } else { _ = ann.post("/links/{link.id}/withdraw", "") }
+    if ends_first { desk.trash(docs) }
+
+    expect ann.get("/items/{docs}/restore-preview").int_at("links.size") == 0
+    expect relocate(ann, "restore", docs, "root", confirm: [(link, docs)]).status() == 409
+    expect ann.post("/items/{docs}/restore", `{}`).text_at("parent") == "root"
+    expect refusal(open_link(link)) == "410 {ending}"
+    move_clock(-2h)
+    expect refusal(open_link(link)) == "410 {ending}"
+  })
+}
+
+test "excluding a link's own folder withdraws the link" {
+  with_desk(desk => {
+    Desk { ann, docs, link, .. } = desk
+    desk.trash(docs)
+    expect relocate(ann, "restore", docs, "root", exclude: [(link, docs)]).status() == 200
+    expect refusal(open_link(link)) == "410 withdrawn"
+  })
+}
+
+test "only a restore gets an item out of the trash, and nothing can be put in a trashed folder" {
+  with_desk(desk => {
+    Desk { ann, docs, taxes, file, .. } = desk
+    expect refusal(relocate(ann, "restore", file, "root")) == "409 not_in_trash"
+    expect relocate(ann, "move", file, "trash").status() == 404
+    desk.trash(taxes)
+    for reply in [
+      relocate(ann, "move", file, "root"),
+      relocate(ann, "move", docs, taxes),
+      relocate(ann, "restore", taxes, taxes),
+      ann.post("/items/{file}/trash", ""),
+      post_folder(ann, taxes, "more"),
+      post_link(ann, taxes),
+    ] {
+      expect refusal(reply) == "409 in_trash"
+    }
+  })
+}
+
+test "an item whose folder is in the trash has to be given another" {
+  with_desk(desk => {
+    Desk { ann, taxes, file, .. } = desk
+    if each(true, false) { desk.trash(file) }
+    desk.trash(taxes)
+    expect refusal(ann.post("/items/{file}/restore", `{}`)) == "409 needs_folder"
+    expect relocate(ann, "restore", file, "root").text_at("parent") == "root"
   })
 }

@@ -14,14 +14,24 @@ pub data Plan { id: Text, item: Item, effects: List<Effect> }
 pub fn plan(state: State, owner: Str, id: Str, take item: Item, now: Moment) -> Plan {
   from = state.tree.items.get((owner, id)).map(current => spot_in(state, owner, current.parent))
   to = spot_in(state, owner, item.parent)
+
+  // A link to the item, or to a folder inside it, goes along with it. That only changes what the
+  // link shows on the way into the trash, or out of it.
+  crosses_trash = from is some(spot) and spot.is_in_trash() != to.is_in_trash()
+  carried = Set.of(if crosses_trash { state.tree.subtree(owner, id) } else { [] })
+
   var effects = List<Effect>(), gain_count = 0
   for row in state.links.all().under(owner) {
     link = row.value()
     if not link.is_live(now) { continue }
 
     lens = Lens { state, owner, link: row.key().1, terms: link.terms }
-    before = if from is some(spot) { lens.shown(id, lens.levels_at(spot)) } else { [] }
-    effect = lens.effect(before, after: lens.reachable(id, lens.levels_at(to)))
+    effect = if carried.has(link.terms.folder) {
+      lens.effect_of_carrying(to)
+    } else {
+      lens.effect_of_placing(id, from, to)
+    }
+
     if effect.gains.is_empty() and effect.losses.is_empty() { continue }
 
     // Without this, a preview could list every item once for every link.
@@ -38,6 +48,8 @@ pub fn plan(state: State, owner: Str, id: Str, take item: Item, now: Moment) -> 
 
 // Where an item is or would be: its parent, and how far up each folder above it is.
 data Spot { parent: Text, distances: Map<Text, Int> }
+
+fn Spot.is_in_trash(self) -> Bool { @distances.has(tree.trash) }
 
 fn spot_in(state: State, owner: Str, parent: Str) -> Spot {
   Spot { parent, distances: state.tree.distances_above(owner, parent) }
@@ -62,6 +74,16 @@ fn Lens.shown(self, top: Str, levels: Int) -> List<Text> {
 // What the link would show if its owner confirmed everything.
 fn Lens.reachable(self, top: Str, levels: Int) -> List<Text> {
   @state.tree.walk(@owner, top, levels, id => not @state.sights.excludes(@owner, @link, id))
+}
+
+fn Lens.effect_of_placing(self, id: Str, from: Spot?, to: Spot) -> Effect {
+  before = if from is some(spot) { @shown(id, @levels_at(spot)) } else { [] }
+  @effect(before, after: @reachable(id, @levels_at(to)))
+}
+
+fn Lens.effect_of_carrying(self, to: Spot) -> Effect {
+  after = if to.is_in_trash() { [] } else { @reachable(@terms.folder, @terms.depth) }
+  @effect(@shown(@terms.folder, @terms.depth), after)
 }
 
 fn Lens.effect(self, before: [Text], after: [Text]) -> Effect {

@@ -36,6 +36,10 @@ pub fn open(edit state: State, owner: Str, id: Str, now: Moment) -> List<Text> {
   }
 
   shown = shown_items(state, owner, id, opened.terms)
+  if shown.is_empty() {
+    fail error.new(410, "This link's folder isn't available.", code: "unavailable")
+  }
+
   openings = opened.openings + 1
   state.links.put((owner, id), Link { ..opened, openings })
   if openings == opened.terms.max_openings { end(edit state, owner, id, :used_up, now) }

@@ -3,8 +3,9 @@ import codec
 import error
 import server/store
 
-// Every member has this folder, which has no row.
+// Every member has these two folders, which have no rows.
 pub const root = "root"
+pub const trash = "trash"
 
 // A visitor's program may use a name as a file's name, so it can't be one that leaves its folder.
 pub type Name = Text
@@ -22,7 +23,9 @@ fn is_name(text: Str) -> Bool {
 pub type Reference = Text where 1 <= it.size <= 1_024
 
 pub type Kind = folder | file(Reference)
-pub data Item { parent: Text, name: Name, kind: Kind }
+
+// `trashed_from` is the last parent of an item that's directly in the trash.
+pub data Item { parent: Text, name: Name, kind: Kind, trashed_from: Text? = none }
 
 pub data ItemIndexes { place: store.Index<(Text, Text, Text)> }  // owner, parent and name
 
@@ -70,8 +73,13 @@ pub fn Tree.walk(self, owner: Str, top: Str, levels: Int, keeps: fn(Str) -> Bool
   found
 }
 
-// The folders above an item in `parent`, and how far up each is. `parent` is 1, and the root is
-// last.
+// The ids of an item and of all that's inside it.
+pub fn Tree.subtree(self, owner: Str, id: Str) -> List<Text> {
+  @walk(owner, id, Int.max_value(), _ => true)
+}
+
+// The folders above an item in `parent`, and how far up each is. `parent` is 1, and the root or the
+// trash is last.
 pub fn Tree.distances_above(self, owner: Str, parent: Str) -> Map<Text, Int> {
   var distances = Map<Text, Int>(), folder: Text = parent
   loop {
@@ -81,23 +89,67 @@ pub fn Tree.distances_above(self, owner: Str, parent: Str) -> Map<Text, Int> {
   }
 }
 
+fn Tree.is_in_trash(self, owner: Str, id: Str) -> Bool {
+  @distances_above(owner, @item(owner, id).parent).has(trash)
+}
+
 // Fails unless items can be put in this folder.
 pub fn Tree.check_folder(self, owner: Str, id: Str) {
   if id == root { return }
   if @item(owner, id).kind is not :folder {
     fail error.conflict("That is a file, and not a folder.", code: "not_a_folder")
   }
+
+  @check_not_in_trash(owner, id)
 }
 
-// Returns the item as it would be in the folder `to`, or fails if it can't go there.
+fn Tree.check_not_in_trash(self, owner: Str, id: Str) {
+  if @is_in_trash(owner, id) {
+    fail error.conflict("That is in the trash.", code: "in_trash")
+  }
+}
+
+pub fn Tree.check_in_trash(self, owner: Str, id: Str) {
+  if not @is_in_trash(owner, id) {
+    fail error.conflict("That isn't in the trash.", code: "not_in_trash")
+  }
+}
+
+// The next three return the item as it would be afterward, or fail if that isn't possible.
 pub fn Tree.moved(self, owner: Str, id: Str, to: Str) -> Item {
-  item = @item(owner, id)
+  @check_not_in_trash(owner, id)
   @check_folder(owner, to)
   if @distances_above(owner, to).has(id) {
     fail error.conflict("A folder can't go inside itself.", code: "inside_itself")
   }
 
-  Item { ..item, parent: to }
+  Item { ..@item(owner, id), parent: to }
+}
+
+pub fn Tree.trashed(self, owner: Str, id: Str) -> Item {
+  @check_not_in_trash(owner, id)
+  item = @item(owner, id)
+  Item { ..item, parent: trash, trashed_from: item.parent }
+}
+
+// With no `to`, the item goes back where it was.
+pub fn Tree.restored(self, owner: Str, id: Str, to: Text?) -> Item {
+  @check_in_trash(owner, id)
+  item = @item(owner, id)
+  parent = to
+    else @way_back(owner, item)
+    else fail error.conflict(
+      "Its folder is gone or in the trash, so send `to`.",
+      code: "needs_folder",
+    )
+
+  @check_folder(owner, parent)
+  Item { ..item, parent, trashed_from: none }
+}
+
+fn Tree.way_back(self, owner: Str, item: Item) -> Text? {
+  folder = try item.trashed_from
+  if @distances_above(owner, folder).has(root) { folder } else { none }
 }
 
 // This is for placing.stet, which keeps the links in step.

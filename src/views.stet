@@ -15,7 +15,7 @@ pub type KindName = folder | file
 pub data ItemView is Json { id: Text, parent: Text, name: Text, kind: KindName, content: Text? }
 
 pub fn item(id: Str, stored: Item) -> ItemView {
-  Item { parent, name, kind } = stored
+  Item { parent, name, kind, trashed_from: _ } = stored
   match kind {
     :folder => ItemView { id, parent, name, kind: :folder, content: none }
     :file(content) => ItemView { id, parent, name, kind: :file, content }
