@@ -8,5 +8,5 @@ limits src/main.stet
   may edit ($DATA or data) including $MORE_DATA
 
   // Once a link exists, only placing.stet, which asks the owner, can move an item or show one.
-  only src/placing may use src/tree.Tree.put, src/sights.Sights.show
+  only src/placing may use src/tree.Tree.put, src/tree.Tree.remove, src/sights.Sights.show
   only src/sharing may use src/sights.Sights.start_link

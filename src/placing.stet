@@ -37,3 +37,16 @@ pub fn place(
   sharing.end_expired(edit state, owner, now)
   :placed
 }
+
+// Deletes an item in the trash for good, with all that's inside it, and withdraws their links.
+pub fn purge(edit state: State, owner: Str, id: Str, now: Moment) {
+  state.tree.check_in_trash(owner, id)
+  purged = Set.of(state.tree.subtree(owner, id))
+  for each in purged { state.tree.remove(owner, each) }
+  state.sights.remove_items(owner, purged)
+  for (_, link) in state.links.all().under(owner).keys() {
+    if purged.has(sharing.link(state, owner, link).terms.folder) {
+      sharing.end(edit state, owner, link, :withdrawn, now)
+    }
+  }
+}

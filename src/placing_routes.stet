@@ -14,6 +14,7 @@ pub fn add_routes(edit router: http.Router<Text>) {
   router.read("GET /items/:id/move-preview", preview_move)
   router.read("GET /items/:id/trash-preview", preview_trash)
   router.read("GET /items/:id/restore-preview", preview_restore)
+  router.write("DELETE /items/:id", purge)
 
   // The answers may name as many items as a member's links can cover.
   router.with(http.Options { max_body: 8 << 20 }, group => {
@@ -120,6 +121,13 @@ fn preview_restore(
 fn restore(caller: SignedIn<Text>, request: Request, id: Str, body: Restore) -> Response {
   answers = Answers { confirm: body.confirm, exclude: body.exclude }
   place(caller, request, id, answers, (items, owner) => items.restored(owner, id, body.to))
+}
+
+fn purge(caller: SignedIn<Text>, request: Request, id: Str) -> Response {
+  database.write(request, caller, (state, tx) => {
+    placing.purge(edit state, tx.user_id, id, tx.now)
+    http.empty(204)
+  })
 }
 
 // What a preview and its answers call an item that has no id yet.

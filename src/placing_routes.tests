@@ -259,3 +259,35 @@ test "an item whose folder is in the trash has to be given another" {
     expect relocate(ann, "restore", file, "root").text_at("parent") == "root"
   })
 }
+
+test "deleting from the trash removes what's inside, and withdraws its links" {
+  with_desk(desk => {
+    Desk { ann, docs, taxes, file, link } = desk
+    inner = share(ann, taxes)
+    expect refusal(ann.delete("/items/{taxes}")) == "409 not_in_trash"
+    expect relocate(ann, "move", taxes, docs, confirm: desk.whole()).status() == 200
+    desk.trash(taxes)
+    expect ann.delete("/items/{taxes}").status() == 204
+    expect ann.get("/items/{file}").status() == 404
+    expect refusal(open_link(inner)) == "410 withdrawn"
+    expect open_link(link).status() == 200
+  })
+}
+
+test "an item whose folder was deleted has to be given another" {
+  with_desk(desk => {
+    Desk { ann, taxes, file, .. } = desk
+    for id in [file, taxes] { desk.trash(id) }
+    expect ann.delete("/items/{taxes}").status() == 204
+    expect refusal(ann.post("/items/{file}/restore", `{}`)) == "409 needs_folder"
+  })
+}
+
+test "nobody can confirm their own item for another member's link" {
+  with_desk(desk => {
+    bo = sign_up("bo")
+    file = add_file(bo, "root", "spam")
+    expect relocate(bo, "move", file, desk.docs, confirm: [(desk.link, file)]).status() == 404
+    expect relocate(bo, "move", file, "root", confirm: [(desk.link, file)]).status() == 409
+  })
+}

@@ -39,6 +39,12 @@ pub fn Sights.start_link(edit self, owner: Str, link: Str, items: [Text]) {
   for item in items { @rows.insert((owner, link, item), :shown) }
 }
 
+pub fn Sights.remove_items(edit self, owner: Str, items: Set<Text>) {
+  for key in @rows.keys_in(:under(owner)) {
+    if items.has(key.2) { @rows.remove(key) }
+  }
+}
+
 pub fn Sights.remove_link(edit self, owner: Str, link: Str) {
   _ = @rows.remove_range(:under((owner, link)))
 }

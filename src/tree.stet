@@ -159,4 +159,6 @@ pub fn Tree.rename(edit self, owner: Str, id: Str, name: Name) {
   @items.put((owner, id), Item { ..@item(owner, id), name })
 }
 
+pub fn Tree.remove(edit self, owner: Str, id: Str) { @items.remove((owner, id)) }
+
 pub fn Tree.remove_owner(edit self, owner: Str) { _ = @items.remove_range(:under(owner)) }
