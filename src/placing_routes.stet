@@ -11,17 +11,17 @@ import ./tree { Item, Kind, Name, Reference, Tree }
 import ./views { ItemView, KindName }
 
 pub fn add_routes(edit router: http.Router<Text>) {
-  router.read("GET /items/:id/move-preview", preview_move)
-  router.read("GET /items/:id/trash-preview", preview_trash)
-  router.read("GET /items/:id/restore-preview", preview_restore)
-  router.write("DELETE /items/:id", purge)
-
-  // The answers may name as many items as a member's links can cover.
-  router.with(http.Options { max_body: 8 << 20 }, group => {
+  // One of these may touch every item that a member's links cover, and its answers may name them
+  // all.
+  router.with(http.Options { max_body: 8 << 20, cpu: 5s }, group => {
+    group.read("GET /items/:id/move-preview", preview_move)
+    group.read("GET /items/:id/trash-preview", preview_trash)
+    group.read("GET /items/:id/restore-preview", preview_restore)
     group.write("POST /items", add)
     group.write("POST /items/:id/move", move)
     group.write("POST /items/:id/trash", trash)
     group.write("POST /items/:id/restore", restore)
+    group.write("DELETE /items/:id", purge)
   })
 }
 

@@ -143,7 +143,7 @@ pub fn decide(state: State, owner: Str, planned: Plan, answers: Answers) -> List
 // would believe that the item was hidden.
 fn is_about(planned: Plan, choices: Choices) -> Bool {
   choices.all((link, items) => {
-    effect = planned.effects.first_where(each => each.link == link) else return items.is_empty()
+    effect = planned.effects.first_where(each => each.link == link) else return false
     Set.of(effect.gains).has_all(items)
   })
 }

@@ -11,7 +11,10 @@ import ./state { database }
 import ./views { ItemView }
 
 // It's a POST, so that a chat app or a mail scanner that fetches a link can't use it up.
-pub fn add_routes(edit router: http.Router<Text>) { router.write("POST /open/:token", open) }
+pub fn add_routes(edit router: http.Router<Text>) {
+  // A listing may have all of a member's items.
+  router.with(http.Options { cpu: 2s }, group => group.write("POST /open/:token", open))
+}
 
 type Openings {}
 Openings is http.Limit { rate = rate.Rate { name: "openings", n: 120, per: 1m } }

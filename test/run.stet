@@ -1,14 +1,21 @@
-// Tries the built server on real sockets and files: what it has saved outlasts a kill.
+// Takes the built server to each quota, on real sockets and files.
 import exec
 import json { Json }
 import settings
+import tasks
 import unix
 import web
 
 data Login is Json { name: Text, password: Text }
 data Joined is Json { token: Text }
-data NewFolder is Json { parent: Text, name: Text = "docs", kind: Text = "folder" }
-data Added is Json { id: Text }
+data Entry is Json { id: Text }
+data Listing is Json { items: List<Entry> }
+data Link is Json { id: Text, token: Text }
+data Effect is Json { id: Text, gains: List<Text> }
+data Preview is Json { links: List<Effect> }
+
+const max_items = 10_000
+const max_links = 1_000
 
 // Starts the server, and waits until it says that it's ready.
 fn start() -> exec.Child {
@@ -19,18 +26,121 @@ fn start() -> exec.Child {
   server
 }
 
+fn join(url: Url, name: Str) -> web.Client {
+  var api = web.Client { site: web.site(url) }
+  token =
+    api.post_json<Joined>("/join", json.encode(Login { name, password: "a long password" })).token
+  api.auth = web.bearer_from_secret(copy token, url)
+  api
+}
+
+// Returns the reply's body, which has to come with this status.
+fn call(api: web.Client, status: Int, method: Str, path: Url, body: Str = "") -> List<u8> {
+  sent: web.Body = if body.is_empty() { :empty } else { :bytes("application/json", body) }
+  :response(reply) =
+    api.send(path, web.Request { method, body: sent, max_body: 64 << 20 }) else panic("no reply")
+  if reply.status != status {
+    panic("{method} {path} got {reply.status}, and not {status}")
+  }
+
+  reply.body
+}
+
+fn folder_in(parent: Str) -> Text {
+  json.object().put("parent", parent).put("name", "folder").put("kind", "folder").finish()
+}
+
+fn add_folder(api: web.Client, parent: Str) -> Text {
+  json.decode<Entry>(call(api, 201, "POST", "/items", folder_in(parent))).id
+}
+
+fn add_largest_file(api: web.Client, parent: Str) {
+  file = json.object().put("parent", parent).put("name", "n".repeat(255)).put("kind", "file")
+  _ = call(api, 201, "POST", "/items", file.put("content", "c".repeat(1_024)).finish())
+}
+
+fn link_to(folder: Str) -> Text {
+  json.object()
+    .put("folder", folder)
+    .put("recipient", "r".repeat(255))
+    .put("expires_at", "9999-01-01T00:00:00Z")
+    .put("depth", max_items)
+    .put("max_openings", 5)
+    .finish()
+}
+
+fn share(api: web.Client, folder: Str) -> Link {
+  json.decode<Link>(call(api, 201, "POST", "/links", link_to(folder)))
+}
+
+fn confirm_all(api: web.Client, action: Str, id: Str, to: Str) {
+  preview = json.decode<Preview>(call(api, 200, "GET", "/items/{id}/{action}-preview?to={to}"))
+  confirm = Map.of(preview.links, link => (link.id, link.gains))
+  body = json.object().put("to", to).put("confirm", confirm).finish()
+  _ = call(api, 200, "POST", "/items/{id}/{action}", body)
+}
+
+fn check_listing(api: web.Client, link: Link, size: Int) {
+  listed = json.decode<Listing>(call(api, 200, "POST", "/open/{link.token}")).items.size
+  if listed != size { panic("{listed} items were listed, and not {size}") }
+}
+
+// Moves a folder of the largest files under ten links, which then cover all that they may.
+fn fill_wide(api: web.Client) -> (Text, Link) {
+  (shared, big) = (add_folder(api, "root"), add_folder(api, "root"))
+  _ = tasks.map_index(max_items - 2, max_tasks: 16, _ => add_largest_file(api, big))
+  _ = call(api, 409, "POST", "/items", folder_in("root"))
+  links = List.filled_by(10, _ => share(api, shared))
+  _ = call(api, 409, "POST", "/items/{big}/move", json.object().put("to", shared).finish())
+  confirm_all(api, "move", big, shared)
+  _ = call(api, 409, "POST", "/links", link_to(big))
+  _ = call(api, 200, "POST", "/items/{shared}/trash")
+  confirm_all(api, "restore", shared, "root")
+  _ = call(api, 200, "GET", "/links/{links[0].id}")
+  (shared, links[0])
+}
+
+// Returns the top and the bottom of a new chain of nested folders.
+fn add_chain(api: web.Client, size: Int) -> (Text, Text) {
+  top = add_folder(api, "root")
+  var bottom = top
+  for _ in 1..size { bottom = add_folder(api, bottom) }
+  (top, bottom)
+}
+
+// Nests all but one item in one chain, and makes every link.
+fn try_deep(api: web.Client) {
+  shared = add_folder(api, "root")
+
+  // Adding costs more with depth, so it's quicker to join short chains.
+  chains = tasks.map_index(99, max_tasks: 16, _ => add_chain(api, 101))
+  for i in 1..chains.size { confirm_all(api, "move", chains[i].0, chains[i - 1].1) }
+  (top, bottom) = (chains[0].0, chains[chains.size - 1].1)
+
+  for _ in 0..9 { check_listing(api, share(api, top), max_items - 2) }
+  _ = tasks.map_index(max_links - 9, max_tasks: 16, _ => share(api, shared))
+  _ = call(api, 409, "POST", "/links", link_to(shared))
+  _ = call(api, 409, "GET", "/items/{top}/move-preview?to={shared}")
+  confirm_all(api, "move", bottom, shared)
+  _ = call(api, 200, "GET", "/links?limit=1000")
+  _ = call(api, 204, "DELETE", "/me")
+}
+
 fn main() {
   url = settings.url("URL") else panic("URL isn't set")
-  var api = web.Client { site: web.site(url) }, server = start()
-  login = Login { name: "ann", password: "a long password" }
-  token = api.post_json<Joined>("/join", json.encode(login)).token
-  api.auth = web.bearer_from_secret(copy token, url)
-  docs = api.post_json<Added>("/items", json.encode(NewFolder { parent: "root" }))
+  var server = start()
+  ann = join(url, "ann")
+  (shared, link) = fill_wide(ann)
 
-  // This would fail with 404 if the folder had been lost.
+  // It's all really on the disk.
   _ = exec.stop(server, :kill, 0s)
   server = start()
-  _ = api.post_json<Added>("/items", json.encode(NewFolder { parent: docs.id }))
+  check_listing(ann, link, max_items - 1)
+  _ = call(ann, 200, "POST", "/links/{link.id}/withdraw")
+  _ = call(ann, 200, "POST", "/items/{shared}/trash")
+  _ = call(ann, 204, "DELETE", "/items/{shared}")
+
+  try_deep(join(url, "bo"))
 
   // On Windows, :term is a kill.
   stopped = exec.stop(server, :term, 10s)
