@@ -117,6 +117,12 @@ pub fn Answers.excludes(self, link: Str, item: Str) -> Bool {
 // Returns the links and items to show, or none unless the answers are to exactly this plan. An
 // exclusion beats a confirmation, and answers for all that's inside a folder.
 pub fn decide(state: State, owner: Str, planned: Plan, answers: Answers) -> List<(Text, Text)>? {
+  claim if succeeds and result is some(pairs) {
+    every pair in pairs {
+      answers.confirms(pair.0, pair.1) and not answers.excludes(pair.0, pair.1)
+    }
+  }
+
   if not is_about(planned, answers.confirm) or not is_about(planned, answers.exclude) {
     return none
   }

@@ -30,6 +30,24 @@ pub fn shown_items(state: State, owner: Str, id: Str, terms: Terms) -> List<Text
 
 // Counts one opening, and returns the ids of what the visitor may see.
 pub fn open(edit state: State, owner: Str, id: Str, now: Moment) -> List<Text> {
+  // It opens exactly when the link is live and may show its folder.
+  claim succeeds
+    == ((old state).links.row((owner, id)) is some(was)
+      and was.ending is none
+      and now < was.terms.expires_at
+      and was.openings < was.terms.max_openings
+      and (old state).sights.rows.row((owner, id, was.terms.folder)) == :shown)
+
+  claim if succeeds {
+    (old state).links.row((owner, id)) is some(was)
+      and state.links.row((owner, id)) is some(counted)
+      and counted.openings == was.openings + 1
+  }
+
+  claim if succeeds {
+    every item in result { (old state).sights.rows.row((owner, id, item)) == :shown }
+  }
+
   opened = link(state, owner, id)
   if opened.ending_at(now) is some(ending) {
     fail error.new(410, "This link no longer works.", code: "{ending}")
@@ -54,6 +72,10 @@ pub fn end(edit state: State, owner: Str, id: Str, ending: Ending, now: Moment) 
 }
 
 pub fn end_expired(edit state: State, owner: Str, now: Moment) {
+  claim every key: (Text, Text, Text) {
+    if state.sights.rows.row(key) == :shown { (old state).sights.rows.row(key) == :shown }
+  }
+
   for (_, id) in state.links.all().under(owner).keys() {
     each = link(state, owner, id)
     if each.ending is none and not each.is_live(now) { end(edit state, owner, id, :expired, now) }

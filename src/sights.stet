@@ -14,6 +14,8 @@ pub Sights is store.Tables
 pub fn Sights.empty() -> Sights { Sights {} }
 
 pub fn Sights.shows(self, owner: Str, link: Str, item: Str) -> Bool {
+  claim result == (@rows.row((owner, link, item)) == :shown)
+
   @rows.get((owner, link, item)) == :shown
 }
 

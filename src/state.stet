@@ -84,6 +84,22 @@ pub State is saved_state.Stored {
     kept_own_sights = tx.keeps_rule("only its owner can make a link show more", only_own_sights)
     proved require kept_own_sights
 
+    only_live = sights.all_changes(before.sights.rows, ((owner, id, _), was, sight) => {
+      sight != :shown
+        or was == :shown
+        or (links.get((owner, id)) is some(link) and link.is_live(tx.now))
+    })
+
+    tx.guard_rule("only a live link can come to show more", only_live)
+
+    stays_excluded = sights.all_changes(before.sights.rows, ((owner, id, item), was, sight) => {
+      is_moot = not items.has((owner, item))
+        or not (links.get((owner, id)) is some(link) and link.ending is none)
+      was != :excluded or sight == :excluded or (sight is none and is_moot)
+    })
+
+    tx.guard_rule("an exclusion lasts as long as its link and its item", stays_excluded)
+
     // A request may go over a quota, and then gets 409 with the message.
     tx.guard_rule(
       "the quota of items",

@@ -7,13 +7,15 @@ import ./tree { Item }
 const start = Moment.epoch()
 
 // Ann has the folder "docs", and shares it by the link "first", which has been opened once.
-// Her link "ended" has expired.
+// Her "diary" is excluded from it, and her link "ended" has expired.
 fn sample() -> State {
   var state = State {}
   add_folder(edit state, "ann", "docs")
+  add_folder(edit state, "ann", "diary")
   add_link(edit state, "ann", "first")
   change_link(edit state, "first", link => link.openings = 1)
   state.sights.start_link("ann", "first", ["docs"])
+  state.sights.exclude("ann", "first", "diary")
   add_link(edit state, "ann", "ended")
   change_link(edit state, "ended", link => link.ending = :expired)
   state
@@ -44,9 +46,9 @@ fn add_folder(edit state: State, owner: Str, id: Str) {
 }
 
 // Returns the rule that `user_id` would break by making this edit to the sample.
-fn broken_by<E>(user_id: Str, make_edit: fn(edit State) fails E) -> Text? {
+fn broken_by<E>(user_id: Str, make_edit: fn(edit State) fails E, now: Moment = start) -> Text? {
   before = sample()
-  var after = copy before, tx = saved_state.fake_tx(user_id, start)
+  var after = copy before, tx = saved_state.fake_tx(user_id, now)
   make_edit(edit after)
   saved_state.run_rules(before, after, edit tx)
   tx.broken_rule.map(broken => "{broken.text()}")
@@ -93,10 +95,30 @@ test "only its owner can make a link show more" {
   expect broken_by("", state => show_more(edit state, 1)) == rule
 }
 
+test "only a live link can come to show more" {
+  rule = "only a live link can come to show more"
+  for link in ["ended", "missing"] {
+    expect broken_by("ann", state => state.sights.show("ann", link, "docs")) == rule
+  }
+
+  expect broken_by("ann", state => show_more(edit state, 1), now: start + 1h - 1ms) is none
+  expect broken_by("ann", state => show_more(edit state, 1), now: start + 1h) == rule
+}
+
+test "an exclusion lasts as long as its link and its item" {
+  rule = "an exclusion lasts as long as its link and its item"
+  expect broken_by("ann", state => state.sights.show("ann", "first", "diary")) == rule
+  expect broken_by("ann", state => state.sights.forget("ann", "first", "diary")) == rule
+  expect broken_by("ann", state => {
+    state.sights.forget("ann", "first", "diary")
+    state.tree.remove("ann", "diary")
+  }) is none
+}
+
 test "a member has at most 10,000 items" {
-  expect broken_by("ann", state => for i in 1..10_000 { add_folder(edit state, "ann", "{i}") })
+  expect broken_by("ann", state => for i in 2..10_000 { add_folder(edit state, "ann", "{i}") })
     is none
-  expect broken_by("ann", state => for i in 0..10_000 { add_folder(edit state, "ann", "{i}") })
+  expect broken_by("ann", state => for i in 1..10_000 { add_folder(edit state, "ann", "{i}") })
     == "You have too many items."
 }
 
@@ -108,8 +130,8 @@ test "a member has at most 1,000 links" {
 
 test "a member's links cover at most 100,000 items" {
   set_time_limit(120s)
-  expect broken_by("ann", state => show_more(edit state, 99_999)) is none
-  expect broken_by("ann", state => show_more(edit state, 100_000))
+  expect broken_by("ann", state => show_more(edit state, 99_998)) is none
+  expect broken_by("ann", state => show_more(edit state, 99_999))
     == "Your links cover too many items."
 }
 
@@ -119,7 +141,7 @@ test "a removed member's rows are deleted, and nobody else's are" {
   add_link(edit state, "bo", "first")
   state.sights.start_link("bo", "first", ["docs"])
   state.remove_member(edit tx, "bo")
-  expect state.tree.items.all().keys() == [("ann", "docs")]
+  expect state.tree.items.all().keys() == [("ann", "diary"), ("ann", "docs")]
   expect state.links.all().keys() == [("ann", "ended"), ("ann", "first")]
-  expect state.sights.rows.all().keys() == [("ann", "first", "docs")]
+  expect state.sights.rows.all().keys() == [("ann", "first", "diary"), ("ann", "first", "docs")]
 }

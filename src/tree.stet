@@ -53,6 +53,9 @@ pub fn Tree.item(self, owner: Str, id: Str) -> Item { error.found(@items.get((ow
 // The ids of `top` and of what's at most `levels` below it, with each item after its parent. An
 // item that `keeps` refuses is left out, along with all that's inside it.
 pub fn Tree.walk(self, owner: Str, top: Str, levels: Int, keeps: fn(Str) -> Bool) -> List<Text> {
+  claim every id in result { keeps(id) }
+  claim result.is_empty() == (levels < 0 or not keeps(top))
+
   var found = List<Text>()
   if levels < 0 or not keeps(top) { return found }
   found.push(top)
