@@ -78,3 +78,12 @@ test "a link stops opening when it expires" {
     expect refusal(open_link(link)) == "410 expired"
   })
 }
+
+test "a member's links stop when they leave" {
+  scenarios.run(main.main, () => {
+    ann = sign_up("ann")
+    link = share(ann, add_folder(ann, "root", "docs"))
+    expect ann.delete("/me").status() == 204
+    expect open_link(link).status() == 404
+  })
+}
