@@ -1,5 +1,74 @@
 # Expiring Share Links
 
-An HTTP service that keeps each member's folder tree and its share links. It asks before an existing link reaches anything new.
+An HTTP service that keeps each member's folder tree and its share links, each with an expiry, a depth and a limit on openings. Before an item is moved, restored or added, it lists who would gain or lose sight of what, and the owner confirms or excludes each gain. A file's contents live elsewhere: the service keeps only a reference to them.
 
-    stet build && tmp/main    # serves http://127.0.0.1:8080, and saves its data in data/
+    stet build && tmp/main
+
+It serves http://127.0.0.1:8080 and saves its data in data/. Set HOST, PORT or DATA to change those.
+
+## Try it
+```sh
+url=http://127.0.0.1:8080
+field() { python3 -c "import json, sys; print(json.load(sys.stdin)['$1'])"; }
+session=$(curl -s $url/join --json '{"name":"ann","password":"a long password"}' | field token)
+ann() { curl -s -w '\n' -H "Authorization: Bearer $session" "$url$1" ${2:+--json "$2"}; }
+
+# Ann shares Photos with Bo. Her Trip folder is outside it.
+photos=$(ann /items '{"parent":"root","name":"Photos","kind":"folder"}' | field id)
+trip=$(ann /items '{"parent":"root","name":"Trip","kind":"folder"}' | field id)
+passport=$(ann /items '{"parent":"'$trip'","name":"passport.pdf","kind":"file","content":"blob:17"}' | field id)
+made=$(ann /links '{"folder":"'$photos'","recipient":"Bo","expires_at":"2099-01-01T00:00:00Z","depth":3,"max_openings":5}')
+link=$(echo "$made" | field id) token=$(echo "$made" | field token)
+
+# Moving Trip into Photos would show Bo both items. She confirms one, and excludes the other.
+ann "/items/$trip/move-preview?to=$photos"
+ann /items/$trip/move '{"to":"'$photos'","confirm":{"'$link'":["'$trip'"]},"exclude":{"'$link'":["'$passport'"]}}'
+
+# Bo sees Trip, and not the passport.
+curl -s -X POST $url/open/$token
+```
+
+## Routes
+Bodies are JSON, and `?` marks a field that may be left out. All but `/join`, `/login`, `/open` and `/healthz` need a session's bearer token. Lists take `limit` and `from`, which is the previous page's `next`.
+
+| Route | Takes | Does |
+|-|-|-|
+| `POST /join`, `POST /login` | `name`, `password` | Returns a session's `token`. `POST /logout` ends it, and `DELETE /me` deletes the account |
+| `GET /items/:id`, `GET /items/:id/children` | | Shows an item, or lists a folder, `root` or `trash` |
+| `POST /items` | `parent`, `name`, `kind`, a file's `content`, answers? | Adds a `folder` or a `file` |
+| `PATCH /items/:id` | `name` | Renames |
+| `POST /items/:id/move` | `to`, answers? | Moves |
+| `POST /items/:id/trash` | | Puts in the trash |
+| `POST /items/:id/restore` | `to`?, answers? | Restores, by default to where it was |
+| `GET /items/:id/move-preview`, `…/trash-preview`, `…/restore-preview` | `to` in the query, as above | Previews that change |
+| `DELETE /items/:id` | | Deletes from the trash for good |
+| `POST /links` | `folder`, `recipient`, `expires_at`, `depth`, `max_openings` | Makes a link, and returns its `token` just this once. At depth 1 it shows only the folder's own items |
+| `GET /links`, `GET /links/:id` | | Lists links, or shows one and its items without using an opening |
+| `POST /links/:id/withdraw`, `DELETE /links/:id` | | Ends a link. Deleting also removes its record |
+| `POST /open/:token` | | Uses one opening, and returns the listing. Or gives 410 with `expired`, `used_up`, `withdrawn` or `unavailable` |
+
+A preview has `links`, each with its `id`, its `recipient` and the item ids that it `gains` and `loses`, and `items`, which describes those items.
+
+The answers are `confirm` and `exclude`, each an object from a link's id to a list of item ids. They have to cover every gain and name nothing else. Otherwise nothing changes, and the reply is 409 `needs_confirmation` with a fresh `preview`. An exclusion beats a confirmation, and answers for everything inside a folder. An item that's being added has no id yet, so it's called `new`.
+
+## What's proved, and what isn't
+Each link has a saved list of the items that it may show.
+
+**Proved**
+- Moving, restoring or adding an item puts nothing on a link's list unless the answers confirm that item for that link, and leaves nothing there that they exclude. The compiler lets no other code add to a list, except the code that makes links.
+- An opening succeeds exactly when the link hasn't ended or expired, has an opening left and has its folder on its list. It adds one to the count, and returns only items on the list.
+- No route or job changes a link's terms, lowers its count or undoes a saved ending (expired, used up or withdrawn). So a restore can't revive one.
+- Only its owner can change an item, make, withdraw or delete a link, or add to a link's list.
+
+**Checked on every change, which is refused if it fails**
+- A link's count stays within its limit, and only a live link's list grows.
+- An exclusion lasts as long as its link and its item do.
+- The quotas in NOTES.md.
+
+**Only tested**
+- That previews are exact, that confirmed items do appear, and that a listing has just what's in the folder now, down to the link's depth. Random histories are compared with a plain model.
+- That the routes pass on the right caller, answers and items, and that members can't read each other's data.
+- That the limit on openings holds with visitors at once, crashes and disk failures, and that a move is saved together with its answers.
+- That the built server works at each quota.
+
+Start reading at src/placing.stet, which changes the tree, src/review.stet, which previews, and src/state.stet, which has the rules on every change.
