@@ -38,10 +38,11 @@ pub fn post_link(
   depth: Int = 9,
   max_openings: Int = 5,
   expires_at: Str = tomorrow,
+  recipient: Str? = none,
 ) -> Reply {
   body = json.object()
     .put("folder", folder)
-    .put("recipient", "{owner.name}'s friend")
+    .put("recipient", recipient else "{owner.name}'s friend")
     .put("expires_at", expires_at)
     .put("depth", depth)
     .put("max_openings", max_openings)
@@ -67,7 +68,7 @@ pub fn shown(owner: TestClient, link: Shared) -> Text { names(owner.get("/links/
 pub fn open_link(link: Shared) -> Reply { anonymous().post("/open/{link.token}", "") }
 
 // Pairs of a link and an item, as a request's "confirm" or "exclude".
-fn choices(pairs: [(Shared, Text)]) -> Map<Text, List<Text>> {
+pub fn choices(pairs: [(Shared, Text)]) -> Map<Text, List<Text>> {
   var by_link = Map<Text, List<Text>>()
   for (link, item) in pairs { by_link.get_or_insert(link.id, []).push(item) }
   by_link

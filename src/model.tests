@@ -1,192 +1,384 @@
-// Runs random histories on the server and on a plain model, and compares every preview and listing.
-// The model saves no sights. It works out what a link shows from the tree, each time.
+// Runs random histories on the server and on a plain model, and compares every preview, listing and
+// refusal. The model saves no sights. It works out what a link shows from the tree, each time.
 import json { Json }
 import random
 import server/scenarios { Reply, TestClient, kill, start, wait }
-import ./helpers { Shared, add_answering, open_link, post_folder, relocate, share, sign_up }
+import ./helpers { Shared, choices, open_link, post_link, refusal, sign_up }
 import ./main
+
+// An item, as the model keeps it and as replies show it.
+data Entry is Json { id: Text, parent: Text, name: Text, kind: Text, content: Text? }
 
 data ModelLink {
   shared: Shared,
+  recipient: Text,
   folder: Text,
   depth: Int,
   openings_left: Int,
   last_hour: Int,
-  is_withdrawn: Bool = false,
+  status: Text = "live",
   excluded: Set<Text> = Set(),
 }
 
-data Model { parents: Map<Text, Text> = Map(), links: List<ModelLink> = [], hour: Int = 0 }
+fn ModelLink.end(edit self, status: Str) {
+  if @status == "live" { @status = status }
+}
+
+data Model {
+  items: Map<Text, Entry> = Map(),
+  trashed_from: Map<Text, Text> = Map(),
+  links: List<ModelLink> = [],
+  hour: Int = 0,
+}
 
 // The item, its parent, and so on, up to "root" or "trash".
 fn Model.path(self, id: Str) -> List<Text> {
   var path: List<Text> = [id]
-  while @parents.get(path[path.size - 1]) is some(parent) { path.push(parent) }
+  while @items.get(path[path.size - 1]) is some(item) { path.push(item.parent) }
   path
 }
+
+fn Model.under(self, top: Str) -> List<Text> { @items.keys().filter(id => @path(id).has(top)) }
 
 fn Model.sees(self, link: ModelLink, id: Str) -> Bool {
   path = @path(id)
   distance = path.find(link.folder) else return false
-  not link.is_withdrawn
-    and link.openings_left > 0
-    and @hour <= link.last_hour
+  link.status == "live"
     and path.has("root")
     and distance <= link.depth
     and not path[..distance + 1].any(each => link.excluded.has(each))
 }
 
 fn Model.seen(self, link: ModelLink) -> Set<Text> {
-  Set.of(@parents.keys().filter(id => @sees(link, id)))
+  Set.of(@items.keys().filter(id => @sees(link, id)))
 }
 
-data Change is Json { id: Text, gains: Set<Text>, loses: Set<Text> }
-data Preview is Json { links: List<Change> }
-data Entry is Json { id: Text }
-data Entries is Json { items: List<Entry> }
+fn by_id(entries: [Entry]) -> List<Entry> { entries.sorted_by(entry => entry.id[..]) }
 
-fn ids_in(reply: Reply) -> List<Text> {
-  json.decode<Entries>(reply.body).items.map(entry => entry.id)
+fn Model.entries(self, ids: Set<Text>) -> List<Entry> { by_id(ids.map(id => @items[id])) }
+
+// Why nothing can be put in `id` or shared from it, or none if it can.
+fn Model.refusal_as_folder(self, id: Str) -> Text? {
+  if @items.get(id)?.kind == "file" { return "409 not_a_folder" }
+  if @path(id).has("trash") { "409 in_trash" } else { none }
 }
 
-// What would change for each link if `id` were in `to`.
-fn Model.changes(self, id: Str, to: Str) -> List<Change> {
+// Where a restore with no `to` puts an item.
+fn Model.way_back(self, id: Str) -> Text? {
+  if @items[id].parent != "trash" { return none }
+  folder = @trashed_from[id]
+  if @path(folder).has("root") { folder } else { none }
+}
+
+fn Model.with_item(self, item: Entry) -> Model {
   var after = copy self
-  after.parents[id] = to
-  all = @links.map(link => Change {
-    id: link.shared.id,
-    gains: after.seen(link).difference(@seen(link)),
-    loses: @seen(link).difference(after.seen(link)),
-  })
-
-  all.filter(change => not change.gains.is_empty() or not change.loses.is_empty())
+  after.items[item.id] = item
+  after
 }
 
-fn expect_preview(text: Str, expected: [Change]) {
-  expect json.decode<Preview>(text).links.sorted_by(change => change.id[..])
-    == expected.sorted_by(change => change.id[..])
+data Change is Json { id: Text, recipient: Text, gains: List<Text>, loses: List<Text> }
+data Preview is Json { links: List<Change>, items: List<Entry> }
+
+// Sorting keeps a repeated id, which a Set would hide.
+fn Preview.sorted(self) -> Preview {
+  links = @links.map(it => Change { ..it, gains: it.gains.sorted(), loses: it.loses.sorted() })
+  Preview { links: links.sorted_by(change => change.id[..]), items: by_id(@items) }
 }
 
-type Run { ann: TestClient, rng: random.Rng, model: Model = Model {} }
+// What would change for each link if `item` were saved.
+fn Model.preview(self, item: Entry) -> Preview {
+  after = @with_item(item)
+  var links = List<Change>(), ids = Set<Text>()
+  for link in @links {
+    gains = after.seen(link).difference(@seen(link)).into_list()
+    loses = @seen(link).difference(after.seen(link)).into_list()
+    if gains.is_empty() and loses.is_empty() { continue }
+    ids.extend(gains + loses)
+    links.push(Change { id: link.shared.id, recipient: link.recipient, gains, loses })
+  }
+
+  Preview { links, items: after.entries(ids) }
+}
+
+fn Model.expect_preview(self, text: Str, item: Entry) {
+  expect json.decode<Preview>(text).sorted() == @preview(item).sorted()
+}
+
+type Run { ann: TestClient, rng: random.Rng, model: Model = Model {}, links_made: Int = 0 }
 
 fn Run.pick(edit self, ids: [Text]) -> Text? { @rng.choice(ids).map(id => copy id) }
 
-fn Run.under(self, top: Str) -> List<Text> {
-  @model.parents.keys().filter(id => @model.path(id).has(top))
+// With so few, items in one folder often share a name.
+fn Run.pick_name(edit self) -> Text { "name {@rng.below(4)}" }
+
+// Now and then this is a file, or is in the trash.
+fn Run.pick_place(edit self) -> Text {
+  is_careless = @rng.below(8) == 0
+  places = @model.items.keys().filter(id => is_careless or @model.refusal_as_folder(id) is none)
+  @pick(places + ["root"]) else "root"
 }
 
-fn Run.pick_place(edit self) -> Text { @pick(@under("root") + ["root"]) else "root" }
+// A request that places an item, without its answers.
+data Placing { path: Text, fields: List<(Text, Text?)> }
 
-fn Run.add(edit self) {
-  parent = @pick_place()
-  changes = @model.changes("new", parent)
-  asked = @model.links.map(link => link.shared).filter(link => changes.any(it => it.id == link.id))
-  if not asked.is_empty() {
-    expect_preview(post_folder(@ann, parent, "x").json_at("preview"), changes)
+fn Run.send(
+  self,
+  request: Placing,
+  confirm: [(Shared, Text)] = [],
+  exclude: [(Shared, Text)] = [],
+) -> Reply {
+  var body = json.object().put("confirm", choices(confirm)).put("exclude", choices(exclude))
+  for (name, value) in request.fields {
+    if value is some(text) { body = body.put(name, text) }
   }
 
-  var exclude = List<Shared>()
-  for link in asked {
-    if @rng.below(5) == 0 { exclude.push(link) }
-  }
-
-  id = add_answering(@ann, parent, "x", confirm: asked, exclude: exclude).text_at("id")
-  @model.parents[id] = parent
-  for edit link in @model.links {
-    if exclude.has(link.shared) { link.excluded.add(id) }
-  }
+  @ann.post(request.path, body.finish())
 }
 
-fn Run.relocate(edit self, action: Str, from: Str) {
-  id = @pick(@under(from)) else return
-  to = @pick_place()
-  if @model.path(to).has(id) {
-    expect relocate(@ann, action, id, to).status() == 409
-    return
-  }
-
-  changes = @model.changes(id, to)
-  expect_preview(@ann.get("/items/{id}/{action}-preview?to={to}").body, changes)
-  var confirm = List<(Shared, Text)>(), exclude = List<(Shared, Text)>()
-  for edit link in @model.links {
-    change = changes.first_where(it => it.id == link.shared.id) else continue
-    for gain in change.gains {
-      if @rng.below(5) > 0 {
-        confirm.push((link.shared, gain))
-      } else {
+// Answers at random, and sends the request that saves `item`: first with one answer too few, then
+// with one too many, and then as it should be.
+fn Run.place(edit self, request: Placing, item: Entry) {
+  var after = @model.with_item(item)
+  var needed = List<(Shared, Text)>(), spare = List<(Shared, Text)>()
+  var exclude = List<(Shared, Text)>(), strays = List<(Shared, Text)>()
+  for link in @model.links {
+    gains = after.seen(link).difference(@model.seen(link))
+    if not gains.has(item.id) { strays.push((link.shared, item.id)) }
+    var answered = copy link
+    for gain in gains {
+      if @rng.below(5) == 0 {
         exclude.push((link.shared, gain))
-        link.excluded.add(gain)
+        answered.excluded.add(gain)
+      }
+    }
+
+    // It makes no difference whether what an exclusion hides is confirmed too.
+    for gain in gains {
+      if after.sees(answered, gain) {
+        needed.push((link.shared, gain))
+      } else if @rng.below(2) == 0 {
+        spare.push((link.shared, gain))
       }
     }
   }
 
-  if not confirm.is_empty() {
-    expect relocate(@ann, action, id, to, confirm[1..]).status() == 409
+  if not needed.is_empty() {
+    var too_few = needed + spare
+    too_few.remove(@rng.below(needed.size))
+    @expect_question(@send(request, too_few, exclude), item)
   }
 
-  expect relocate(@ann, action, id, to, confirm, exclude).status() == 200
-  @model.parents[id] = to
+  if @rng.choice(strays) is some(stray) {
+    match @rng.below(6) {
+      0 => @expect_question(@send(request, needed + [stray], exclude), item)
+      1 => @expect_question(@send(request, needed, exclude + [stray]), item)
+      else => {}
+    }
+  }
+
+  reply = @send(request, needed + spare, exclude)
+  is_new = item.id == "new"
+  expect reply.status() == if is_new { 201 } else { 200 }
+  saved = if is_new { Entry { ..item, id: reply.text_at("id") } } else { item }
+  expect json.decode<Entry>(reply.body) == saved
+
+  @model.items[saved.id] = saved
+  for edit link in @model.links {
+    for (shared, id) in exclude {
+      if shared == link.shared {
+        link.excluded.add(if is_new { saved.id } else { id })
+      }
+    }
+
+    if link.excluded.has(link.folder) { link.end("withdrawn") }
+  }
+}
+
+fn Run.expect_question(self, reply: Reply, item: Entry) {
+  expect refusal(reply) == "409 needs_confirmation"
+  @model.expect_preview(reply.json_at("preview"), item)
+}
+
+fn Run.add(edit self) {
+  (parent, name) = (@pick_place(), @pick_name())
+  content: Text? = if @rng.below(4) == 0 { "blob:{@rng.below(1_000)}" } else { none }
+  kind: Text = if content is none { "folder" } else { "file" }
+  request = Placing {
+    path: "/items",
+    fields: [("parent", parent), ("name", name), ("kind", kind), ("content", content)],
+  }
+
+  if @model.refusal_as_folder(parent) is some(refused) {
+    expect refusal(@send(request)) == refused
+  } else {
+    @place(request, Entry { id: "new", parent, name, kind, content })
+  }
+}
+
+// Moves or restores one of the items that are under `from`.
+fn Run.relocate(edit self, action: Str, from: Str, to: Text?) {
+  id = @pick(@model.under(from)) else return
+  request = Placing { path: "/items/{id}/{action}", fields: [("to", to)] }
+  preview = @ann.get("{request.path}-preview{to.map(folder => "?to={folder}") else ""}")
+  parent = to else @model.way_back(id) else ""
+  refused: Text? = if parent.is_empty() {
+    "409 needs_folder"
+  } else if @model.refusal_as_folder(parent) is some(reason) {
+    reason
+  } else if @model.path(parent).has(id) {
+    "409 inside_itself"
+  } else {
+    none
+  }
+
+  if refused is some(reason) {
+    expect refusal(preview) == reason and refusal(@send(request)) == reason
+    return
+  }
+
+  item = Entry { ..@model.items[id], parent }
+  @model.expect_preview(preview.body, item)
+  @place(request, item)
 }
 
 fn Run.trash(edit self) {
-  id = @pick(@under("root")) else return
-  expect_preview(@ann.get("/items/{id}/trash-preview").body, @model.changes(id, "trash"))
+  id = @pick(@model.under("root")) else return
+  item = Entry { ..@model.items[id], parent: "trash" }
+  @model.expect_preview(@ann.get("/items/{id}/trash-preview").body, item)
   expect @ann.post("/items/{id}/trash", "").status() == 200
-  @model.parents[id] = "trash"
+  @model.trashed_from[id] = @model.items[id].parent
+  @model.items[id] = item
 }
 
 fn Run.purge(edit self) {
-  id = @pick(@under("trash")) else return
+  id = @pick(@model.under("trash")) else return
   expect @ann.delete("/items/{id}").status() == 204
-  for gone in @under(id) { _ = @model.parents.swap_remove(gone) }
+  purged = @model.under(id)
+  for gone in purged {
+    expect @ann.get("/items/{gone}").status() == 404
+    _ = @model.items.swap_remove(gone)
+  }
+
+  for edit link in @model.links {
+    if purged.has(link.folder) { link.end("withdrawn") }
+  }
+}
+
+fn Run.rename(edit self) {
+  id = @pick(@model.items.keys()) else return
+  name = @pick_name()
+  @model.items[id].name = name
+  reply = @ann.call("PATCH", "/items/{id}", json.object().put("name", name).finish())
+  expect json.decode<Entry>(reply.body) == @model.items[id]
 }
 
 fn Run.share(edit self) {
-  folder = @pick(@under("root")) else return
+  folder = @pick_place()
   (depth, openings) = (1 + @rng.below(3), 1 + @rng.below(3))
   last_hour = @model.hour + @rng.below(3)
+  @links_made += 1
+  recipient = "friend {@links_made}"
 
   // The scene starts at 09:00, so each link expires between two whole hours.
   midnight = Moment.from_seconds(1_803_859_200)
   expires_at = "{midnight + 9h + 30m + 1h * last_hour}"
-  shared = share(@ann, folder, depth, openings, expires_at)
-  @model.links.push(ModelLink { shared, folder, depth, openings_left: openings, last_hour })
+  reply = post_link(@ann, folder, depth, openings, expires_at, recipient)
+  if folder == "root" {
+    expect refusal(reply) == "409 is_root"
+  } else if @model.refusal_as_folder(folder) is some(refused) {
+    expect refusal(reply) == refused
+  } else {
+    shared = Shared { id: reply.text_at("id"), token: reply.text_at("token") }
+    @model.links.push(ModelLink {
+      shared,
+      recipient,
+      folder,
+      depth,
+      openings_left: openings,
+      last_hour,
+    })
+  }
 }
 
-fn Run.use_link(edit self, withdraws: Bool) {
-  if @model.links.is_empty() { return }
-  at = @rng.below(@model.links.size)
+fn Run.pick_link(edit self) -> Size? {
+  if @model.links.is_empty() { none } else { @rng.below(@model.links.size) }
+}
+
+data Listing is Json { id: Text, name: Text, openings_left: Int, items: List<Entry> }
+
+fn Run.open(edit self) {
+  at = @pick_link() else return
   link = @model.links[at]
-  if withdraws {
-    expect @ann.post("/links/{link.shared.id}/withdraw", "").status() == 200
-    @model.links[at].is_withdrawn = true
-  } else if @model.sees(link, link.folder) {
-    listing = open_link(link.shared)
-    expect Set.of(ids_in(listing) + [listing.text_at("id")]) == @model.seen(link)
-    @model.links[at].openings_left -= 1
-  } else {
-    expect open_link(link.shared).status() == 410
+  reply = open_link(link.shared)
+  if not @model.sees(link, link.folder) {
+    expect refusal(reply) == "410 {if link.status == "live" { "unavailable" } else { link.status }}"
+    return
+  }
+
+  listing = json.decode<Listing>(reply.body)
+  expect Listing { ..listing, items: by_id(listing.items) } == Listing {
+    id: link.folder,
+    name: @model.items[link.folder].name,
+    openings_left: link.openings_left - 1,
+    items: @model.entries(@model.seen(link)).filter(item => item.id != link.folder),
+  }
+
+  @model.links[at].openings_left -= 1
+  if listing.openings_left == 0 { @model.links[at].end("used_up") }
+}
+
+fn Run.withdraw(edit self) {
+  at = @pick_link() else return
+  @model.links[at].end("withdrawn")
+  link = @model.links[at]
+  expect @ann.post("/links/{link.shared.id}/withdraw", "").text_at("status") == link.status
+}
+
+fn Run.delete_link(edit self) {
+  at = @pick_link() else return
+  link = @model.links.remove(at)
+  expect @ann.delete("/links/{link.shared.id}").status() == 204
+  expect open_link(link.shared).status() == 404
+  expect @ann.get("/links").int_at("links.size") == @model.links.size
+}
+
+fn Run.wait_an_hour(edit self) {
+  wait(1h)
+  @model.hour += 1
+  for edit link in @model.links {
+    if @model.hour > link.last_hour { link.end("expired") }
   }
 }
 
 fn Run.step(edit self) {
-  match @rng.below(32) {
-    0..=6 => @add()
-    7..=15 => @relocate("move", from: "root")
-    16..=18 => @trash()
-    19..=22 => @relocate("restore", from: "trash")
-    23 => @purge()
-    24..=26 => @share()
-    27..=28 => @use_link(withdraws: false)
-    29 => @use_link(withdraws: true)
-    30 => {
-      wait(1h)
-      @model.hour += 1
-    }
+  match @rng.below(42) {
+    0..=7 => @add()
+    8..=17 => @relocate("move", from: "root", to: @pick_place())
+    18..=21 => @trash()
+    22..=24 => @relocate("restore", from: "trash", to: @pick_place())
+    25..=27 => @relocate("restore", from: "trash", to: none)
+    28 => @purge()
+    29..=30 => @rename()
+    31..=34 => @share()
+    35..=37 => @open()
+    38 => @withdraw()
+    39 => @delete_link()
+    40 => @wait_an_hour()
     else => {
       kill()
       start([])
     }
+  }
+}
+
+data Detail is Json { items: List<Entry> }
+
+fn Run.expect_links(self) {
+  for link in @model.links {
+    reply = @ann.get("/links/{link.shared.id}")
+    expect by_id(json.decode<Detail>(reply.body).items) == @model.entries(@model.seen(link))
+    expect reply.text_at("link.status") == link.status
+    expect reply.int_at("link.max_openings") - reply.int_at("link.openings") == link.openings_left
   }
 }
 
@@ -195,13 +387,11 @@ test "the server agrees with a plain model" with scenarios {
   seed = each(0..64)
   scenarios.run(main.main, () => {
     var run = Run { ann: sign_up("ann"), rng: random.new(u64(seed)) }
-    for _ in 0..8 { run.add() }
-    for _ in 0..3 { run.share() }
-    for _ in 0..60 {
+    for _ in 0..10 { run.add() }
+    for _ in 0..4 { run.share() }
+    for _ in 0..80 {
       run.step()
-      for link in run.model.links {
-        expect Set.of(ids_in(run.ann.get("/links/{link.shared.id}"))) == run.model.seen(link)
-      }
+      run.expect_links()
     }
   })
 }
