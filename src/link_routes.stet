@@ -53,11 +53,10 @@ data NewLink is Json {
 
 fn create(caller: SignedIn<Text>, request: Request, new: NewLink) -> Response {
   NewLink { folder, recipient, expires_at, depth, max_openings } = new
-  token = auth.new_token()
+  (id, token) = (links.new_id(), auth.new_token())
   terms = Terms { folder, recipient, expires_at, depth, max_openings }
   link = Link { terms, token_hash: token.hash }
   response = database.write(request, caller, (state, tx) => {
-    id = tx.new_id()
     sharing.share(edit state, tx.user_id, id, link, tx.now)
     Created(views.link(id, link, tx.now)).respond()
   })

@@ -70,3 +70,13 @@ test "an expired link stays expired, even if it's withdrawn or the clock is set 
     expect ann.post("/links/{link.id}/withdraw", "").text_at("status") == "expired"
   })
 }
+
+test "links are listed oldest first" {
+  scenarios.run(main.main, () => {
+    ann = sign_up("ann")
+    docs = add_folder(ann, "root", "docs")
+    made = List.filled_by(6, _ => share(ann, docs).id)
+    listed = ann.get("/links")
+    expect List.filled_by(6, i => listed.text_at("links.{i}.id")) == made
+  })
+}

@@ -1,4 +1,5 @@
 // A share link: its terms, and what's left of them.
+import codec
 import server/store
 
 // Who the link is for, in its owner's words. Visitors aren't shown it.
@@ -15,6 +16,10 @@ pub data Terms {
   depth: Positive,
   max_openings: Positive,
 }
+
+// The time comes first, so that links are listed oldest first. This isn't `tx.new_id()`, whose
+// counter would tell a member that others had just made links.
+pub fn new_id() -> Text { "{Clock.now().micros().hex(14)}{codec.hex(Random.bytes(9))}" }
 
 // The token itself isn't saved, so a copy of the data opens no link.
 pub type TokenHash = [u8; 32]

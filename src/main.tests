@@ -1,10 +1,11 @@
 // Tests of the whole server, which find each route by themselves.
 import server/access_test { Customer }
 import server/request_search
-import server/scenarios { TestClient, anonymous, as_user, day, wait }
+import server/scenarios { TestClient, anonymous, as_user, day, move_clock, wait }
 import server/two_worlds
 import ./helpers {
-  add_answering, add_file, add_folder, open_link, post_folder, relocate, share, sign_up,
+  Shared, add_answering, add_file, add_folder, names, open_link, post_folder, post_link, refusal,
+  relocate, share, sign_up,
 }
 
 with scenarios
@@ -69,6 +70,87 @@ test "nobody else can tell that Ann has a folder" {
     )
     worlds.also_get(["/items/root/children"])
   })
+}
+
+// Ann shares "docs" to depth 2. It holds "work", which holds "drafts", and she has excluded
+// "private".
+data Sharing { ann: TestClient, link: Shared, docs: Text, drafts: Text, private: Text }
+
+fn set_up_sharing() -> Sharing {
+  ann = sign_up("ann")
+  docs = add_folder(ann, "root", "docs")
+  drafts = add_folder(ann, add_folder(ann, docs, "work"), "drafts")
+  link = share(ann, docs, depth: 2, max_openings: 3)
+  private = add_answering(ann, docs, "private", exclude: [link]).text_at("id")
+  expect names(open_link(link)) == "work drafts"
+  Sharing { ann, link, docs, drafts, private }
+}
+
+type Hiding = excluded | in_excluded_folder | too_deep | moved_and_excluded | unanswered
+
+test "a visitor with a link can't tell of an item that it hides" {
+  set_time_limit(5m)
+  hiding = each(Hiding.all)
+  two_worlds.run(with_server, worlds => {
+    Sharing { ann, link, docs, drafts, private } = set_up_sharing()
+    taxes = add_file(ann, "root", "taxes")
+    secret = worlds.secretly(owner: ann, outsiders: [anonymous()], () => match hiding {
+      :excluded => add_answering(ann, docs, "diary", exclude: [link])
+      :in_excluded_folder => post_folder(ann, private, "diary")
+      :too_deep => post_folder(ann, drafts, "diary")
+      :moved_and_excluded => relocate(ann, "move", taxes, docs, exclude: [(link, taxes)])
+      :unanswered => {
+        expect post_folder(ann, docs, "diary").status() == 409
+        post_folder(ann, "root", "diary")
+      }
+    })
+
+    // The id of a later item mustn't count the hidden one.
+    _ = add_answering(ann, docs, "later", confirm: [link])
+    for _ in 0..2 { expect names(open_link(link)) == "later work drafts" }
+    expect refusal(open_link(link)) == "410 used_up"
+    worlds.also_get(["/items/{secret.text_at("id")}"])
+  })
+}
+
+type LinkEvent = made | opened | withdrawn | deleted
+
+// Opening is left out, since it's meant to work for anyone who's given the token.
+test "another member can't tell of Ann's links" {
+  set_time_limit(5m)
+  event = each(LinkEvent.all)
+  two_worlds.run(
+    with_server,
+    worlds => {
+      Sharing { ann, link, docs, .. } = set_up_sharing()
+      bo = sign_up("bo")
+      (photos, trip) = (add_folder(bo, "root", "photos"), add_folder(bo, "root", "trip"))
+      _ = bo.post("/items/{trip}/trash", "")
+
+      // The store's time now stands still, as it does for requests that arrive together. An id from
+      // a counter would then show how many links others had made.
+      move_clock(-30s)
+      secret = worlds.secretly(owner: ann, outsiders: [bo], () => match event {
+        :made => post_link(ann, docs)
+        :opened => open_link(link)
+        :withdrawn => ann.post("/links/{link.id}/withdraw", "")
+        :deleted => ann.delete("/links/{link.id}")
+      })
+
+      // Bo makes a link of his own, and then names hers wherever a link can be named.
+      his = share(bo, photos)
+      hers = if event is :made { Shared { id: secret.text_at("id"), token: "" } } else { link }
+      _ = relocate(bo, "restore", trip, photos, confirm: [(his, trip), (hers, trip)])
+      _ = relocate(bo, "restore", trip, "root")
+      _ = relocate(bo, "move", trip, photos, confirm: [(his, trip), (hers, trip)])
+      _ = relocate(bo, "move", trip, photos, exclude: [(his, trip), (hers, docs)])
+      _ = bo.get("/links/{hers.id}")
+      _ = bo.post("/links/{hers.id}/withdraw", "")
+      _ = bo.delete("/links/{hers.id}")
+      worlds.also_get(["/links?limit=1", "/links?from={hers.id}"])
+    },
+    except: ["POST /open/:token"],
+  )
 }
 
 test "an old session needs the password to delete the account" {
