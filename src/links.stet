@@ -35,6 +35,15 @@ pub fn Link.ending_at(self, now: Moment) -> Ending? {
   claim (result is none)
     == (@ending is none and now < @terms.expires_at and @openings < @terms.max_openings)
 
+  // The reason is the saved one, or else one that's true.
+  claim if @ending is not none {
+    result == @ending
+  } else {
+    result is none
+      or (result == :used_up and @openings >= @terms.max_openings)
+      or (result == :expired and now >= @terms.expires_at)
+  }
+
   if @ending is some(ending) { return ending }
   if @openings == @terms.max_openings { return :used_up }
   if now >= @terms.expires_at { :expired } else { none }

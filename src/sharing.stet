@@ -1,10 +1,18 @@
 // The life of a link: making it, opening it and ending it.
 import error
 import ./links { Ending, Link, Terms }
+import ./sights { SightKey }
 import ./state { State }
 import ./tree
 
 pub fn share(edit state: State, owner: Str, id: Str, take link: Link, now: Moment) {
+  // It makes one new link, and touches no other link or list.
+  claim if succeeds {
+    (old state).links.row((owner, id)) is none and state.links.row((owner, id)) == some(old link)
+  }
+
+  claim changes_only_link(old state, state, owner, id)
+
   Terms { folder, depth, expires_at, .. } = link.terms
   if expires_at <= now {
     fail error.bad_request("expires_at has to be in the future.")
@@ -48,6 +56,9 @@ pub fn open(edit state: State, owner: Str, id: Str, now: Moment) -> List<Text> {
     every item in result { (old state).sights.rows.row((owner, id, item)) == :shown }
   }
 
+  claim changes_only_link(old state, state, owner, id)
+  claim if fails { identical(state, old state) }
+
   opened = link(state, owner, id)
   if opened.ending_at(now) is some(ending) {
     fail error.new(410, "This link no longer works.", code: "{ending}")
@@ -66,6 +77,21 @@ pub fn open(edit state: State, owner: Str, id: Str, now: Moment) -> List<Text> {
 
 // A link keeps its first ending. It also forgets its items, so there's nothing left to revive.
 pub fn end(edit state: State, owner: Str, id: Str, ending: Ending, now: Moment) {
+  claim if (old state).links.row((owner, id)) is some(was) {
+    succeeds
+      and state.links.row((owner, id)) == Link { ..was, ending: was.ending_at(now) else ending }
+      and has_no_sights(state, owner, id)
+  } else {
+    fails and identical(state, old state)
+  }
+
+  // Whatever the clock says later, the link doesn't work.
+  claim if succeeds {
+    state.links.row((owner, id)) is some(saved) and every time: Moment { not saved.is_live(time) }
+  }
+
+  claim changes_only_link(old state, state, owner, id)
+
   ended = link(state, owner, id)
   state.links.put((owner, id), Link { ..ended, ending: ended.ending_at(now) else ending })
   state.sights.remove_link(owner, id)
@@ -83,7 +109,29 @@ pub fn end_expired(edit state: State, owner: Str, now: Moment) {
 }
 
 pub fn delete(edit state: State, owner: Str, id: Str) {
+  claim succeeds == ((old state).links.row((owner, id)) is not none)
+  claim if succeeds {
+    state.links.row((owner, id)) is none and has_no_sights(state, owner, id)
+  }
+
+  claim changes_only_link(old state, state, owner, id)
+
   _ = link(state, owner, id)
   state.links.remove((owner, id))
   state.sights.remove_link(owner, id)
+}
+
+spec fn has_no_sights(state: State, owner: Str, id: Str) -> Bool {
+  every item: Text { state.sights.rows.row((owner, id, item)) is none }
+}
+
+// The tree is as it was, and so are every other link and its list.
+spec fn changes_only_link(before: State, after: State, owner: Str, id: Str) -> Bool {
+  identical(after.tree, before.tree)
+    and every key: (Text, Text) {
+      (key.0 == owner and key.1 == id) or after.links.row(key) == before.links.row(key)
+    }
+    and every key: SightKey {
+      (key.0 == owner and key.1 == id) or after.sights.rows.row(key) == before.sights.rows.row(key)
+    }
 }

@@ -9,6 +9,8 @@ pub type Sights {
   pub readonly rows: store.Table<(Text, Text, Text), Sight> = store.Table(),
 }
 
+pub type SightKey = (Text, Text, Text)
+
 pub Sights is store.Tables
 
 pub fn Sights.empty() -> Sights { Sights {} }
@@ -38,16 +40,36 @@ pub fn Sights.exclude(edit self, owner: Str, link: Str, item: Str) {
 
 // Gives a new link what's in its folder, which its owner agrees to by making it.
 pub fn Sights.start_link(edit self, owner: Str, link: Str, items: [Text]) {
+  claim every key: SightKey {
+    is_added = key.0 == owner and key.1 == link and items.has(key.2)
+    @rows.row(key) == if is_added { :shown } else { (old self).rows.row(key) }
+  }
+
   for item in items { @rows.insert((owner, link, item), :shown) }
 }
 
 pub fn Sights.remove_items(edit self, owner: Str, items: Set<Text>) {
-  for key in @rows.keys_in(:under(owner)) {
+  claim every key: SightKey {
+    @rows.row(key)
+      == if key.0 == owner and items.has(key.2) { none } else { (old self).rows.row(key) }
+  }
+
+  keys = @rows.keys_in(:under(owner))
+  for at, key in keys {
+    invariant every each: SightKey {
+      @rows.row(each)
+        == if keys[..at].has(each) and items.has(each.2) { none } else { (old self).rows.row(each) }
+    }
+
     if items.has(key.2) { @rows.remove(key) }
   }
 }
 
 pub fn Sights.remove_link(edit self, owner: Str, link: Str) {
+  claim every key: SightKey {
+    @rows.row(key) == if key.0 == owner and key.1 == link { none } else { (old self).rows.row(key) }
+  }
+
   _ = @rows.remove_range(:under((owner, link)))
 }
 
