@@ -33,7 +33,46 @@ pub fn link(state: State, owner: Str, id: Str) -> Link { error.found(state.links
 
 // The ids of what a link shows: its folder first, and each item after its parent.
 pub fn shown_items(state: State, owner: Str, id: Str, terms: Terms) -> List<Text> {
-  state.tree.walk(owner, terms.folder, terms.depth, item => state.sights.shows(owner, id, item))
+  // Each is in the folder now, within the depth, and neither excluded nor in an excluded folder.
+  claim every item in result {
+    state.sight(owner, id, item) == :shown
+      and state.reaches(owner, id, terms.folder, terms.depth, item)
+  }
+
+  claim result.is_empty() == (state.sight(owner, id, terms.folder) != :shown)
+  claim if not result.is_empty() { result[0] == terms.folder }
+
+  shown =
+    state.tree.walk(owner, terms.folder, terms.depth, item => state.sights.shows(owner, id, item))
+  prove every item in shown { state.reaches(owner, id, terms.folder, terms.depth, item) } by {
+    shown_is_reached(state, owner, id, terms.folder, terms.depth, shown, item)
+  }
+
+  shown
+}
+
+proof fn shown_is_reached(
+  state: State,
+  owner: Str,
+  id: Str,
+  folder: Str,
+  levels: Int,
+  shown: [Text],
+  item: Str,
+) {
+  require every each in shown {
+    state.sight(owner, id, each) == :shown and state.tree.hangs_from(owner, folder, shown, each)
+  }
+
+  claim if shown.has(item) and state.tree.is_within(owner, folder, levels, item) {
+    state.reaches(owner, id, folder, levels, item)
+  }
+
+  decreases levels
+
+  if levels > 0 and state.tree.parent_of(owner, item) is some(parent) {
+    shown_is_reached(state, owner, id, folder, levels - 1, shown, parent)
+  }
 }
 
 // Counts one opening, and returns the ids of what the visitor may see.
@@ -56,23 +95,36 @@ pub fn open(edit state: State, owner: Str, id: Str, now: Moment) -> List<Text> {
     every item in result { (old state).sights.rows.row((owner, id, item)) == :shown }
   }
 
+  claim if succeeds {
+    (old state).links.row((owner, id)) is some(was)
+      and result == shown_items(old state, owner, id, was.terms)
+  }
+
+  // A refusal says why the link doesn't work, and nothing else.
+  claim if fails refusal and (old state).links.row((owner, id)) is some(was) {
+    identical(refusal, gone(was.ending_at(now)))
+  }
+
   claim changes_only_link(old state, state, owner, id)
   claim if fails { identical(state, old state) }
 
   opened = link(state, owner, id)
-  if opened.ending_at(now) is some(ending) {
-    fail error.new(410, "This link no longer works.", code: "{ending}")
-  }
-
+  if opened.ending_at(now) is some(ending) { fail gone(ending) }
   shown = shown_items(state, owner, id, opened.terms)
-  if shown.is_empty() {
-    fail error.new(410, "This link's folder isn't available.", code: "unavailable")
-  }
+  if shown.is_empty() { fail gone(none) }
 
   openings = opened.openings + 1
   state.links.put((owner, id), Link { ..opened, openings })
   if openings == opened.terms.max_openings { end(edit state, owner, id, :used_up, now) }
   shown
+}
+
+// What a visitor is told of a link that has ended, or else has its folder in the trash.
+pub fn gone(ending: Ending?) -> error.Error {
+  match ending {
+    some(reason) => error.new(410, "This link no longer works.", code: "{reason}")
+    none => error.new(410, "This link's folder isn't available.", code: "unavailable")
+  }
 }
 
 // A link keeps its first ending. It also forgets its items, so there's nothing left to revive.

@@ -1,9 +1,11 @@
 // The stored data, and the rules that every change has to follow. Each key begins with the id of
 // the member who owns the row, so a lookup for one member can't find another's.
+part reach
+
 import server/saved_state { Tx }
 import server/store
 import ./links { Links }
-import ./sights { Sights }
+import ./sights { Sight, Sights }
 import ./tree { Tree }
 
 // Each member's quotas.

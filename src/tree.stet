@@ -50,22 +50,100 @@ pub fn new_id() -> Text { codec.hex(Random.bytes(12)) }
 // Someone else's item gets 404, as if it didn't exist.
 pub fn Tree.item(self, owner: Str, id: Str) -> Item { error.found(@items.get((owner, id))) }
 
+pub spec fn Tree.parent_of(self, owner: Str, id: Str) -> Text? { @items.row((owner, id))?.parent }
+
+// Whether `id` is `top`, or is at most `levels` below it.
+pub spec fn Tree.is_within(self, owner: Str, top: Str, levels: Int, id: Str) -> Bool {
+  decreases levels
+
+  if levels <= 0 { return levels == 0 and id == top }
+  id == top
+    or (@parent_of(owner, id) is some(parent) and @is_within(owner, top, levels - 1, parent))
+}
+
+pub proof fn within_more(tree: Tree, owner: Str, top: Str, levels: Int, more: Int, id: Str) {
+  about tree.is_within(owner, top, levels, id), tree.is_within(owner, top, more, id)
+  claim if levels <= more and tree.is_within(owner, top, levels, id) {
+    tree.is_within(owner, top, more, id)
+  }
+
+  decreases levels
+
+  if levels > 0 and tree.parent_of(owner, id) is some(parent) {
+    within_more(tree, owner, top, levels - 1, more - 1, parent)
+  }
+}
+
+// Whether `id` is `top`, or its parent is one of `ids`.
+pub spec fn Tree.hangs_from(self, owner: Str, top: Str, ids: [Text], id: Str) -> Bool {
+  id == top or (@parent_of(owner, id) is some(parent) and ids.has(parent))
+}
+
+fn Tree.children(self, owner: Str, folder: Str) -> List<(Text, Text)> {
+  claim every key: (Text, Text) {
+    result.has(key) == (key.0 == owner and @parent_of(owner, key.1) == folder)
+  }
+
+  @items.all_by(it => it.place).under((owner, folder)).keys()
+}
+
 // The ids of `top` and of what's at most `levels` below it, with each item after its parent. An
 // item that `keeps` refuses is left out, along with all that's inside it.
 pub fn Tree.walk(self, owner: Str, top: Str, levels: Int, keeps: fn(Str) -> Bool) -> List<Text> {
-  claim every id in result { keeps(id) }
+  claim every id in result { keeps(id) and @is_within(owner, top, levels, id) }
+  claim every at, id in result { @hangs_from(owner, top, result[..at], id) }
+  claim every id: Text {
+    if keeps(id) and @is_within(owner, top, levels, id) and @hangs_from(owner, top, result, id) {
+      result.has(id)
+    }
+  }
+
   claim result.is_empty() == (levels < 0 or not keeps(top))
+  claim if not result.is_empty() { result[0] == top }
 
   var found = List<Text>()
   if levels < 0 or not keeps(top) { return found }
   found.push(top)
 
   var done = 0
-  for _ in 0..levels {
+  for level in 0..levels {
+    invariant 0 <= done <= found.size and found.has(top)
+    invariant every id in found { keeps(id) and @is_within(owner, top, level, id) }
+    invariant every i, id in found { @hangs_from(owner, top, found[..i], id) }
+    invariant every id: Text {
+      if keeps(id) and @hangs_from(owner, top, found[..done], id) { found.has(id) }
+    }
+
+    invariant every id in found {
+      if @is_within(owner, top, level - 1, id) { found[..done].has(id) }
+    }
+
     level_end = found.size
     if done == level_end { break }
+    spec earlier = found
     for at in done..level_end {
-      for (_, child) in @items.all_by(it => it.place).under((owner, found[at])).keys() {
+      invariant earlier.is_prefix_of(found)
+      invariant every id in found {
+        keeps(id) and @is_within(owner, top, level + 1, id) and @hangs_from(owner, top, earlier, id)
+      }
+
+      invariant every i, id in found { @hangs_from(owner, top, found[..i], id) }
+      invariant every id: Text {
+        if keeps(id) and @hangs_from(owner, top, earlier[..at], id) { found.has(id) }
+      }
+
+      spec so_far = found
+      children = @children(owner, found[at])
+      for n, (_, child) in children {
+        invariant so_far.is_prefix_of(found)
+        invariant every i in so_far.size..found.size {
+          keeps(found[i]) and @parent_of(owner, found[i]) == earlier[at]
+        }
+
+        invariant every key in children[..n] {
+          if keeps(key.1) { found.has(key.1) }
+        }
+
         if keeps(child) { found.push(child) }
       }
     }

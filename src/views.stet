@@ -23,6 +23,13 @@ pub fn item(id: Str, stored: Item) -> ItemView {
 }
 
 pub fn items(tree: Tree, owner: Str, ids: [Text]) -> List<ItemView> {
+  claim succeeds == every id in ids { tree.items.row((owner, id)) is not none }
+  claim if succeeds {
+    result.size == ids.size and every at, id in ids {
+      tree.items.row((owner, id)) is some(stored) and result[at] == item(id, stored)
+    }
+  }
+
   ids.map(id => item(id, tree.item(owner, id)))
 }
 

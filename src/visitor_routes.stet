@@ -6,8 +6,9 @@ import server/http { Anyone }
 import server/rate
 import server/rules
 import server/verbs { Verbs }
+import ./links { Link }
 import ./sharing
-import ./state { database }
+import ./state { State, database }
 import ./views { ItemView }
 
 // It's a POST, so that a chat app or a mail scanner that fetches a link can't use it up.
@@ -34,14 +35,39 @@ fn open(_: Anyone<Openings>, token: Str) -> Listing {
   token_hash = sha256.sha256(token)
   database.change(rules.no_caller(), (state, tx) => {
     ((owner, id), _) = error.found(state.links.find(it => it.token, token_hash))
-    shown = sharing.open(edit state, owner, id, tx.now)
-    link = sharing.link(state, owner, id)
-    Listing {
-      id: link.terms.folder,
-      name: state.tree.item(owner, link.terms.folder).name,
-      expires_at: link.terms.expires_at,
-      openings_left: link.terms.max_openings - link.openings,
-      items: views.items(state.tree, owner, shown[1..]),
-    }
+    visit(edit state, owner, id, tx.now)
   })
+}
+
+fn visit(edit state: State, owner: Str, id: Str, now: Moment) -> Listing {
+  // The reply is made from the link and the items that it shows, so it can't tell of any other.
+  claim if succeeds {
+    (old state).links.row((owner, id)) is some(link)
+      and result == listing(
+        link,
+        views.items((old state).tree, owner, sharing.shown_items(old state, owner, id, link.terms)),
+      )
+  }
+
+  claim if fails refusal and (old state).links.row((owner, id)) is some(link) {
+    lacks_folder = (old state).tree.parent_of(owner, link.terms.folder) is none
+    identical(refusal, sharing.gone(link.ending_at(now))) or (link.is_live(now) and lacks_folder)
+  }
+
+  link = sharing.link(state, owner, id)
+  shown = sharing.open(edit state, owner, id, now)
+  listing(link, views.items(state.tree, owner, shown))
+}
+
+// `link` is as it was before this opening, and `shown` begins with its folder.
+fn listing(link: Link, take shown: List<ItemView>) -> Listing {
+  var items = shown
+  folder = items.remove(0)
+  Listing {
+    id: folder.id,
+    name: folder.name,
+    expires_at: link.terms.expires_at,
+    openings_left: link.terms.max_openings - link.openings - 1,
+    items,
+  }
 }
