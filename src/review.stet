@@ -1,5 +1,7 @@
 // Works out what putting an item somewhere would do to each link, and whether its owner's answers
 // settle that. Nothing here changes the State.
+part answers
+
 import error
 import ./links { Terms }
 import ./state { State, max_sights }
@@ -99,57 +101,14 @@ pub fn Plan.item_after(self, state: State, owner: Str, id: Str) -> Item {
   if id == @id { @item } else { state.tree.item(owner, id) }
 }
 
-// Item ids, by link id.
-pub type Choices = Map<Text, Set<Text>>
-
-// An owner names each item, and can't say "all". So whatever has turned up since their preview is
-// left unanswered.
-pub data Answers { confirm: Choices, exclude: Choices }
-
-pub fn Answers.confirms(self, link: Str, item: Str) -> Bool {
-  @confirm.get(link) is some(items) and items.has(item)
+pub fn Plan.parent_after(self, state: State, owner: Str, id: Str) -> Text? {
+  if id == @id { @item.parent } else { state.tree.items.get((owner, id))?.parent }
 }
 
-pub fn Answers.excludes(self, link: Str, item: Str) -> Bool {
-  @exclude.get(link) is some(items) and items.has(item)
+pub spec fn Plan.gains(self, link: Str, item: Str) -> Bool {
+  any effect in @effects { effect.link == link and effect.gains.has(item) }
 }
 
-// Returns the links and items to show, or none unless the answers are to exactly this plan. An
-// exclusion beats a confirmation, and answers for all that's inside a folder.
-pub fn decide(state: State, owner: Str, planned: Plan, answers: Answers) -> List<(Text, Text)>? {
-  claim if succeeds and result is some(pairs) {
-    every pair in pairs {
-      answers.confirms(pair.0, pair.1) and not answers.excludes(pair.0, pair.1)
-    }
-  }
-
-  if not is_about(planned, answers.confirm) or not is_about(planned, answers.exclude) {
-    return none
-  }
-
-  var to_show = List<(Text, Text)>()
-  for effect in planned.effects {
-    var hidden = Set<Text>()
-    for gain in effect.gains {
-      if answers.excludes(effect.link, gain)
-          or hidden.has(planned.item_after(state, owner, gain).parent) {
-        hidden.add(gain)
-      } else if answers.confirms(effect.link, gain) {
-        to_show.push((effect.link, gain))
-      } else {
-        return none
-      }
-    }
-  }
-
-  to_show
-}
-
-// Whether each choice is one of the plan's gains. If a stray exclusion were ignored, its owner
-// would believe that the item was hidden.
-fn is_about(planned: Plan, choices: Choices) -> Bool {
-  choices.all((link, items) => {
-    effect = planned.effects.first_where(each => each.link == link) else return false
-    Set.of(effect.gains).has_all(items)
-  })
+pub spec fn Plan.loses(self, link: Str, item: Str) -> Bool {
+  any effect in @effects { effect.link == link and effect.losses.has(item) }
 }

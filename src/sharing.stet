@@ -129,10 +129,8 @@ pub fn gone(ending: Ending?) -> error.Error {
 
 // A link keeps its first ending. It also forgets its items, so there's nothing left to revive.
 pub fn end(edit state: State, owner: Str, id: Str, ending: Ending, now: Moment) {
-  claim if (old state).links.row((owner, id)) is some(was) {
-    succeeds
-      and state.links.row((owner, id)) == Link { ..was, ending: was.ending_at(now) else ending }
-      and has_no_sights(state, owner, id)
+  claim if (old state).links.row((owner, id)) is not none {
+    succeeds and is_ended(old state, state, owner, id, ending, now)
   } else {
     fails and identical(state, old state)
   }
@@ -154,7 +152,26 @@ pub fn end_expired(edit state: State, owner: Str, now: Moment) {
     if state.sights.rows.row(key) == :shown { (old state).sights.rows.row(key) == :shown }
   }
 
-  for (_, id) in state.links.all().under(owner).keys() {
+  claim succeeds and identical(state.tree, (old state).tree)
+  claim every member: Text, id: Text {
+    if member == owner and has_run_out(old state, member, id, now) {
+      is_ended(old state, state, member, id, :expired, now)
+    } else {
+      is_same(old state, state, member, id)
+    }
+  }
+
+  keys = state.links.all().under(owner).keys()
+  for at, (_, id) in keys {
+    invariant identical(state.tree, (old state).tree)
+    invariant every member: Text, other: Text {
+      if keys[..at].has((member, other)) and has_run_out(old state, member, other, now) {
+        is_ended(old state, state, member, other, :expired, now)
+      } else {
+        is_same(old state, state, member, other)
+      }
+    }
+
     each = link(state, owner, id)
     if each.ending is none and not each.is_live(now) { end(edit state, owner, id, :expired, now) }
   }
@@ -171,6 +188,31 @@ pub fn delete(edit state: State, owner: Str, id: Str) {
   _ = link(state, owner, id)
   state.links.remove((owner, id))
   state.sights.remove_link(owner, id)
+}
+
+// The link no longer works, but that isn't saved yet.
+pub spec fn has_run_out(state: State, owner: Str, id: Str, now: Moment) -> Bool {
+  state.links.row((owner, id)) is some(found) and found.ending is none and not found.is_live(now)
+}
+
+// The link's first ending is now saved, or else `ending` is, and its list is empty.
+pub spec fn is_ended(
+  before: State,
+  after: State,
+  owner: Str,
+  id: Str,
+  ending: Ending,
+  now: Moment,
+) -> Bool {
+  before.links.row((owner, id)) is some(was)
+    and after.links.row((owner, id)) == Link { ..was, ending: was.ending_at(now) else ending }
+    and has_no_sights(after, owner, id)
+}
+
+pub spec fn is_same(before: State, after: State, owner: Str, id: Str) -> Bool {
+  after.links.row((owner, id)) == before.links.row((owner, id)) and every item: Text {
+    after.sight(owner, id, item) == before.sight(owner, id, item)
+  }
 }
 
 spec fn has_no_sights(state: State, owner: Str, id: Str) -> Bool {

@@ -29,13 +29,30 @@ pub fn Sights.show(edit self, owner: Str, link: Str, item: Str) {
   @rows.put((owner, link, item), :shown)
 }
 
-pub fn Sights.forget(edit self, owner: Str, link: Str, item: Str) {
-  @rows.remove((owner, link, item))
+pub fn Sights.forget(edit self, owner: Str, link: Str, items: [Text]) {
+  claim every key: SightKey {
+    is_forgotten = key.0 == owner and key.1 == link and items.has(key.2)
+    @rows.row(key) == if is_forgotten { none } else { (old self).rows.row(key) }
+  }
+
+  for item in items { @rows.remove((owner, link, item)) }
 }
 
 // An exclusion lasts as long as the link and the item do, wherever the item goes.
-pub fn Sights.exclude(edit self, owner: Str, link: Str, item: Str) {
-  @rows.put((owner, link, item), :excluded)
+pub fn Sights.exclude(edit self, owner: Str, link: Str, items: Set<Text>) {
+  claim every key: SightKey {
+    is_excluded = key.0 == owner and key.1 == link and items.has(key.2)
+    @rows.row(key) == if is_excluded { :excluded } else { (old self).rows.row(key) }
+  }
+
+  for item in items {
+    invariant every key: SightKey {
+      is_done = key.0 == owner and key.1 == link and items.has(key.2) and not _rest.has(key.2)
+      @rows.row(key) == if is_done { :excluded } else { (old self).rows.row(key) }
+    }
+
+    @rows.put((owner, link, item), :excluded)
+  }
 }
 
 // Gives a new link what's in its folder, which its owner agrees to by making it.

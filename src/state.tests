@@ -15,7 +15,7 @@ fn sample() -> State {
   add_link(edit state, "ann", "first")
   change_link(edit state, "first", link => link.openings = 1)
   state.sights.start_link("ann", "first", ["docs"])
-  state.sights.exclude("ann", "first", "diary")
+  state.sights.exclude("ann", "first", Set.of(["diary"]))
   add_link(edit state, "ann", "ended")
   change_link(edit state, "ended", link => link.ending = :expired)
   state
@@ -108,9 +108,9 @@ test "only a live link can come to show more" {
 test "an exclusion lasts as long as its link and its item" {
   rule = "an exclusion lasts as long as its link and its item"
   expect broken_by("ann", state => state.sights.show("ann", "first", "diary")) == rule
-  expect broken_by("ann", state => state.sights.forget("ann", "first", "diary")) == rule
+  expect broken_by("ann", state => state.sights.forget("ann", "first", ["diary"])) == rule
   expect broken_by("ann", state => {
-    state.sights.forget("ann", "first", "diary")
+    state.sights.forget("ann", "first", ["diary"])
     state.tree.remove("ann", "diary")
   }) is none
 }
