@@ -1,4 +1,6 @@
 // Each member's tree of folders and files. It knows nothing about links.
+part proofs/tree
+
 import codec
 import error
 import server/store
@@ -61,17 +63,13 @@ pub spec fn Tree.is_within(self, owner: Str, top: Str, levels: Int, id: Str) -> 
     or (@parent_of(owner, id) is some(parent) and @is_within(owner, top, levels - 1, parent))
 }
 
-pub proof fn within_more(tree: Tree, owner: Str, top: Str, levels: Int, more: Int, id: Str) {
-  about tree.is_within(owner, top, levels, id), tree.is_within(owner, top, more, id)
-  claim if levels <= more and tree.is_within(owner, top, levels, id) {
-    tree.is_within(owner, top, more, id)
-  }
+// Unlike an Int, this has no limit.
+pub spec data Steps { count: Int }
 
-  decreases levels
-
-  if levels > 0 and tree.parent_of(owner, id) is some(parent) {
-    within_more(tree, owner, top, levels - 1, more - 1, parent)
-  }
+// Whether `id` is `top`, or is inside it at any depth.
+pub spec fn Tree.is_under(self, owner: Str, top: Str, id: Str) -> Bool {
+  opaque
+  any steps: Steps { @is_within(owner, top, steps.count, id) }
 }
 
 // Whether `id` is `top`, or its parent is one of `ids`.
@@ -156,17 +154,55 @@ pub fn Tree.walk(self, owner: Str, top: Str, levels: Int, keeps: fn(Str) -> Bool
 
 // The ids of an item and of all that's inside it.
 pub fn Tree.subtree(self, owner: Str, id: Str) -> List<Text> {
-  @walk(owner, id, Int.max_value(), _ => true)
+  claim every item: Text { result.has(item) == @is_under(owner, id, item) }
+
+  found = @walk(owner, id, Int.max_value(), _ => true)
+  proof within_position(self, owner, id, found)
+  prove every item: Text {
+    if @hangs_from(owner, id, found, item) { found.has(item) }
+  } by {
+    prove @is_within(owner, id, found.size + 1, item)
+  }
+
+  proof passes_down(self, owner, id, item => found.has(item))
+  prove every item in found { @is_under(owner, id, item) } by {
+    within_is_under(self, owner, id, Steps { count: found.size }, item)
+  }
+
+  found
 }
 
 // The folders above an item in `parent`, and how far up each is. `parent` is 1, and the root or the
 // trash is last.
 pub fn Tree.distances_above(self, owner: Str, parent: Str) -> Map<Text, Int> {
+  claim @is_path_up(owner, parent, result)
+
   var distances = Map<Text, Int>(), folder: Text = parent
   loop {
+    invariant if distances.is_empty() { folder == parent } else { distances.get(parent) == 1 }
+    invariant @is_within(owner, folder, distances.size, parent)
+    invariant every each, distance in distances {
+      @is_within(owner, each, distance - 1, parent)
+        and @parent_of(owner, each) is some(above)
+        and (distances.get(above) == distance + 1
+          or (above == folder and distance == distances.size))
+    }
+
+    proof within_parent(self, owner, folder, distances.size, parent)
     if distances.has(folder) { panic("a folder is never inside itself") }
     distances[folder] = distances.size + 1
     folder = @items.get((owner, folder))?.parent else return distances
+  }
+}
+
+// Whether `path` has `start` and each folder above it, numbered from 1.
+pub spec fn Tree.is_path_up(self, owner: Str, start: Str, path: Map<Text, Int>) -> Bool {
+  path.get(start) == 1 and every folder, distance in path {
+    distance >= 1
+      and @is_within(owner, folder, distance - 1, start)
+      and if @parent_of(owner, folder) is some(above) {
+        path.get(above) is some(next) and next == distance + 1
+      }
   }
 }
 

@@ -1,0 +1,121 @@
+// Lemmas about what's under what.
+part of tree
+
+pub proof fn within_more(tree: Tree, owner: Str, top: Str, levels: Int, more: Int, id: Str) {
+  about tree.is_within(owner, top, levels, id), tree.is_within(owner, top, more, id)
+  claim if levels <= more and tree.is_within(owner, top, levels, id) {
+    tree.is_within(owner, top, more, id)
+  }
+
+  decreases levels
+
+  if levels > 0 and tree.parent_of(owner, id) is some(parent) {
+    within_more(tree, owner, top, levels - 1, more - 1, parent)
+  }
+}
+
+pub proof fn within_is_under(tree: Tree, owner: Str, top: Str, steps: Steps, id: Str) {
+  claim if tree.is_within(owner, top, steps.count, id) { tree.is_under(owner, top, id) }
+}
+
+pub proof fn under_by_parent(tree: Tree, owner: Str, top: Str, id: Str) {
+  claim tree.is_under(owner, top, id)
+    == (id == top
+      or (tree.parent_of(owner, id) is some(parent) and tree.is_under(owner, top, parent)))
+
+  within_is_under(tree, owner, top, Steps { count: 0 }, id)
+  if tree.parent_of(owner, id) is some(parent) and id != top {
+    prove every steps: Steps {
+      if tree.is_within(owner, top, steps.count, id) { tree.is_under(owner, top, parent) }
+    } by {
+      within_is_under(tree, owner, top, Steps { count: steps.count - 1 }, parent)
+    }
+
+    prove every steps: Steps {
+      if tree.is_within(owner, top, steps.count, parent) { tree.is_under(owner, top, id) }
+    } by {
+      within_is_under(tree, owner, top, Steps { count: steps.count + 1 }, id)
+    }
+  }
+}
+
+// What's true of `top`, and passes from each folder to its items, is true of all that's under
+// `top`.
+pub proof fn passes_down(tree: Tree, owner: Str, top: Str, holds: fn(Str) -> Bool) {
+  require holds(top)
+  require every id: Text {
+    if id != top and tree.parent_of(owner, id) is some(parent) and holds(parent) { holds(id) }
+  }
+
+  claim every id: Text {
+    if tree.is_under(owner, top, id) { holds(id) }
+  }
+
+  prove every id: Text, steps: Steps {
+    if tree.is_within(owner, top, steps.count, id) { holds(id) }
+  } by {
+    passes_down_by(tree, owner, top, holds, steps.count, id)
+  }
+}
+
+proof fn passes_down_by(
+  tree: Tree,
+  owner: Str,
+  top: Str,
+  holds: fn(Str) -> Bool,
+  levels: Int,
+  item: Str,
+) {
+  require holds(top)
+  require every id: Text {
+    if id != top and tree.parent_of(owner, id) is some(parent) and holds(parent) { holds(id) }
+  }
+
+  claim if tree.is_within(owner, top, levels, item) { holds(item) }
+  decreases levels
+
+  if levels > 0 and tree.parent_of(owner, item) is some(parent) {
+    passes_down_by(tree, owner, top, holds, levels - 1, parent)
+  }
+}
+
+pub proof fn path_has_all_above(
+  tree: Tree,
+  owner: Str,
+  start: Str,
+  path: Map<Text, Int>,
+  top: Str,
+) {
+  require tree.is_path_up(owner, start, path)
+  claim every id: Text {
+    if path.has(id) and tree.is_under(owner, top, id) { path.has(top) }
+  }
+
+  claim path.has(top) == tree.is_under(owner, top, start)
+
+  if path.get(top) is some(distance) {
+    within_is_under(tree, owner, top, Steps { count: distance - 1 }, start)
+  } else {
+    passes_down(tree, owner, top, id => not path.has(id))
+  }
+}
+
+proof fn within_parent(tree: Tree, owner: Str, top: Str, levels: Int, id: Str) {
+  claim if tree.is_within(owner, top, levels, id) and tree.parent_of(owner, top) is some(above) {
+    tree.is_within(owner, above, levels + 1, id)
+  }
+
+  decreases levels
+
+  if levels > 0 and tree.parent_of(owner, id) is some(parent) {
+    within_parent(tree, owner, top, levels - 1, parent)
+  }
+}
+
+// In a list that has each item after its parent, none is deeper than its position.
+proof fn within_position(tree: Tree, owner: Str, top: Str, ids: [Text]) {
+  require every at, id in ids { tree.hangs_from(owner, top, ids[..at], id) }
+  claim every id in ids { tree.is_within(owner, top, ids.size, id) }
+
+  if not ids.is_empty() { within_position(tree, owner, top, ids[..ids.size - 1]) }
+}
