@@ -1,6 +1,7 @@
 // The life of a link: making it, opening it and ending it.
 import error
 import ./links { Ending, Link, Terms }
+import ./reach
 import ./sights { SightKey }
 import ./state { State }
 import ./tree
@@ -34,45 +35,56 @@ pub fn link(state: State, owner: Str, id: Str) -> Link { error.found(state.links
 // The ids of what a link shows: its folder first, and each item after its parent.
 pub fn shown_items(state: State, owner: Str, id: Str, terms: Terms) -> List<Text> {
   // Each is in the folder now, within the depth, and neither excluded nor in an excluded folder.
+  // That holds even if the link's list is wrong.
   claim every item in result {
     state.sight(owner, id, item) == :shown
-      and state.reaches(owner, id, terms.folder, terms.depth, item)
+      and state.reach(owner, id).has(terms.folder, terms.depth, item)
+  }
+
+  claim if state.is_in_step(owner, id) and state.links.row((owner, id))?.terms == terms {
+    every item: Text {
+      result.has(item) == state.reach(owner, id).should_show(state.links, item)
+    }
   }
 
   claim result.is_empty() == (state.sight(owner, id, terms.folder) != :shown)
   claim if not result.is_empty() { result[0] == terms.folder }
 
-  shown =
-    state.tree.walk(owner, terms.folder, terms.depth, item => state.sights.shows(owner, id, item))
-  prove every item in shown { state.reaches(owner, id, terms.folder, terms.depth, item) } by {
-    shown_is_reached(state, owner, id, terms.folder, terms.depth, shown, item)
-  }
-
-  shown
+  shown_under(state, owner, id, terms.folder, terms.depth)
 }
 
-proof fn shown_is_reached(
-  state: State,
-  owner: Str,
-  id: Str,
-  folder: Str,
-  levels: Int,
-  shown: [Text],
-  item: Str,
-) {
-  require every each in shown {
-    state.sight(owner, id, each) == :shown and state.tree.hangs_from(owner, folder, shown, each)
+// The part of a link's list that's at most `levels` below `top`.
+pub fn shown_under(state: State, owner: Str, id: Str, top: Str, levels: Int) -> List<Text> {
+  spec reached = state.reach(owner, id)
+  spec lists_all = every item: Text {
+    if reached.has(top, levels, item) { state.sight(owner, id, item) == :shown }
   }
 
-  claim if shown.has(item) and state.tree.is_within(owner, folder, levels, item) {
-    state.reaches(owner, id, folder, levels, item)
+  claim every item in result {
+    state.sight(owner, id, item) == :shown and reached.has(top, levels, item)
   }
 
-  decreases levels
-
-  if levels > 0 and state.tree.parent_of(owner, item) is some(parent) {
-    shown_is_reached(state, owner, id, folder, levels - 1, shown, parent)
+  claim if lists_all {
+    every item: Text { result.has(item) == reached.has(top, levels, item) }
   }
+
+  claim result.is_empty() == (levels < 0 or state.sight(owner, id, top) != :shown)
+  claim if not result.is_empty() { result[0] == top }
+
+  found = state.tree.walk(owner, top, levels, item => state.sights.shows(owner, id, item))
+  prove every item in found { reached.has(top, levels, item) } by {
+    reach.walk_finds_only(reached, top, levels, found, item)
+  }
+
+  prove if lists_all {
+    every item: Text {
+      if reached.has(top, levels, item) { found.has(item) }
+    }
+  } by {
+    reach.walk_finds_all(reached, top, levels, found)
+  }
+
+  found
 }
 
 // Counts one opening, and returns the ids of what the visitor may see.

@@ -1,10 +1,9 @@
 // The stored data, and the rules that every change has to follow. Each key begins with the id of
 // the member who owns the row, so a lookup for one member can't find another's.
-part reach
-
 import server/saved_state { Tx }
 import server/store
 import ./links { Links }
+import ./reach { Reach }
 import ./sights { Sight, Sights }
 import ./tree { Tree }
 
@@ -22,6 +21,21 @@ pub type State {
 pub State is store.Tables
 
 pub const database = saved_state.Database<State>.new()
+
+pub spec fn State.sight(self, owner: Str, link: Str, item: Str) -> Sight? {
+  @sights.rows.row((owner, link, item))
+}
+
+pub spec fn State.reach(self, owner: Str, link: Str) -> Reach {
+  Reach { tree: @tree, sights: @sights, owner, link }
+}
+
+// Whether the link's list has just what it ought to show.
+pub spec fn State.is_in_step(self, owner: Str, link: Str) -> Bool {
+  every item: Text {
+    (@sight(owner, link, item) == :shown) == @reach(owner, link).should_show(@links, item)
+  }
+}
 
 // Deletes a removed member's rows. The library calls it as that member.
 pub fn State.remove_member(edit self, edit tx: Tx, _member_id: Str) {
