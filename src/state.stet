@@ -26,6 +26,10 @@ pub spec fn State.sight(self, owner: Str, link: Str, item: Str) -> Sight? {
   @sights.rows.row((owner, link, item))
 }
 
+pub spec fn State.is_live(self, owner: Str, link: Str, now: Moment) -> Bool {
+  @links.row((owner, link)) is some(found) and found.is_live(now)
+}
+
 pub spec fn State.reach(self, owner: Str, link: Str) -> Reach {
   Reach { tree: @tree, sights: @sights, owner, link }
 }

@@ -77,6 +77,19 @@ pub spec fn Tree.hangs_from(self, owner: Str, top: Str, ids: [Text], id: Str) ->
   id == top or (@parent_of(owner, id) is some(parent) and ids.has(parent))
 }
 
+pub spec fn Tree.has_parents_first(self, owner: Str, ids: [Text]) -> Bool {
+  every at, id in ids {
+    if @parent_of(owner, id) is some(parent) and ids.has(parent) { ids[..at].has(parent) }
+  }
+}
+
+// Whether each of the owner's other items is where it was.
+pub spec fn Tree.moves_only(self, before: Tree, owner: Str, id: Str) -> Bool {
+  every other: Text {
+    other == id or @parent_of(owner, other) == before.parent_of(owner, other)
+  }
+}
+
 fn Tree.children(self, owner: Str, folder: Str) -> List<(Text, Text)> {
   claim every key: (Text, Text) {
     result.has(key) == (key.0 == owner and @parent_of(owner, key.1) == folder)

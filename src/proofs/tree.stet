@@ -119,3 +119,56 @@ proof fn within_position(tree: Tree, owner: Str, top: Str, ids: [Text]) {
 
   if not ids.is_empty() { within_position(tree, owner, top, ids[..ids.size - 1]) }
 }
+
+pub proof fn under_by_parents(tree: Tree, owner: Str, top: Str) {
+  claim every id: Text {
+    tree.is_under(owner, top, id)
+      == (id == top
+        or (tree.parent_of(owner, id) is some(parent) and tree.is_under(owner, top, parent)))
+  } by {
+    under_by_parent(tree, owner, top, id)
+  }
+}
+
+// Moving `id` makes no difference to what's above the items that aren't under it.
+pub proof fn others_stay_under(before: Tree, after: Tree, owner: Str, id: Str, top: Str) {
+  require every item: Text {
+    before.is_under(owner, id, item)
+      or item == id
+      or after.parent_of(owner, item) == before.parent_of(owner, item)
+  }
+
+  claim every item: Text {
+    before.is_under(owner, id, item)
+      or after.is_under(owner, top, item) == before.is_under(owner, top, item)
+  }
+
+  under_by_parents(before, owner, id)
+  under_by_parents(before, owner, top)
+  under_by_parents(after, owner, top)
+  passes_down(
+    before,
+    owner,
+    top,
+    item => before.is_under(owner, id, item) or after.is_under(owner, top, item),
+  )
+  passes_down(
+    after,
+    owner,
+    top,
+    item => before.is_under(owner, id, item) or before.is_under(owner, top, item),
+  )
+}
+
+// If a folder were inside itself, all that's above it would be inside it too.
+pub proof fn not_under_itself(tree: Tree, owner: Str, above: Str, folder: Str) {
+  require tree.is_under(owner, above, folder) and not tree.is_under(owner, folder, above)
+  claim if tree.parent_of(owner, folder) is some(parent) {
+    not tree.is_under(owner, folder, parent)
+  }
+
+  if tree.parent_of(owner, folder) is some(parent) and tree.is_under(owner, folder, parent) {
+    under_by_parents(tree, owner, folder)
+    passes_down(tree, owner, above, id => not tree.is_under(owner, folder, id))
+  }
+}
