@@ -1,9 +1,13 @@
 // The one way that an item gets a place in the tree, which keeps the links in step with it.
-import ./review { Answers, Choices, Plan }
+part proofs/placing
+
+import ./links { Terms }
+import ./reach
+import ./review { Answers, Choices, Effect, Plan }
 import ./sharing
 import ./sights { Sight, SightKey, Sights }
 import ./state { State }
-import ./tree { Item }
+import ./tree { Item, Tree }
 
 pub type Outcome = placed | unanswered(Plan)
 
@@ -46,6 +50,8 @@ pub fn place(
     fails and identical(state, old state)
   }
 
+  claim if succeeds and (old state).is_valid() { state.is_valid() }
+
   planned = review.plan(state, owner, id, item, now)
   to_show = review.decide(state, owner, planned, answers) else return :unanswered(planned)
 
@@ -56,6 +62,12 @@ pub fn place(
 
   // The plan left these out, so they mustn't come back if the clock is set back.
   sharing.end_expired(edit state, owner, now)
+  prove is_carried_out(old state, state, owner, planned, answers, now)
+  prove if (old state).is_valid() { state.is_valid() } by {
+    prove review.is_preview_of(old state, state.tree, owner, id, planned.item.parent)
+    placing_stays_valid(old state, state, owner, planned, answers, now)
+  }
+
   :placed
 }
 
@@ -71,7 +83,7 @@ spec fn is_carried_out(
     and after.tree.items.differs_only_at(before.tree.items, (owner, planned.id))
     and every member: Text, link: Text {
       if member != owner {
-        sharing.is_same(before, after, member, link)
+        after.has_same_link(before, member, link)
       } else if sharing.has_run_out(before, owner, link, now)
           or names_folder(before, owner, answers.exclude, link) {
         sharing.is_ended(before, after, owner, link, :withdrawn, now)
@@ -145,7 +157,7 @@ fn exclude_all(edit state: State, owner: Str, choices: Choices, now: Moment) {
     if member == owner and choices.has(link) {
       are_excluded(old state, state, owner, choices, link, now)
     } else {
-      sharing.is_same(old state, state, member, link)
+      state.has_same_link(old state, member, link)
     }
   }
 
@@ -155,7 +167,7 @@ fn exclude_all(edit state: State, owner: Str, choices: Choices, now: Moment) {
       if member == owner and choices.has(other) and not _rest.has(other) {
         are_excluded(old state, state, owner, choices, other, now)
       } else {
-        sharing.is_same(old state, state, member, other)
+        state.has_same_link(old state, member, other)
       }
     }
 
@@ -189,13 +201,39 @@ spec fn are_excluded(
 
 // Deletes an item in the trash for good, with all that's inside it, and withdraws their links.
 pub fn purge(edit state: State, owner: Str, id: Str, now: Moment) {
+  claim if succeeds { is_purged(old state, state, owner, id, now) }
+  claim if succeeds and (old state).is_valid() { state.is_valid() }
+
   state.tree.check_in_trash(owner, id)
-  purged = Set.of(state.tree.subtree(owner, id))
-  for each in purged { state.tree.remove(owner, each) }
+  inside = state.tree.subtree(owner, id)
+  purged = Set.of(inside)
+  state.tree.remove(owner, inside)
   state.sights.remove_items(owner, purged)
-  for (_, link) in state.links.all().under(owner).keys() {
-    if purged.has(sharing.link(state, owner, link).terms.folder) {
-      sharing.end(edit state, owner, link, :withdrawn, now)
-    }
+  sharing.end_where(edit state, owner, :withdrawn, now, link => purged.has(link.terms.folder))
+  prove if (old state).is_valid() { state.is_valid() } by {
+    purging_stays_valid(old state, state, owner, id, now)
   }
+}
+
+spec fn is_purged(before: State, after: State, owner: Str, id: Str, now: Moment) -> Bool {
+  (every key: (Text, Text) {
+    is_gone = key.0 == owner and before.tree.is_under(owner, id, key.1)
+    after.tree.items.row(key) == if is_gone { none } else { before.tree.items.row(key) }
+  })
+    and every member: Text, link: Text {
+      if member == owner and is_link_under(before, owner, id, link) {
+        sharing.is_ended(before, after, owner, link, :withdrawn, now)
+      } else {
+        after.links.row((member, link)) == before.links.row((member, link)) and every item: Text {
+          is_gone = member == owner and before.tree.is_under(owner, id, item)
+          after.sight(member, link, item)
+            == if is_gone { none } else { before.sight(member, link, item) }
+        }
+      }
+    }
+}
+
+spec fn is_link_under(state: State, owner: Str, id: Str, link: Str) -> Bool {
+  state.links.row((owner, link)) is some(found)
+    and state.tree.is_under(owner, id, found.terms.folder)
 }

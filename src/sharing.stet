@@ -169,7 +169,26 @@ pub fn end_expired(edit state: State, owner: Str, now: Moment) {
     if member == owner and has_run_out(old state, member, id, now) {
       is_ended(old state, state, member, id, :expired, now)
     } else {
-      is_same(old state, state, member, id)
+      state.has_same_link(old state, member, id)
+    }
+  }
+
+  end_where(edit state, owner, :expired, now, each => each.ending is none and not each.is_live(now))
+}
+
+pub fn end_where(
+  edit state: State,
+  owner: Str,
+  ending: Ending,
+  now: Moment,
+  picks: fn(Link) -> Bool,
+) {
+  claim succeeds and identical(state.tree, (old state).tree)
+  claim every member: Text, id: Text {
+    if member == owner and (old state).links.row((member, id)) is some(was) and picks(was) {
+      is_ended(old state, state, member, id, ending, now)
+    } else {
+      state.has_same_link(old state, member, id)
     }
   }
 
@@ -177,15 +196,18 @@ pub fn end_expired(edit state: State, owner: Str, now: Moment) {
   for at, (_, id) in keys {
     invariant identical(state.tree, (old state).tree)
     invariant every member: Text, other: Text {
-      if keys[..at].has((member, other)) and has_run_out(old state, member, other, now) {
-        is_ended(old state, state, member, other, :expired, now)
+      if keys[..at].has((member, other))
+          and (old state).links.row((member, other)) is some(was)
+          and picks(was) {
+        is_ended(old state, state, member, other, ending, now)
       } else {
-        is_same(old state, state, member, other)
+        state.has_same_link(old state, member, other)
       }
     }
 
-    each = link(state, owner, id)
-    if each.ending is none and not each.is_live(now) { end(edit state, owner, id, :expired, now) }
+    prove keys[at] == (owner, id) and not keys[..at].has((owner, id))
+    prove state.has_same_link(old state, owner, id)
+    if picks(link(state, owner, id)) { end(edit state, owner, id, ending, now) }
   }
 }
 
@@ -219,12 +241,6 @@ pub spec fn is_ended(
   before.links.row((owner, id)) is some(was)
     and after.links.row((owner, id)) == Link { ..was, ending: was.ending_at(now) else ending }
     and has_no_sights(after, owner, id)
-}
-
-pub spec fn is_same(before: State, after: State, owner: Str, id: Str) -> Bool {
-  after.links.row((owner, id)) == before.links.row((owner, id)) and every item: Text {
-    after.sight(owner, id, item) == before.sight(owner, id, item)
-  }
 }
 
 spec fn has_no_sights(state: State, owner: Str, id: Str) -> Bool {

@@ -1,8 +1,10 @@
 // The stored data, and the rules that every change has to follow. Each key begins with the id of
 // the member who owns the row, so a lookup for one member can't find another's.
+part proofs/state
+
 import server/saved_state { Tx }
 import server/store
-import ./links { Links }
+import ./links { Links, Terms }
 import ./reach { Reach }
 import ./sights { Sight, Sights }
 import ./tree { Tree }
@@ -39,6 +41,25 @@ pub spec fn State.is_in_step(self, owner: Str, link: Str) -> Bool {
   every item: Text {
     (@sight(owner, link, item) == :shown) == @reach(owner, link).should_show(@links, item)
   }
+}
+
+pub spec fn State.is_valid_link(self, owner: Str, link: Str) -> Bool {
+  @is_in_step(owner, link)
+    and if @links.row((owner, link)) is some(found) and found.ending is none {
+      @tree.parent_of(owner, found.terms.folder) is not none
+    }
+}
+
+// Every link's list is right, a link that hasn't ended has its folder, and the trash is in nothing.
+pub spec fn State.is_valid(self) -> Bool {
+  opaque
+  (every owner: Text, link: Text { @is_valid_link(owner, link) })
+    and every owner: Text { @tree.parent_of(owner, tree.trash) is none }
+}
+
+pub spec fn State.has_same_link(self, before: State, owner: Str, link: Str) -> Bool {
+  @links.row((owner, link)) == before.links.row((owner, link))
+    and every item: Text { @sight(owner, link, item) == before.sight(owner, link, item) }
 }
 
 // Deletes a removed member's rows. The library calls it as that member.

@@ -111,7 +111,7 @@ test "an exclusion lasts as long as its link and its item" {
   expect broken_by("ann", state => state.sights.forget("ann", "first", ["diary"])) == rule
   expect broken_by("ann", state => {
     state.sights.forget("ann", "first", ["diary"])
-    state.tree.remove("ann", "diary")
+    state.tree.remove("ann", ["diary"])
   }) is none
 }
 

@@ -90,6 +90,10 @@ pub spec fn Tree.moves_only(self, before: Tree, owner: Str, id: Str) -> Bool {
   }
 }
 
+pub spec fn Tree.has_same_shape(self, before: Tree, owner: Str) -> Bool {
+  every id: Text { @parent_of(owner, id) == before.parent_of(owner, id) }
+}
+
 fn Tree.children(self, owner: Str, folder: Str) -> List<(Text, Text)> {
   claim every key: (Text, Text) {
     result.has(key) == (key.0 == owner and @parent_of(owner, key.1) == folder)
@@ -220,7 +224,14 @@ pub spec fn Tree.is_path_up(self, owner: Str, start: Str, path: Map<Text, Int>) 
 }
 
 fn Tree.is_in_trash(self, owner: Str, id: Str) -> Bool {
-  @distances_above(owner, @item(owner, id).parent).has(trash)
+  claim succeeds == (@parent_of(owner, id) is not none)
+  claim if succeeds and id != trash { result == @is_under(owner, trash, id) }
+
+  parent = @item(owner, id).parent
+  above = @distances_above(owner, parent)
+  proof path_has_all_above(self, owner, parent, above, trash)
+  proof under_by_parent(self, owner, trash, id)
+  above.has(trash)
 }
 
 // Fails unless items can be put in this folder.
@@ -283,12 +294,23 @@ fn Tree.way_back(self, owner: Str, item: Item) -> Text? {
 }
 
 // This is for placing.stet, which keeps the links in step.
-pub fn Tree.put(edit self, owner: Str, id: Str, take item: Item) { @items.put((owner, id), item) }
+pub fn Tree.put(edit self, owner: Str, id: Str, take item: Item) {
+  require id != trash
+
+  @items.put((owner, id), item)
+}
 
 pub fn Tree.rename(edit self, owner: Str, id: Str, name: Name) {
   @items.put((owner, id), Item { ..@item(owner, id), name })
 }
 
-pub fn Tree.remove(edit self, owner: Str, id: Str) { @items.remove((owner, id)) }
+pub fn Tree.remove(edit self, owner: Str, ids: [Text]) {
+  claim every key: (Text, Text) {
+    @items.row(key)
+      == if key.0 == owner and ids.has(key.1) { none } else { (old self).items.row(key) }
+  }
+
+  for id in ids { @items.remove((owner, id)) }
+}
 
 pub fn Tree.remove_owner(edit self, owner: Str) { _ = @items.remove_range(:under(owner)) }

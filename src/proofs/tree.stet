@@ -172,3 +172,33 @@ pub proof fn not_under_itself(tree: Tree, owner: Str, above: Str, folder: Str) {
     passes_down(tree, owner, above, id => not tree.is_under(owner, folder, id))
   }
 }
+
+pub proof fn same_under(before: Tree, after: Tree, owner: Str, top: Str) {
+  require after.has_same_shape(before, owner)
+  claim every id: Text {
+    after.is_under(owner, top, id) == before.is_under(owner, top, id)
+  }
+
+  under_by_parents(before, owner, top)
+  under_by_parents(after, owner, top)
+  passes_down(before, owner, top, id => after.is_under(owner, top, id))
+  passes_down(after, owner, top, id => before.is_under(owner, top, id))
+}
+
+// What's in a folder is in the trash just if the folder is.
+pub proof fn trashed_together(tree: Tree, owner: Str, folder: Str) {
+  require tree.parent_of(owner, trash) is none
+  claim every id: Text {
+    if tree.is_under(owner, folder, id) {
+      tree.is_under(owner, trash, id) == tree.is_under(owner, trash, folder)
+    }
+  }
+
+  under_by_parents(tree, owner, trash)
+  passes_down(
+    tree,
+    owner,
+    folder,
+    id => tree.is_under(owner, trash, id) == tree.is_under(owner, trash, folder),
+  )
+}
