@@ -10,3 +10,4 @@ limits src/main.stet
   // Once a link exists, only placing.stet, which asks the owner, can move an item or show one.
   only src/placing may use src/tree.Tree.put, src/tree.Tree.remove, src/sights.Sights.show
   only src/sharing may use src/sights.Sights.start_link
+  nobody may use saved_state.Tx.skip_proof

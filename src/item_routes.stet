@@ -31,7 +31,7 @@ data Renaming is Json { name: Name }
 
 fn rename(caller: SignedIn<Text>, request: Request, id: Str, renaming: Renaming) -> Response {
   database.write(request, caller, (state, tx) => {
-    state.tree.rename(tx.user_id, id, renaming.name)
+    state.rename(tx.user_id, id, renaming.name)
     http.json_of(200, views.item(id, state.tree.item(tx.user_id, id)))
   })
 }

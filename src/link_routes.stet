@@ -5,7 +5,7 @@ import server/http { Created, Reply, Request, Response, SignedIn }
 import server/jobs
 import server/saved_state { Tx }
 import server/verbs { Verbs }
-import ./links { Link, Positive, Recipient, Terms }
+import ./links { Positive, Recipient, Terms }
 import ./sharing
 import ./state { State, database }
 import ./views { ItemView, LinkView, Paging }
@@ -55,10 +55,10 @@ fn create(caller: SignedIn<Text>, request: Request, new: NewLink) -> Response {
   NewLink { folder, recipient, expires_at, depth, max_openings } = new
   (id, token) = (links.new_id(), auth.new_token())
   terms = Terms { folder, recipient, expires_at, depth, max_openings }
-  link = Link { terms, token_hash: token.hash }
+  token_hash = token.hash
   response = database.write(request, caller, (state, tx) => {
-    sharing.share(edit state, tx.user_id, id, link, tx.now)
-    Created(views.link(id, link, tx.now)).respond()
+    sharing.share(edit state, tx.user_id, id, terms, token_hash, tx.now)
+    Created(views.link(id, sharing.link(state, tx.user_id, id), tx.now)).respond()
   })
 
   response.with_token("token", token)

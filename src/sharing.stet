@@ -1,20 +1,36 @@
 // The life of a link: making it, opening it and ending it.
 import error
-import ./links { Ending, Link, Terms }
+import ./links { Ending, Link, Terms, TokenHash }
 import ./reach
 import ./sights { SightKey }
 import ./state { State }
 import ./tree
 
-pub fn share(edit state: State, owner: Str, id: Str, take link: Link, now: Moment) {
+pub fn share(
+  edit state: State,
+  owner: Str,
+  id: Str,
+  terms: Terms,
+  token_hash: TokenHash,
+  now: Moment,
+) {
+  claim succeeds
+    == (terms.expires_at > now
+      and terms.folder != tree.root
+      and (old state).tree.can_hold(owner, terms.folder))
+
   // It makes one new link, and touches no other link or list.
   claim if succeeds {
-    (old state).links.row((owner, id)) is none and state.links.row((owner, id)) == some(old link)
+    (old state).links.row((owner, id)) is none
+      and state.links.row((owner, id)) == Link { terms, token_hash }
   }
 
   claim changes_only_link(old state, state, owner, id)
+  claim if succeeds and (old state).is_valid() { state.is_valid() } by {
+    state.the_rest_stays_valid(old state)
+  }
 
-  Terms { folder, depth, expires_at, .. } = link.terms
+  Terms { folder, depth, expires_at, .. } = terms
   if expires_at <= now {
     fail error.bad_request("expires_at has to be in the future.")
   }
@@ -25,8 +41,19 @@ pub fn share(edit state: State, owner: Str, id: Str, take link: Link, now: Momen
 
   state.tree.check_folder(owner, folder)
 
-  state.sights.start_link(owner, id, state.tree.walk(owner, folder, depth, _ => true))
-  state.links.insert((owner, id), link)
+  inside = state.tree.walk(owner, folder, depth, _ => true)
+  state.sights.start_link(owner, id, inside)
+  state.links.insert((owner, id), Link { terms, token_hash })
+
+  spec reached = state.reach(owner, id)
+  proof reach.walk_finds_all(reached, folder, depth, inside)
+  prove every item in inside { reached.has(folder, depth, item) } by {
+    reach.walk_finds_only(reached, folder, depth, inside, item)
+  }
+
+  prove if (old state).is_valid() { state.is_valid_link(owner, id) } by {
+    prove (old state).is_valid_link(owner, id)
+  }
 }
 
 // Someone else's link gets 404, as if it didn't exist.
@@ -118,6 +145,10 @@ pub fn open(edit state: State, owner: Str, id: Str, now: Moment) -> List<Text> {
   }
 
   claim changes_only_link(old state, state, owner, id)
+  claim if succeeds and (old state).is_valid() { state.is_valid() } by {
+    state.the_rest_stays_valid(old state)
+  }
+
   claim if fails { identical(state, old state) }
 
   opened = link(state, owner, id)
@@ -127,6 +158,7 @@ pub fn open(edit state: State, owner: Str, id: Str, now: Moment) -> List<Text> {
 
   openings = opened.openings + 1
   state.links.put((owner, id), Link { ..opened, openings })
+  proof state.the_rest_stays_valid(old state)
   if openings == opened.terms.max_openings { end(edit state, owner, id, :used_up, now) }
   shown
 }
@@ -153,6 +185,9 @@ pub fn end(edit state: State, owner: Str, id: Str, ending: Ending, now: Moment) 
   }
 
   claim changes_only_link(old state, state, owner, id)
+  claim if succeeds and (old state).is_valid() { state.is_valid() } by {
+    state.the_rest_stays_valid(old state)
+  }
 
   ended = link(state, owner, id)
   state.links.put((owner, id), Link { ..ended, ending: ended.ending_at(now) else ending })
@@ -218,6 +253,9 @@ pub fn delete(edit state: State, owner: Str, id: Str) {
   }
 
   claim changes_only_link(old state, state, owner, id)
+  claim if succeeds and (old state).is_valid() { state.is_valid() } by {
+    state.the_rest_stays_valid(old state)
+  }
 
   _ = link(state, owner, id)
   state.links.remove((owner, id))

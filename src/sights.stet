@@ -90,4 +90,10 @@ pub fn Sights.remove_link(edit self, owner: Str, link: Str) {
   _ = @rows.remove_range(:under((owner, link)))
 }
 
-pub fn Sights.remove_owner(edit self, owner: Str) { _ = @rows.remove_range(:under(owner)) }
+pub fn Sights.remove_owner(edit self, owner: Str) {
+  claim every key: SightKey {
+    @rows.row(key) == if key.0 == owner { none } else { (old self).rows.row(key) }
+  }
+
+  _ = @rows.remove_range(:under(owner))
+}

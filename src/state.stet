@@ -7,7 +7,7 @@ import server/store
 import ./links { Links, Terms }
 import ./reach { Reach }
 import ./sights { Sight, Sights }
-import ./tree { Tree }
+import ./tree { Name, Tree }
 
 // Each member's quotas.
 const max_items = 10_000
@@ -43,14 +43,18 @@ pub spec fn State.is_in_step(self, owner: Str, link: Str) -> Bool {
   }
 }
 
+// A link that hasn't ended also has its folder, which isn't excluded. Any other has no sights.
 pub spec fn State.is_valid_link(self, owner: Str, link: Str) -> Bool {
-  @is_in_step(owner, link)
-    and if @links.row((owner, link)) is some(found) and found.ending is none {
-      @tree.parent_of(owner, found.terms.folder) is not none
-    }
+  if @links.row((owner, link)) is some(found) and found.ending is none {
+    @is_in_step(owner, link)
+      and @tree.parent_of(owner, found.terms.folder) is not none
+      and @sight(owner, link, found.terms.folder) != :excluded
+  } else {
+    every item: Text { @sight(owner, link, item) is none }
+  }
 }
 
-// Every link's list is right, a link that hasn't ended has its folder, and the trash is in nothing.
+// Every link's list is right, and the trash isn't inside anything.
 pub spec fn State.is_valid(self) -> Bool {
   opaque
   (every owner: Text, link: Text { @is_valid_link(owner, link) })
@@ -62,13 +66,28 @@ pub spec fn State.has_same_link(self, before: State, owner: Str, link: Str) -> B
     and every item: Text { @sight(owner, link, item) == before.sight(owner, link, item) }
 }
 
+pub proof fn new_state_is_valid() { claim State {}.is_valid() }
+
+pub fn State.rename(edit self, owner: Str, id: Str, name: Name) {
+  claim if (old self).is_valid() { @is_valid() } by { @the_rest_stays_valid(old self) }
+
+  @tree.rename(owner, id, name)
+}
+
 // Deletes a removed member's rows. The library calls it as that member.
 pub fn State.remove_member(edit self, edit tx: Tx, _member_id: Str) {
+  claim if (old self).is_valid() { @is_valid() } by { @the_rest_stays_valid(old self) }
+
   // A new table won't compile until it's listed here.
   State { tree: _, links: _, sights: _ } = self
   @tree.remove_owner(tx.user_id)
   _ = @links.remove_range(:under(tx.user_id))
   @sights.remove_owner(tx.user_id)
+  prove every link: Text { @links.row((tx.user_id, link)) is none }
+  prove every link: Text { @is_valid_link(tx.user_id, link) }
+  prove every owner: Text, link: Text {
+    owner == tx.user_id or is_untouched(old self, self, owner, link)
+  }
 }
 
 pub State is saved_state.Stored {
@@ -157,5 +176,10 @@ pub State is saved_state.Stored {
       sights.count_under(tx.user_id) <= max_sights,
       message: "Your links cover too many items.",
     )
+
+    // No route or job leaves a list wrong. This is only proved, and never runs.
+    if not tx.skips_proof {
+      proved require if before.is_valid() { after.is_valid() }
+    }
   }
 }

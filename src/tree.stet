@@ -225,6 +225,10 @@ pub spec fn Tree.is_path_up(self, owner: Str, start: Str, path: Map<Text, Int>) 
 
 fn Tree.is_in_trash(self, owner: Str, id: Str) -> Bool {
   claim succeeds == (@parent_of(owner, id) is not none)
+  claim if @parent_of(owner, id) is some(folder) {
+    succeeds and result == @is_under(owner, trash, folder)
+  }
+
   claim if succeeds and id != trash { result == @is_under(owner, trash, id) }
 
   parent = @item(owner, id).parent
@@ -234,8 +238,18 @@ fn Tree.is_in_trash(self, owner: Str, id: Str) -> Bool {
   above.has(trash)
 }
 
+// Whether `id` is the root, or one of the owner's folders that isn't in the trash.
+pub spec fn Tree.can_hold(self, owner: Str, id: Str) -> Bool {
+  id == root
+    or (@items.row((owner, id)) is some(item)
+      and item.kind is :folder
+      and not @is_under(owner, trash, item.parent))
+}
+
 // Fails unless items can be put in this folder.
 pub fn Tree.check_folder(self, owner: Str, id: Str) {
+  claim succeeds == @can_hold(owner, id)
+
   if id == root { return }
   if @item(owner, id).kind is not :folder {
     fail error.conflict("That is a file, and not a folder.", code: "not_a_folder")
@@ -313,4 +327,10 @@ pub fn Tree.remove(edit self, owner: Str, ids: [Text]) {
   for id in ids { @items.remove((owner, id)) }
 }
 
-pub fn Tree.remove_owner(edit self, owner: Str) { _ = @items.remove_range(:under(owner)) }
+pub fn Tree.remove_owner(edit self, owner: Str) {
+  claim every key: (Text, Text) {
+    @items.row(key) == if key.0 == owner { none } else { (old self).items.row(key) }
+  }
+
+  _ = @items.remove_range(:under(owner))
+}

@@ -9,6 +9,7 @@ import server/verbs { Verbs }
 import ./links { Link }
 import ./sharing
 import ./state { State, database }
+import ./tree
 import ./views { ItemView }
 
 // It's a POST, so that a chat app or a mail scanner that fetches a link can't use it up.
@@ -49,6 +50,14 @@ fn visit(edit state: State, owner: Str, id: Str, now: Moment) -> Listing {
       )
   }
 
+  // It's refused just if the link has ended or its folder is in the trash.
+  claim if (old state).is_valid_link(owner, id)
+      and (old state).links.row((owner, id)) is some(link) {
+    succeeds
+      == (link.is_live(now) and not (old state).tree.is_under(owner, tree.trash, link.terms.folder))
+  }
+
+  // A refusal says no more than that. In a valid State, no live link lacks its folder.
   claim if fails refusal and (old state).links.row((owner, id)) is some(link) {
     lacks_folder = (old state).tree.parent_of(owner, link.terms.folder) is none
     identical(refusal, sharing.gone(link.ending_at(now))) or (link.is_live(now) and lacks_folder)

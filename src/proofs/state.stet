@@ -1,12 +1,23 @@
 // Lemmas for the changes that move nothing in a link's folder.
 part of state
 
-pub proof fn untouched_stays_valid(before: State, after: State, owner: Str, link: Str) {
-  spec is_untouched =
-    after.has_same_link(before, owner, link) and after.tree.has_same_shape(before.tree, owner)
-  claim if is_untouched and before.is_valid_link(owner, link) { after.is_valid_link(owner, link) }
+// Names and counts of openings make no difference to what a link ought to show.
+pub spec fn is_untouched(before: State, after: State, owner: Str, link: Str) -> Bool {
+  (was, now) = (before.links.row((owner, link)), after.links.row((owner, link)))
+  now?.terms == was?.terms
+    and now?.ending == was?.ending
+    and after.tree.has_same_shape(before.tree, owner)
+    and every item: Text {
+      after.sight(owner, link, item) == before.sight(owner, link, item)
+    }
+}
 
-  if is_untouched and before.links.row((owner, link)) is some(found) {
+pub proof fn untouched_stays_valid(before: State, after: State, owner: Str, link: Str) {
+  claim if is_untouched(before, after, owner, link) and before.is_valid_link(owner, link) {
+    after.is_valid_link(owner, link)
+  }
+
+  if is_untouched(before, after, owner, link) and before.links.row((owner, link)) is some(found) {
     Terms { folder, depth, .. } = found.terms
     tree.same_under(before.tree, after.tree, owner, tree.trash)
     (was, now) = (before.reach(owner, link), after.reach(owner, link))
@@ -16,14 +27,22 @@ pub proof fn untouched_stays_valid(before: State, after: State, owner: Str, link
   }
 }
 
-pub proof fn all_untouched_stay_valid(before: State, after: State) {
-  claim every owner: Text, link: Text {
-    if before.is_valid()
-        and after.has_same_link(before, owner, link)
-        and after.tree.has_same_shape(before.tree, owner) {
-      after.is_valid_link(owner, link)
+pub proof fn State.the_rest_stays_valid(self, before: State) {
+  spec after = self
+  spec changed_are_valid = every owner: Text, link: Text {
+    after.is_valid_link(owner, link) or is_untouched(before, after, owner, link)
+  }
+
+  spec adds_no_item = every owner: Text, id: Text {
+    after.tree.parent_of(owner, id) is none or before.tree.parent_of(owner, id) is not none
+  }
+
+  claim if before.is_valid() and changed_are_valid and adds_no_item { after.is_valid() }
+
+  if before.is_valid() and changed_are_valid {
+    prove every owner: Text, link: Text { after.is_valid_link(owner, link) } by {
+      prove before.is_valid_link(owner, link)
+      untouched_stays_valid(before, after, owner, link)
     }
-  } by {
-    untouched_stays_valid(before, after, owner, link)
   }
 }
