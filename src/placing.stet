@@ -21,7 +21,7 @@ pub fn place(
   now: Moment,
 ) -> Outcome {
   // No link shows anything new unless it's this owner's, and they confirmed that item for it.
-  claim every key: (Text, Text, Text) {
+  claim every key: SightKey {
     if state.sights.rows.row(key) == :shown and (old state).sights.rows.row(key) != :shown {
       key.0 == owner and answers.confirm.get(key.1) is some(items) and items.has(key.2)
     }
@@ -33,6 +33,15 @@ pub fn place(
       if answers.exclude.get(link) is some(items) and items.has(hidden) {
         state.sights.rows.row((owner, link, hidden)) != :shown
       }
+    }
+  }
+
+  // What they excluded earlier stays excluded, unless its link has ended.
+  claim every key: SightKey {
+    if (old state).sights.rows.row(key) == :excluded and state.sights.rows.row(key) != :excluded {
+      state.sights.rows.row(key) is none
+        and state.links.row((key.0, key.1)) is some(link)
+        and link.ending is not none
     }
   }
 
@@ -142,7 +151,7 @@ fn show_all(edit sights: Sights, owner: Str, pairs: [(Text, Text)]) {
 }
 
 fn exclude_all(edit state: State, owner: Str, choices: Choices, now: Moment) {
-  claim every key: (Text, Text, Text) {
+  claim every key: SightKey {
     if state.sights.rows.row(key) == :shown { (old state).sights.rows.row(key) == :shown }
   }
 

@@ -62,6 +62,8 @@ pub fn Sights.start_link(edit self, owner: Str, link: Str, items: [Text]) {
     @rows.row(key) == if is_added { :shown } else { (old self).rows.row(key) }
   }
 
+  claim every item in items { (old self).rows.row((owner, link, item)) is none }
+
   for item in items { @rows.insert((owner, link, item), :shown) }
 }
 

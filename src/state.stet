@@ -150,7 +150,8 @@ pub State is saved_state.Stored {
         or (links.get((owner, id)) is some(link) and link.is_live(tx.now))
     })
 
-    tx.guard_rule("only a live link can come to show more", only_live)
+    kept_live = tx.keeps_rule("only a live link can come to show more", only_live)
+    proved require kept_live
 
     stays_excluded = sights.all_changes(before.sights.rows, ((owner, id, item), was, sight) => {
       is_moot = not items.has((owner, item))
@@ -158,7 +159,9 @@ pub State is saved_state.Stored {
       was != :excluded or sight == :excluded or (sight is none and is_moot)
     })
 
-    tx.guard_rule("an exclusion lasts as long as its link and its item", stays_excluded)
+    kept_excluded =
+      tx.keeps_rule("an exclusion lasts as long as its link and its item", stays_excluded)
+    proved require kept_excluded
 
     // A request may go over a quota, and then gets 409 with the message.
     tx.guard_rule(
