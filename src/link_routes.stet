@@ -1,11 +1,14 @@
 // The routes by which a member works with their links.
+part privacy
+
+import error
 import json { Json }
 import server/auth
 import server/http { Created, Reply, Request, Response, SignedIn }
 import server/jobs
 import server/saved_state { Tx }
 import server/verbs { Verbs }
-import ./links { Positive, Recipient, Terms }
+import ./links { Link, Positive, Recipient, Terms }
 import ./sharing
 import ./state { State, database }
 import ./views { ItemView, LinkView, Paging }
@@ -23,11 +26,19 @@ data LinkPage is Json { links: List<LinkView>, next: Text? }
 
 fn list(caller: SignedIn<Text>, request: Request, paging: Paging) -> LinkPage {
   now = Clock.now()
-  database.read(request, state => {
-    rows = state.links.all().under(caller.id)
-    page = rows.page(paging.from, paging.limit, ((_, id), link) => views.link(id, link, now))
-    LinkPage { links: page.items, next: page.next }
-  })
+  database.read(request, state => page_of(state, caller.id, paging, now))
+}
+
+fn page_of(state: State, member: Str, paging: Paging, now: Moment) -> LinkPage {
+  claim if succeeds {
+    every view in result.links {
+      state.links.row((member, view.id)) is some(own) and view == views.link(view.id, own, now)
+    }
+  }
+
+  rows = state.links.all().under(member)
+  page = rows.page(paging.from, paging.limit, ((_, id), link) => views.link(id, link, now))
+  LinkPage { links: page.items, next: page.next }
 }
 
 data LinkDetail is Json { link: LinkView, items: List<ItemView> }
@@ -35,11 +46,13 @@ data LinkDetail is Json { link: LinkView, items: List<ItemView> }
 // Lets the owner see what a visitor would, without using an opening.
 fn show(caller: SignedIn<Text>, request: Request, id: Str) -> LinkDetail {
   now = Clock.now()
-  database.read(request, state => {
-    link = sharing.link(state, caller.id, id)
-    shown = sharing.shown_items(state, caller.id, id, link.terms)
-    LinkDetail { link: views.link(id, link, now), items: views.items(state.tree, caller.id, shown) }
-  })
+  database.read(request, state => detail_of(state, caller.id, id, now))
+}
+
+fn detail_of(state: State, member: Str, id: Str, now: Moment) -> LinkDetail {
+  link = sharing.link(state, member, id)
+  shown = sharing.shown_items(state, member, id, link.terms)
+  LinkDetail { link: views.link(id, link, now), items: views.items(state.tree, member, shown) }
 }
 
 // No limit has a default, so a link is never wider than its owner said.

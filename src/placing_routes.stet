@@ -4,7 +4,7 @@ import json { Json }
 import server/http { Created, Reply, Request, Response, SignedIn }
 import server/verbs { Verbs }
 import ./placing
-import ./review { Answers, Choices, Plan }
+import ./review { Answers, Choices, Effect, Plan }
 import ./sharing
 import ./state { State, database }
 import ./tree { Item, Kind, Name, Reference, Tree }
@@ -31,8 +31,12 @@ data EffectView is Json { id: Text, recipient: Text, gains: List<Text>, loses: L
 data Preview is Json { links: List<EffectView>, items: List<ItemView> }
 
 fn preview(state: State, owner: Str, planned: Plan) -> Preview {
+  claim if succeeds { tells(result.links, planned.effects, state, owner) }
+
   var links = List<EffectView>(), ids = Set<Text>()
-  for effect in planned.effects {
+  for at, effect in planned.effects {
+    invariant tells(links, planned.effects[..at], state, owner)
+
     recipient = sharing.link(state, owner, effect.link).terms.recipient
     links.push(EffectView { id: effect.link, recipient, gains: effect.gains, loses: effect.losses })
     ids.extend(effect.gains)
@@ -40,6 +44,19 @@ fn preview(state: State, owner: Str, planned: Plan) -> Preview {
   }
 
   Preview { links, items: ids.map(id => views.item(id, planned.item_after(state, owner, id))) }
+}
+
+// Whether each Effect is sent as it is, under its own link's recipient.
+spec fn tells(sent: [EffectView], effects: [Effect], state: State, owner: Str) -> Bool {
+  sent.size == effects.size and every at, effect in effects {
+    state.links.row((owner, effect.link)) is some(link)
+      and sent[at] == EffectView {
+        id: effect.link,
+        recipient: link.terms.recipient,
+        gains: effect.gains,
+        loses: effect.losses,
+      }
+  }
 }
 
 data Question is Json { error: Text, message: Text, preview: Preview }

@@ -176,7 +176,7 @@ pub fn end(edit state: State, owner: Str, id: Str, ending: Ending, now: Moment) 
   claim if (old state).links.row((owner, id)) is not none {
     succeeds and is_ended(old state, state, owner, id, ending, now)
   } else {
-    fails and identical(state, old state)
+    fails refusal and identical(refusal, error.not_found()) and identical(state, old state)
   }
 
   // Whatever the clock says later, the link doesn't work.
@@ -248,6 +248,7 @@ pub fn end_where(
 
 pub fn delete(edit state: State, owner: Str, id: Str) {
   claim succeeds == ((old state).links.row((owner, id)) is not none)
+  claim if fails refusal { identical(refusal, error.not_found()) }
   claim if succeeds {
     state.links.row((owner, id)) is none and has_no_sights(state, owner, id)
   }
