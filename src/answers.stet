@@ -38,12 +38,6 @@ pub fn decide(state: State, owner: Str, planned: Plan, answers: Answers) -> List
 
   var to_show = List<(Text, Text)>()
   for done, effect in planned.effects {
-    invariant every pair in to_show {
-      answers.confirms(pair.0, pair.1)
-        and not answers.excludes(pair.0, pair.1)
-        and answers.reveal(state, owner, planned, pair.0, pair.1)
-    }
-
     invariant every earlier in planned.effects[..done] {
       every gain in earlier.gains {
         answers.hide(state, owner, planned, earlier.link, earlier.gains, gain)

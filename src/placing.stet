@@ -130,15 +130,7 @@ fn forget_losses(edit sights: Sights, owner: Str, planned: Plan) {
     sights.rows.row(key) == if is_lost { none } else { (old sights).rows.row(key) }
   }
 
-  for done, effect in planned.effects {
-    invariant every key: SightKey {
-      is_lost = key.0 == owner
-        and any each in planned.effects[..done] { each.link == key.1 and each.losses.has(key.2) }
-      sights.rows.row(key) == if is_lost { none } else { (old sights).rows.row(key) }
-    }
-
-    sights.forget(owner, effect.link, effect.losses)
-  }
+  for effect in planned.effects { sights.forget(owner, effect.link, effect.losses) }
 }
 
 fn show_all(edit sights: Sights, owner: Str, pairs: [(Text, Text)]) {

@@ -34,9 +34,7 @@ fn preview(state: State, owner: Str, planned: Plan) -> Preview {
   claim if succeeds { tells(result.links, planned.effects, state, owner) }
 
   var links = List<EffectView>(), ids = Set<Text>()
-  for at, effect in planned.effects {
-    invariant tells(links, planned.effects[..at], state, owner)
-
+  for effect in planned.effects {
     recipient = sharing.link(state, owner, effect.link).terms.recipient
     links.push(EffectView { id: effect.link, recipient, gains: effect.gains, loses: effect.losses })
     ids.extend(effect.gains)

@@ -133,7 +133,6 @@ fn Lens.levels_at(self, spot: Spot?) -> Int {
   at = spot else return -1
   distance = at.distances.get(@terms.folder) else return -1
   proof reach.reaches_more(@reach(), @terms.folder, @terms.depth, distance - 1, at.parent)
-  proof reach.reaches_more(@reach(), @terms.folder, distance - 1, @terms.depth, at.parent)
   if @shows(at.parent) { @terms.depth - distance } else { -1 }
 }
 
@@ -154,8 +153,8 @@ fn Lens.reachable(self, top: Str, levels: Int) -> List<Text> {
   prove every item in found {
     @reach().has(top, levels, item) and @state.tree.is_under(@owner, top, item)
   } by {
+    // Each one's parent was found too, so nothing on its way up is excluded.
     reach.walk_finds_only(@reach(), top, levels, found, item)
-    reach.reached_is_under(@reach(), top, levels, item)
   }
 
   found

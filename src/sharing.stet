@@ -51,9 +51,7 @@ pub fn share(
     reach.walk_finds_only(reached, folder, depth, inside, item)
   }
 
-  prove if (old state).is_valid() { state.is_valid_link(owner, id) } by {
-    prove (old state).is_valid_link(owner, id)
-  }
+  prove if (old state).is_valid() { state.is_valid_link(owner, id) }
 }
 
 // Someone else's link gets 404, as if it didn't exist.
@@ -145,9 +143,7 @@ pub fn open(edit state: State, owner: Str, id: Str, now: Moment) -> List<Text> {
   }
 
   claim changes_only_link(old state, state, owner, id)
-  claim if succeeds and (old state).is_valid() { state.is_valid() } by {
-    state.the_rest_stays_valid(old state)
-  }
+  claim if succeeds and (old state).is_valid() { state.is_valid() }
 
   claim if fails { identical(state, old state) }
 

@@ -84,7 +84,6 @@ pub fn State.remove_member(edit self, edit tx: Tx, _member_id: Str) {
   _ = @links.remove_range(:under(tx.user_id))
   @sights.remove_owner(tx.user_id)
   prove every link: Text { @links.row((tx.user_id, link)) is none }
-  prove every link: Text { @is_valid_link(tx.user_id, link) }
   prove every owner: Text, link: Text {
     owner == tx.user_id or is_untouched(old self, self, owner, link)
   }

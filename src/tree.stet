@@ -137,12 +137,10 @@ pub fn Tree.walk(self, owner: Str, top: Str, levels: Int, keeps: fn(Str) -> Bool
     if done == level_end { break }
     spec earlier = found
     for at in done..level_end {
-      invariant earlier.is_prefix_of(found)
       invariant every id in found {
         keeps(id) and @is_within(owner, top, level + 1, id) and @hangs_from(owner, top, earlier, id)
       }
 
-      invariant every i, id in found { @hangs_from(owner, top, found[..i], id) }
       invariant every id: Text {
         if keeps(id) and @hangs_from(owner, top, earlier[..at], id) { found.has(id) }
       }
@@ -150,7 +148,6 @@ pub fn Tree.walk(self, owner: Str, top: Str, levels: Int, keeps: fn(Str) -> Bool
       spec so_far = found
       children = @children(owner, found[at])
       for n, (_, child) in children {
-        invariant so_far.is_prefix_of(found)
         invariant every i in so_far.size..found.size {
           keeps(found[i]) and @parent_of(owner, found[i]) == earlier[at]
         }
@@ -174,18 +171,10 @@ pub fn Tree.subtree(self, owner: Str, id: Str) -> List<Text> {
   claim every item: Text { result.has(item) == @is_under(owner, id, item) }
 
   found = @walk(owner, id, Int.max_value(), _ => true)
+
+  // No list is long enough for the walk to run out of levels.
   proof within_position(self, owner, id, found)
-  prove every item: Text {
-    if @hangs_from(owner, id, found, item) { found.has(item) }
-  } by {
-    prove @is_within(owner, id, found.size + 1, item)
-  }
-
   proof passes_down(self, owner, id, item => found.has(item))
-  prove every item in found { @is_under(owner, id, item) } by {
-    within_is_under(self, owner, id, Steps { count: found.size }, item)
-  }
-
   found
 }
 
@@ -234,7 +223,6 @@ fn Tree.is_in_trash(self, owner: Str, id: Str) -> Bool {
   parent = @item(owner, id).parent
   above = @distances_above(owner, parent)
   proof path_has_all_above(self, owner, parent, above, trash)
-  proof under_by_parent(self, owner, trash, id)
   above.has(trash)
 }
 

@@ -74,9 +74,6 @@ proof fn answered_is_in_step(
   claim after.is_in_step(owner, link)
 
   (asked, answered) = (before.reach(owner, link).in_tree(after.tree), after.reach(owner, link))
-  prove every item: Text {
-    answered.excludes(item) == (asked.excludes(item) or answers.excludes(link, item))
-  }
 
   if before.links.row((owner, link)) is some(found) {
     Terms { folder, depth, .. } = found.terms
@@ -152,14 +149,6 @@ proof fn hidden_is_unreached(
     depth,
     planned.item.parent,
   )
-  prove every id: Text {
-    if id != folder
-        and asked.has(folder, depth, id)
-        and after.tree.parent_of(owner, id) is some(parent)
-        and effect.gains.has(parent) {
-      effect.gains.has(id)
-    }
-  }
 
   reach.cuts_off(
     asked,
@@ -203,7 +192,6 @@ proof fn purging_stays_valid(before: State, after: State, owner: Str, id: Str, n
   claim after.is_valid()
 
   prove every member: Text, link: Text { after.is_valid_link(member, link) } by {
-    prove before.is_valid_link(member, link)
     if member != owner {
       state.untouched_stays_valid(before, after, member, link)
     } else if not is_link_under(before, owner, id, link) {
@@ -235,14 +223,12 @@ proof fn survivor_stays_valid(before: State, after: State, owner: Str, id: Str, 
     if not before.tree.is_under(owner, tree.trash, folder) {
       tree.trashed_together(before.tree, owner, id)
       tree.trashed_together(before.tree, owner, folder)
-      tree.under_by_parents(after.tree, owner, folder)
       (was, now) = (before.reach(owner, link), after.reach(owner, link))
       prove every item: Text {
         was.has(folder, depth, item) == now.has(folder, depth, item)
           and not (was.has(folder, depth, item) and before.tree.is_under(owner, id, item))
       } by {
         reach.same_reach(was, now, folder, depth, item)
-        reach.reached_is_under(was, folder, depth, item)
       }
     }
   }

@@ -51,8 +51,6 @@ pub proof fn walk_finds_all(reach: Reach, top: Str, levels: Int, found: [Text]) 
 
 pub proof fn reached_is_under(reach: Reach, top: Str, levels: Int, item: Str) {
   claim if reach.has(top, levels, item) { reach.tree.is_under(reach.owner, top, item) }
-
-  tree.within_is_under(reach.tree, reach.owner, top, Steps { count: levels }, item)
 }
 
 // What a link reaches depends only on what's under its folder.
@@ -68,8 +66,6 @@ pub proof fn same_reach(a: Reach, b: Reach, top: Str, levels: Int, item: Str) {
   claim a.has(top, levels, item) == b.has(top, levels, item)
   decreases levels
 
-  reached_is_under(a, top, levels, item)
-  reached_is_under(b, top, levels, item)
   if levels > 0 and a.tree.parent_of(a.owner, item) is some(parent) {
     same_reach(a, b, top, levels - 1, parent)
   }

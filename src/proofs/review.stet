@@ -95,7 +95,6 @@ proof fn around_is_outside(reached: Reach, id: Str, folder: Str, levels: Int, it
 
   decreases levels
 
-  tree.under_by_parent(reached.tree, reached.owner, id, item)
   if levels > 0 and reached.tree.parent_of(reached.owner, item) is some(parent) {
     around_is_outside(reached, id, folder, levels - 1, parent)
   }
@@ -217,13 +216,11 @@ proof fn walk_keeps_order(
 
   tree.path_has_all_above(before, owner, move.to.parent, move.to.distances, move.id)
   if top != move.id {
-    tree.under_by_parent(before, owner, top, move.id)
     if move.from is some(from) {
       tree.path_has_all_above(before, owner, from.parent, from.distances, move.id)
       tree.path_has_all_above(before, owner, from.parent, from.distances, top)
     }
 
-    prove not before.is_under(owner, top, move.id)
     tree.not_under_itself(before, owner, move.id, top)
   }
 }
@@ -242,6 +239,5 @@ proof fn filter_keeps_order(placed: Tree, owner: Str, ids: [Text], keeps: fn(Tex
     earlier = ids[..ids.size - 1]
     filter_keeps_order(placed, owner, earlier, keeps)
     prove ids == earlier + [last]
-    filter_join(earlier, [last], keeps)
   }
 }

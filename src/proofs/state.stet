@@ -41,7 +41,6 @@ pub proof fn State.the_rest_stays_valid(self, before: State) {
 
   if before.is_valid() and changed_are_valid {
     prove every owner: Text, link: Text { after.is_valid_link(owner, link) } by {
-      prove before.is_valid_link(owner, link)
       untouched_stays_valid(before, after, owner, link)
     }
   }

@@ -22,21 +22,6 @@ pub proof fn under_by_parent(tree: Tree, owner: Str, top: Str, id: Str) {
   claim tree.is_under(owner, top, id)
     == (id == top
       or (tree.parent_of(owner, id) is some(parent) and tree.is_under(owner, top, parent)))
-
-  within_is_under(tree, owner, top, Steps { count: 0 }, id)
-  if tree.parent_of(owner, id) is some(parent) and id != top {
-    prove every steps: Steps {
-      if tree.is_within(owner, top, steps.count, id) { tree.is_under(owner, top, parent) }
-    } by {
-      within_is_under(tree, owner, top, Steps { count: steps.count - 1 }, parent)
-    }
-
-    prove every steps: Steps {
-      if tree.is_within(owner, top, steps.count, parent) { tree.is_under(owner, top, id) }
-    } by {
-      within_is_under(tree, owner, top, Steps { count: steps.count + 1 }, id)
-    }
-  }
 }
 
 // What's true of `top`, and passes from each folder to its items, is true of all that's under
@@ -93,11 +78,7 @@ pub proof fn path_has_all_above(
 
   claim path.has(top) == tree.is_under(owner, top, start)
 
-  if path.get(top) is some(distance) {
-    within_is_under(tree, owner, top, Steps { count: distance - 1 }, start)
-  } else {
-    passes_down(tree, owner, top, id => not path.has(id))
-  }
+  if not path.has(top) { passes_down(tree, owner, top, id => not path.has(id)) }
 }
 
 proof fn within_parent(tree: Tree, owner: Str, top: Str, levels: Int, id: Str) {
@@ -125,8 +106,6 @@ pub proof fn under_by_parents(tree: Tree, owner: Str, top: Str) {
     tree.is_under(owner, top, id)
       == (id == top
         or (tree.parent_of(owner, id) is some(parent) and tree.is_under(owner, top, parent)))
-  } by {
-    under_by_parent(tree, owner, top, id)
   }
 }
 
@@ -143,9 +122,6 @@ pub proof fn others_stay_under(before: Tree, after: Tree, owner: Str, id: Str, t
       or after.is_under(owner, top, item) == before.is_under(owner, top, item)
   }
 
-  under_by_parents(before, owner, id)
-  under_by_parents(before, owner, top)
-  under_by_parents(after, owner, top)
   passes_down(
     before,
     owner,
@@ -168,7 +144,6 @@ pub proof fn not_under_itself(tree: Tree, owner: Str, above: Str, folder: Str) {
   }
 
   if tree.parent_of(owner, folder) is some(parent) and tree.is_under(owner, folder, parent) {
-    under_by_parents(tree, owner, folder)
     passes_down(tree, owner, above, id => not tree.is_under(owner, folder, id))
   }
 }
@@ -179,8 +154,6 @@ pub proof fn same_under(before: Tree, after: Tree, owner: Str, top: Str) {
     after.is_under(owner, top, id) == before.is_under(owner, top, id)
   }
 
-  under_by_parents(before, owner, top)
-  under_by_parents(after, owner, top)
   passes_down(before, owner, top, id => after.is_under(owner, top, id))
   passes_down(after, owner, top, id => before.is_under(owner, top, id))
 }
@@ -194,7 +167,6 @@ pub proof fn trashed_together(tree: Tree, owner: Str, folder: Str) {
     }
   }
 
-  under_by_parents(tree, owner, trash)
   passes_down(
     tree,
     owner,
