@@ -124,6 +124,18 @@ test "a link follows its own folder" {
   })
 }
 
+test "a link follows its folder even into one that it excludes, and doesn't show that one" {
+  with_desk(desk => {
+    Desk { ann, docs, taxes, file, link } = desk
+    expect relocate(ann, "move", taxes, docs, exclude: [(link, taxes)]).status() == 200
+    expect relocate(ann, "move", taxes, "root").status() == 200
+    expect relocate(ann, "move", docs, taxes).status() == 200
+    listing = open_link(link)
+    expect listing.text_at("name") == "docs"
+    expect not listing.contains(taxes) and not listing.contains(file)
+  })
+}
+
 test "answers to an old preview don't cover a new item or a new link" {
   with_desk(desk => {
     Desk { ann, docs, taxes, .. } = desk
