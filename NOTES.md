@@ -5,6 +5,7 @@
 - **Can several people work in one tree?** SPEC.md doesn't say. Each member has their own, so an item's owner and its links' owner are the same person.
 - **What is an opening?** Here it's one request that gets a link's whole listing. A visitor whose reply is lost has still used one.
 - **Who guards a file's contents?** A listing gives the visitor each file's reference. Ending a link can't take that back, so whatever stores the contents has to limit its use.
+- **What if I move a shared folder into one that I've excluded from its link?** The link follows its folder and goes on working. The excluded folder, and all else in it, stay hidden.
 
 ## What must always hold
 1. Moving, restoring or adding an item never exposes it through an existing link unless I confirm that item for that link.
@@ -17,6 +18,7 @@
 
 ## Other rules
 - A new link shows what's in its folder at that time, without asking. The root can't be shared, and a link's terms can't be edited.
+- Links are listed oldest first, by the machine's clock.
 - A link stops at the instant of `expires_at`. It keeps its first ending, so withdrawing an expired link leaves it expired.
 - A link follows its folder when that moves.
 - A change that only takes sight away needs no answers. An item that leaves a link's reach is asked about again if it comes back.

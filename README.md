@@ -52,23 +52,37 @@ A preview has `links`, each with its `id`, its `recipient` and the item ids that
 The answers are `confirm` and `exclude`, each an object from a link's id to a list of item ids. They have to cover every gain and name nothing else. Otherwise nothing changes, and the reply is 409 `needs_confirmation` with a fresh `preview`. An exclusion beats a confirmation, and answers for everything inside a folder. An item that's being added has no id yet, so it's called `new`.
 
 ## What's proved, and what isn't
-Each link has a saved list of the items that it may show.
+A link *ought to show* an item if the link has no saved ending, its folder isn't in the trash, the item is that folder or is now in it within the link's depth, and nothing from the item up to that folder is excluded. Each link also has a saved *list* of the items that it may show.
 
-**Proved**
-- Moving, restoring or adding an item puts nothing on a link's list unless the answers confirm that item for that link, and leaves nothing there that they exclude. The compiler lets no other code add to a list, except the code that makes links.
-- An opening succeeds exactly when the link hasn't ended or expired, has an opening left and has its folder on its list. It adds one to the count, and returns only items on the list.
-- No route or job changes a link's terms, lowers its count or undoes a saved ending (expired, used up or withdrawn). So a restore can't revive one.
+**Proved of every route and job**
+- If each link's list has exactly what it ought to show, it still has afterward. A new server starts that way. So an item that leaves a link's reach leaves its list, and is asked about if it comes back.
+- An exclusion lasts until its item is deleted for good, or its link ends or is deleted. Only a live link's list grows.
+- Nothing changes a link's terms, lowers its count or undoes a saved ending (expired, used up or withdrawn). So a restore can't revive one.
 - Only its owner can change an item, make, withdraw or delete a link, or add to a link's list.
 
+**Proved of the functions that the routes call**
+- A preview's gains and losses are exactly what each live link would come to show or cease to, each under that link's recipient.†
+- A move, a restore or an addition goes ahead exactly when the answers name only its preview's gains, and confirm each one that no exclusion hides, unless there are over 100,000 gains. It then lists those, saves the exclusions and takes the losses off. Otherwise it changes nothing. It never lists an item that isn't confirmed for that link, or that's excluded. The compiler lets no other code add to a list, except the code that makes links.
+- A listing has only items that are on the link's list, are in its folder now and within its depth, and are neither excluded nor in an excluded folder there. It has all that the link ought to show.†
+- An opening succeeds exactly when the link hasn't ended or expired, has an opening left, and its folder isn't in the trash.† It adds one to the count.
+- A visitor's reply is made from the link and the listed items alone, and a refusal from the link's ending alone.†
+- Withdrawing a link saves an ending, keeping any earlier one, and empties its list. Deleting one removes both. Making, opening, withdrawing or deleting a link changes no item, and no other link or list.
+- `GET /links` lists only my links. Making, changing or deleting the record of someone else's link makes no difference to my `GET /links/:id`, and if I try to withdraw or delete theirs, I get the same 404 as for no link at all.
+
+**Where the proofs stop**
+- † rests on the lists being right. Nothing checks that as the server runs, so it isn't proved of data that was saved before this proof existed, or edited by hand.
+- They're about calls that return, and take the store's word for how its tables work. They say nothing of how long a reply takes.
+
 **Checked on every change, which is refused if it fails**
-- A link's count stays within its limit, and only a live link's list grows.
-- An exclusion lasts as long as its link and its item do.
+- A link's count stays within its limit.
+- No folder is put inside itself.
 - The quotas in NOTES.md.
 
 **Only tested**
-- That previews are exact, that confirmed items do appear, and that a listing has just what's in the folder now, down to the link's depth. Random histories are compared with a plain model.
-- That the routes pass on the right caller, answers and items, and that members can't read each other's data.
+- Which moves and restores are possible, and where a restore goes without `to`. How replies describe an item, a preview's `items`, the wording of refusals, and that nothing is listed twice. Random histories are compared with a plain model.
+- That the routes pass on the right caller, link, answers and items, and send what those functions return.
+- That no reply at all, by its ids, order or refusal, tells a visitor of an item that's excluded or too deep, or tells another member of my items or links. Scenes are played with and without the secret, and compared.
 - That the limit on openings holds with visitors at once, crashes and disk failures, and that a move is saved together with its answers.
 - That the built server works at each quota.
 
-Start reading at src/placing.stet, which changes the tree, src/review.stet, which previews, and src/state.stet, which has the rules on every change.
+Start reading at src/placing.stet, which changes the tree, src/review.stet, which previews, and src/state.stet, which has the rules on every change. src/reach.stet says what a link ought to show, and the lemmas are in src/proofs/.
