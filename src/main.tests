@@ -28,8 +28,7 @@ fn set_up_customer(name: Str) -> Customer {
 
   links = [share(owner, docs, max_openings: 50), share(owner, docs, depth: 2, max_openings: 2)]
   _ = open_link(links[0])
-  twice = links[..] + links  // so that each list of answers has two entries
-  _ = add_answering(owner, docs, "{name} diary", confirm: twice, exclude: twice)
+  _ = add_answering(owner, docs, "{name} diary", confirm: links, exclude: links)
 
   taxes = add_folder(owner, "root", "{name} taxes")
   ids = [taxes, add_file(owner, taxes, "{name} return")]
