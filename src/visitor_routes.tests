@@ -79,11 +79,15 @@ test "a link stops opening when it expires" {
   })
 }
 
-test "a member's links stop when they leave" {
+test "a member's links stop as soon as they leave" {
   scenarios.run(main.main, () => {
     ann = sign_up("ann")
     link = share(ann, add_folder(ann, "root", "docs"))
-    expect ann.delete("/me").status() == 204
-    expect open_link(link).status() == 404
+
+    // Their rows are deleted in the background, which may come after the visitor does.
+    simulate(only: [], () => {
+      expect ann.delete("/me").status() == 204
+      expect open_link(link).status() == 404
+    })
   })
 }
