@@ -116,6 +116,17 @@ pub State is saved_state.Stored {
       tx.keeps_rule("only its owner can make, withdraw or delete a link", only_own_links)
     proved require kept_own_links
 
+    // A member's rows outlast their account, until `remove_member` gets to them.
+    only_members = links.all_changes(before.links, ((owner, _), was, link) => match (was, link) {
+      (some(earlier), some(later)) => later.openings == earlier.openings
+        or owner == tx.user_id
+        or tx.members.get(owner) is not none
+      else => true
+    })
+
+    kept_members = tx.keeps_rule("a link opens only while its owner has an account", only_members)
+    proved require kept_members
+
     // Link's own `where` keeps the count within the limit.
     only_runs_down = links.all_changes(before.links, (_, was, link) => match (was, link) {
       (some(earlier), some(later)) => later.terms == earlier.terms

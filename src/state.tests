@@ -74,6 +74,12 @@ test "only its owner can make, withdraw or delete a link" {
     == rule
 }
 
+test "a link opens only while its owner has an account" {
+  // The fake Tx has no members.
+  expect broken_by("", state => change_link(edit state, "first", link => link.openings = 2))
+    == "a link opens only while its owner has an account"
+}
+
 test "a link keeps its terms, and never gets an opening back" {
   rule = "a link keeps its terms, and never gets an opening back"
   expect broken_by_link_change("first", link => link.openings = 2) is none
