@@ -15,6 +15,7 @@
 5. A visitor sees only what's in the shared folder now, down to the link's depth.
 6. A preview tells me exactly who would gain or lose sight of what.
 7. No other member can see or change my items or my links.
+8. My links stop working the moment that I delete my account.
 
 ## Other rules
 - A new link shows what's in its folder at that time, without asking. The root can't be shared, and a link's terms can't be edited.

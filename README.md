@@ -59,6 +59,7 @@ A link *ought to show* an item if the link has no saved ending, its folder isn't
 - An exclusion lasts until its item is deleted for good, or its link ends or is deleted. Only a live link's list grows.
 - Nothing changes a link's terms, lowers its count or undoes a saved ending (expired, used up or withdrawn). So a restore can't revive one.
 - Only its owner can change an item, make, withdraw or delete a link, or add to a link's list.
+- No visitor's opening is counted once the link's owner has deleted their account.
 
 **Proved of the functions that the routes call**
 - A preview's gains and losses are exactly what each live link would come to show or cease to, each under that link's recipient.†

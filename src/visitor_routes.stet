@@ -36,6 +36,9 @@ fn open(_: Anyone<Openings>, token: Str) -> Listing {
   token_hash = sha256.sha256(token)
   database.change(rules.no_caller(), (state, tx) => {
     ((owner, id), _) = error.found(state.links.find(it => it.token, token_hash))
+
+    // An owner who has left keeps their rows for a while.
+    if tx.members.get(owner) is none { fail error.not_found() }
     visit(edit state, owner, id, tx.now)
   })
 }
