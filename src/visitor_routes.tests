@@ -1,6 +1,6 @@
 import tasks
-import server/scenarios { anonymous, day, kill, start, wait }
-import ./helpers { add_file, add_folder, names, open_link, refusal, share, sign_up }
+import server/scenarios { anonymous, day, kill, move_clock, start, wait }
+import ./helpers { add_file, add_folder, names, open_link, refusal, relocate, share, sign_up }
 import ./main
 
 with scenarios
@@ -75,6 +75,28 @@ test "a link stops opening when it expires" {
     wait(day - 2m)
     expect open_link(link).status() == 200
     wait(2m)
+    expect refusal(open_link(link)) == "410 expired"
+  })
+}
+
+test "a link that told a visitor it had expired stays so, even if the clock is set back at once" {
+  scenarios.run(main.main, () => {
+    ann = sign_up("ann")
+    docs = add_folder(ann, "root", "docs")
+    link = share(ann, docs)
+    is_trashed = each(false, true)
+    if is_trashed { expect ann.post("/items/{docs}/trash", "").status() == 200 }
+
+    // The job that saves expiries is asleep through all of this.
+    wait(10s)
+    move_clock(day)
+    expect refusal(open_link(link)) == "410 expired"
+    move_clock(-2h)
+    if is_trashed {
+      expect relocate(ann, "restore", docs, "root", confirm: [(link, docs)]).status() == 409
+      expect relocate(ann, "restore", docs, "root").status() == 200
+    }
+
     expect refusal(open_link(link)) == "410 expired"
   })
 }
