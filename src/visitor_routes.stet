@@ -66,6 +66,14 @@ fn visit(edit state: State, owner: Str, id: Str, now: Moment) -> Listing {
     identical(refusal, sharing.gone(link.ending_at(now))) or (link.is_live(now) and lacks_folder)
   }
 
+  // Once a visitor has found that the link has run out, it never works again, whatever the clock
+  // says. A change that fails saves nothing.
+  claim if sharing.has_run_out(old state, owner, id, now) {
+    succeeds
+      and state.links.row((owner, id)) is some(saved)
+      and every time: Moment { not saved.is_live(time) }
+  }
+
   link = sharing.link(state, owner, id)
   shown = sharing.open(edit state, owner, id, now)
   listing(link, views.items(state.tree, owner, shown))
