@@ -6,6 +6,7 @@
 - **What is an opening?** Here it's one request that gets a link's whole listing. A visitor whose reply is lost has still used one.
 - **Who guards a file's contents?** A listing gives the visitor each file's reference. Ending a link can't take that back, so whatever stores the contents has to limit its use.
 - **What if I move a shared folder into one that I've excluded from its link?** The link follows its folder and goes on working. The excluded folder, and all else in it, stay hidden.
+- **What if the machine's clock is set back past an expiry?** An expiry is final once it's saved, which a job does within about two seconds, and a visit or a move does at once. If the clock goes back before that, as while the server is down or its disk is full, the link works again, even if its owner has seen it listed as `expired`. The alternative is to stop every link whenever the clock goes back.
 
 ## What must always hold
 1. Moving, restoring or adding an item never exposes it through an existing link unless I confirm that item for that link.

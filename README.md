@@ -66,6 +66,7 @@ A link *ought to show* an item if the link has no saved ending, its folder isn't
 - A move, a restore or an addition goes ahead exactly when the answers name only its preview's gains, and confirm each one that no exclusion hides, unless there are over 100,000 gains. It then adds those to the lists, saves the exclusions and takes the losses off. Otherwise it changes nothing. It never adds an item that isn't confirmed for that link, or that's excluded. The compiler lets no other code add to a list, except the code that makes links.
 - A listing has only items that are on the link's list, are in its folder now and within its depth, and are neither excluded nor in an excluded folder there. It has all that the link ought to show.†
 - An opening succeeds exactly when the link hasn't ended or expired, has an opening left, and its folder isn't in the trash.† It adds one to the count.
+- A visit to a link that has expired saves its ending, so setting the clock back can't revive it.
 - A visitor's reply is made from the link and the listed items alone, and a refusal from the link's ending alone.†
 - Withdrawing a link saves an ending, keeping any earlier one, and empties its list. Deleting one removes both. Making, opening, withdrawing or deleting a link changes no item, and no other link or list.
 - `GET /links` lists only my links. Making, changing or deleting the record of someone else's link makes no difference to my `GET /links/:id`, and if I try to withdraw or delete theirs, I get the same 404 as for no link at all.

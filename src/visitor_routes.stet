@@ -2,7 +2,7 @@
 import error
 import json { Json }
 import sha256
-import server/http { Anyone }
+import server/http { Anyone, Attempt }
 import server/rate
 import server/rules
 import server/verbs { Verbs }
@@ -32,7 +32,7 @@ data Listing is Json {
 
 // This isn't a `database.write`, which would replay a listing for a repeated idempotency key, past
 // the link's limit and even after it has ended.
-fn open(_: Anyone<Openings>, token: Str) -> Listing {
+fn open(_: Anyone<Openings>, token: Str) -> Attempt<Listing> {
   token_hash = sha256.sha256(token)
   database.change(rules.no_caller(), (state, tx) => {
     ((owner, id), _) = error.found(state.links.find(it => it.token, token_hash))
@@ -43,11 +43,11 @@ fn open(_: Anyone<Openings>, token: Str) -> Listing {
   })
 }
 
-fn visit(edit state: State, owner: Str, id: Str, now: Moment) -> Listing {
+fn visit(edit state: State, owner: Str, id: Str, now: Moment) -> Attempt<Listing> {
   // The reply is made from the link and the items that it shows, so it can't tell of any other.
-  claim if succeeds {
+  claim if succeeds and result is :passed(sent) {
     (old state).links.row((owner, id)) is some(link)
-      and result == listing(
+      and sent == listing(
         link,
         views.items((old state).tree, owner, sharing.shown_items(old state, owner, id, link.terms)),
       )
@@ -56,7 +56,7 @@ fn visit(edit state: State, owner: Str, id: Str, now: Moment) -> Listing {
   // It's refused just if the link has ended or its folder is in the trash.
   claim if (old state).is_valid_link(owner, id)
       and (old state).links.row((owner, id)) is some(link) {
-    succeeds
+    (succeeds and result is :passed(_))
       == (link.is_live(now) and not (old state).tree.is_under(owner, tree.trash, link.terms.folder))
   }
 
@@ -66,8 +66,13 @@ fn visit(edit state: State, owner: Str, id: Str, now: Moment) -> Listing {
     identical(refusal, sharing.gone(link.ending_at(now))) or (link.is_live(now) and lacks_folder)
   }
 
+  claim if succeeds and result is :refused(refusal) {
+    (old state).links.row((owner, id)) is some(link)
+      and identical(refusal, sharing.gone(link.ending_at(now)))
+  }
+
   // Once a visitor has found that the link has run out, it never works again, whatever the clock
-  // says. A change that fails saves nothing.
+  // says. That refusal is returned, since a change that fails saves nothing.
   claim if sharing.has_run_out(old state, owner, id, now) {
     succeeds
       and state.links.row((owner, id)) is some(saved)
@@ -75,8 +80,13 @@ fn visit(edit state: State, owner: Str, id: Str, now: Moment) -> Listing {
   }
 
   link = sharing.link(state, owner, id)
+  if link.ending is none and not link.is_live(now) {
+    sharing.end(edit state, owner, id, :expired, now)
+    return :refused(sharing.gone(link.ending_at(now)))
+  }
+
   shown = sharing.open(edit state, owner, id, now)
-  listing(link, views.items(state.tree, owner, shown))
+  :passed(listing(link, views.items(state.tree, owner, shown)))
 }
 
 // `link` is as it was before this opening, and `shown` begins with its folder.
