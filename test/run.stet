@@ -13,14 +13,22 @@ data Listing is Json { items: List<Entry> }
 data Link is Json { id: Text, token: Text }
 data Effect is Json { id: Text, gains: List<Text> }
 data Preview is Json { links: List<Effect> }
+data Count is Json { openings: Int }
+data Counts is Json { links: List<Count> }
 
 const max_items = 10_000
 const max_links = 1_000
 
 // Starts the server, and waits until it says that it's ready.
-fn start() -> exec.Child {
+fn start(memory: Setting = "1G") -> exec.Child {
   program = settings.program("PROGRAM") else panic("PROGRAM isn't set")
-  options = exec.Start { output: :pipe, error: :inherit, overrides: exec.any_environment() }
+  options = exec.Start {
+    output: :pipe,
+    error: :inherit,
+    settings: [exec.EnvVar { name: "STET_MEMORY", value: memory }],
+    overrides: exec.any_environment(),
+  }
+
   :started(server) = exec.start(program, options) else panic("the server didn't start")
   if Exec.stream(server, :output)?.next() is none { panic("the server didn't start") }
   server
@@ -34,11 +42,16 @@ fn join(url: Url, name: Str) -> web.Client {
   api
 }
 
-// Returns the reply's body, which has to come with this status.
-fn call(api: web.Client, status: Int, method: Str, path: Url, body: Str = "") -> List<u8> {
+fn send(api: web.Client, method: Str, path: Url, body: Str = "") -> web.Response {
   sent: web.Body = if body.is_empty() { :empty } else { :bytes("application/json", body) }
   :response(reply) =
     api.send(path, web.Request { method, body: sent, max_body: 64 << 20 }) else panic("no reply")
+  reply
+}
+
+// Returns the reply's body, which has to come with this status.
+fn call(api: web.Client, status: Int, method: Str, path: Url, body: Str = "") -> List<u8> {
+  reply = send(api, method, path, body)
   if reply.status != status {
     panic("{method} {path} got {reply.status}, and not {status}")
   }
@@ -54,9 +67,9 @@ fn add_folder(api: web.Client, parent: Str) -> Text {
   json.decode<Entry>(call(api, 201, "POST", "/items", folder_in(parent))).id
 }
 
-fn add_largest_file(api: web.Client, parent: Str) {
+fn add_largest_file(api: web.Client, parent: Str, filler: Str = "c") {
   file = json.object().put("parent", parent).put("name", "n".repeat(255)).put("kind", "file")
-  _ = call(api, 201, "POST", "/items", file.put("content", "c".repeat(1_024)).finish())
+  _ = call(api, 201, "POST", "/items", file.put("content", filler.repeat(1_024)).finish())
 }
 
 fn link_to(folder: Str) -> Text {
@@ -126,8 +139,35 @@ fn try_deep(api: web.Client) {
   _ = call(api, 204, "DELETE", "/me")
 }
 
+// A listing that the server has no memory for doesn't use an opening.
+fn try_short_of_memory(url: Url) {
+  var server = start()
+  cy = join(url, "cy")
+  folder = add_folder(cy, "root")
+
+  // JSON takes six bytes for each of these, so the reply needs more memory than the rows do.
+  _ = tasks.map_index(5_000, max_tasks: 16, _ => add_largest_file(cy, folder, "\u{1}"))
+  link = share(cy, folder)
+  _ = exec.stop(server, :kill, 0s)
+
+  server = start("80M")
+  if send(cy, "POST", "/open/{link.token}").status < 500 { panic("memory wasn't short") }
+  _ = exec.stop(server, :kill, 0s)
+
+  server = start()
+  counted = json.decode<Counts>(call(cy, 200, "GET", "/links")).links[0].openings
+  if counted != 0 {
+    panic("{counted} openings were counted, and no listing was sent")
+  }
+
+  check_listing(cy, link, 5_000)
+  _ = exec.stop(server, :kill, 0s)
+}
+
 fn main() {
   url = settings.url("URL") else panic("URL isn't set")
+  try_short_of_memory(url)
+
   var server = start()
   ann = join(url, "ann")
   (shared, link) = fill_wide(ann)
