@@ -78,7 +78,7 @@ fn link_to(folder: Str) -> Text {
     .put("recipient", "r".repeat(255))
     .put("expires_at", "9999-01-01T00:00:00Z")
     .put("depth", max_items)
-    .put("max_openings", 5)
+    .put("max_openings", 50)
     .finish()
 }
 
@@ -139,7 +139,7 @@ fn try_deep(api: web.Client) {
   _ = call(api, 204, "DELETE", "/me")
 }
 
-// A listing that the server has no memory for doesn't use an opening.
+// However short memory is, an opening is counted just if a listing is sent.
 fn try_short_of_memory(url: Url) {
   var server = start()
   cy = join(url, "cy")
@@ -150,14 +150,21 @@ fn try_short_of_memory(url: Url) {
   link = share(cy, folder)
   _ = exec.stop(server, :kill, 0s)
 
-  server = start("80M")
-  if send(cy, "POST", "/open/{link.token}").status < 500 { panic("memory wasn't short") }
-  _ = exec.stop(server, :kill, 0s)
+  // Memory runs out at a different step under each of these, or not at all.
+  limits: List<Setting> = ["48M", "56M", "64M", "80M", "96M", "112M", "128M", "160M", "256M"]
+  var listings = 0
+  for limit in limits {
+    server = start(limit)
+    status = send(cy, "POST", "/open/{link.token}").status
+    if status == 200 { listings += 1 } else if status < 500 { panic("a visitor got {status}") }
+    _ = exec.stop(server, :kill, 0s)
+  }
 
+  if listings == limits.size { panic("memory was never short") }
   server = start()
   counted = json.decode<Counts>(call(cy, 200, "GET", "/links")).links[0].openings
-  if counted != 0 {
-    panic("{counted} openings were counted, and no listing was sent")
+  if counted != listings {
+    panic("{counted} openings were counted for {listings} listings")
   }
 
   check_listing(cy, link, 5_000)
