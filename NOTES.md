@@ -3,7 +3,7 @@
 ## Open questions
 - **Does adding an item count as a move?** SPEC.md names moves and restores, but also says that the service "asks before existing links reach anything new". So adding asks too.
 - **Can several people work in one tree?** SPEC.md doesn't say. Each member has their own, so an item's owner and its links' owner are the same person.
-- **What is an opening?** Here it's one request that gets a link's whole listing. A visitor whose reply is lost has still used one.
+- **What is an opening?** Here it's one request that gets a link's whole listing. A visitor whose reply is lost on its way, or whose opening is saved just before a crash, has still used one. The alternative is to let them fetch that listing again for a short time.
 - **Who guards a file's contents?** A listing gives the visitor each file's reference. Ending a link can't take that back, so whatever stores the contents has to limit its use.
 - **What if I move a shared folder into one that I've excluded from its link?** The link follows its folder and goes on working. The excluded folder, and all else in it, stay hidden.
 - **What if the machine's clock is set back past an expiry?** An expiry is final once it's saved, which a job does within about two seconds, and a visit or a move does at once. If the clock goes back before that, as while the server is down or its disk is full, the link works again, even if its owner has seen it listed as `expired`. The alternative is to stop every link whenever the clock goes back.

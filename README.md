@@ -85,6 +85,6 @@ A link *ought to show* an item if the link has no saved ending, its folder isn't
 - That the routes pass on the right caller, link, answers and items, and send what those functions return.
 - That no reply at all, by its ids, order or refusal, tells a visitor of an item that's excluded or too deep, or tells another member of my items or links. Scenes are played with and without the secret, and compared.
 - That the limit on openings holds with visitors at once, crashes and disk failures, and that a move is saved together with its answers.
-- That the built server works at each quota.
+- That the built server works at each quota, and that a listing which it has no memory for uses no opening.
 
 Start reading at src/placing.stet, which changes the tree, src/review.stet, which previews, and src/state.stet, which has the rules on every change. src/reach.stet says what a link ought to show, and the lemmas are in src/proofs/.

@@ -2,7 +2,7 @@
 import error
 import json { Json }
 import sha256
-import server/http { Anyone, Attempt }
+import server/http { Anyone, Attempt, Response }
 import server/rate
 import server/rules
 import server/verbs { Verbs }
@@ -32,14 +32,19 @@ data Listing is Json {
 
 // This isn't a `database.write`, which would replay a listing for a repeated idempotency key, past
 // the link's limit and even after it has ended.
-fn open(_: Anyone<Openings>, token: Str) -> Attempt<Listing> {
+fn open(_: Anyone<Openings>, token: Str) -> Attempt<Response> {
   token_hash = sha256.sha256(token)
   database.change(rules.no_caller(), (state, tx) => {
     ((owner, id), _) = error.found(state.links.find(it => it.token, token_hash))
 
     // An owner who has left keeps their rows for a while.
     if tx.members.get(owner) is none { fail error.not_found() }
-    visit(edit state, owner, id, tx.now)
+
+    // A large listing may not fit in memory. If it's encoded in the change, that uses no opening.
+    match visit(edit state, owner, id, tx.now) {
+      :passed(listed) => Attempt.passed(http.json_of(200, listed))
+      :refused(refusal) => :refused(refusal)
+    }
   })
 }
 
