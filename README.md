@@ -63,10 +63,10 @@ A link *ought to show* an item if the link has no saved ending, its folder isn't
 
 **Proved of the functions that the routes call**
 - A preview's gains and losses are exactly what each live link would come to show or cease to, each under that link's recipient.†
-- A move, a restore or an addition goes ahead exactly when the answers name only its preview's gains, and confirm each one that no exclusion hides, unless there are over 100,000 gains. It then adds those to the lists, saves the exclusions and takes the losses off. Otherwise it changes nothing. It never adds an item that isn't confirmed for that link, or that's excluded. The compiler lets no other code add to a list, except the code that makes links.
+- A move, a restore or an addition goes ahead exactly when the answers name only its preview's gains, and confirm each one that no exclusion hides, unless there are over 100,000 gains. It then adds those to the lists, saves the exclusions and takes the losses off. Otherwise it changes nothing. It never adds an item that isn't confirmed for that link, or that's excluded. The compiler lets no module add to a list but the one that does this and the one that makes links.
 - A listing has only items that are on the link's list, are in its folder now and within its depth, and are neither excluded nor in an excluded folder there. It has all that the link ought to show.†
-- An opening succeeds exactly when the link hasn't ended or expired, has an opening left, and its folder isn't in the trash.† It adds one to the count.
-- A visit to a link that has expired saves its ending, so setting the clock back can't revive it.
+- An opening succeeds exactly when the link hasn't ended or expired, has an opening left, and its folder isn't in the trash.† Each listing adds one to the count, and only the last one ends the link. A refused visit uses no opening, and ends no live link.
+- A visit to a link that has expired saves its ending, so setting the clock back afterward can't revive it.
 - A visitor's reply is made from the link and the listed items alone, and a refusal from the link's ending alone.†
 - Withdrawing a link saves an ending, keeping any earlier one, and empties its list. Deleting one removes both. Making, opening, withdrawing or deleting a link changes no item, and no other link or list.
 - `GET /links` lists only my links. Making, changing or deleting the record of someone else's link makes no difference to my `GET /links/:id`, and if I try to withdraw or delete theirs, I get the same 404 as for no link at all.
@@ -77,12 +77,12 @@ A link *ought to show* an item if the link has no saved ending, its folder isn't
 
 **Checked on every change, which is refused if it fails**
 - A link's count stays within its limit.
-- No folder is put inside itself.
+- No folder is put inside itself. That's checked whenever an item is placed.
 - The quotas in NOTES.md.
 
 **Only tested**
 - Which moves and restores are possible, and where a restore goes without `to`. How replies describe an item, a preview's `items`, the wording of refusals, and that nothing is listed twice. Random histories are compared with a plain model.
-- That the routes pass on the right caller, link, answers and items, and send what those functions return.
+- That the routes pass on the right caller, link, answers and items, and send what those functions return. That the job which saves expiries ends only links that have expired.
 - That no reply at all, by its ids, order or refusal, tells a visitor of an item that's excluded or too deep, or tells another member of my items or links. Scenes are played with and without the secret, and compared.
 - That the limit on openings holds with visitors at once, crashes and disk failures, and that a move is saved together with its answers.
 - That the built server works at each quota, and that a listing which it has no memory for uses no opening.

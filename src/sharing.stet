@@ -122,12 +122,7 @@ pub fn open(edit state: State, owner: Str, id: Str, now: Moment) -> List<Text> {
       and was.openings < was.terms.max_openings
       and (old state).sights.rows.row((owner, id, was.terms.folder)) == :shown)
 
-  claim if succeeds {
-    (old state).links.row((owner, id)) is some(was)
-      and state.links.row((owner, id)) is some(counted)
-      and counted.openings == was.openings + 1
-  }
-
+  claim if succeeds { is_opened_once(old state, state, owner, id) }
   claim if succeeds {
     every item in result { (old state).sights.rows.row((owner, id, item)) == :shown }
   }
@@ -257,6 +252,14 @@ pub fn delete(edit state: State, owner: Str, id: Str) {
   _ = link(state, owner, id)
   state.links.remove((owner, id))
   state.sights.remove_link(owner, id)
+}
+
+// The link's count is one higher, and it has ended just if that was its last opening.
+pub spec fn is_opened_once(before: State, after: State, owner: Str, id: Str) -> Bool {
+  before.links.row((owner, id)) is some(was)
+    and after.links.row((owner, id)) is some(counted)
+    and counted.openings == was.openings + 1
+    and counted.ending == if counted.openings == was.terms.max_openings { :used_up } else { none }
 }
 
 // The link no longer works, but that isn't saved yet.

@@ -104,7 +104,7 @@ pub State is saved_state.Stored {
     kept_own_items = tx.keeps_rule("only its owner can change an item", only_own_items)
     proved require kept_own_items
 
-    // Anyone else may only count an opening, or save that the link has run out.
+    // A visitor or a job may count an opening or save another ending. `visit` claims when it does.
     only_own_links = links.all_changes(before.links, ((owner, _), was, link) => {
       owner == tx.user_id
         or (was is some(earlier)

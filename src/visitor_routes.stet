@@ -58,6 +58,9 @@ fn visit(edit state: State, owner: Str, id: Str, now: Moment) -> Attempt<Listing
       )
   }
 
+  // Each listing uses one opening, and only the last one ends the link.
+  claim if succeeds and result is :passed(_) { sharing.is_opened_once(old state, state, owner, id) }
+
   // It's refused just if the link has ended or its folder is in the trash.
   claim if (old state).is_valid_link(owner, id)
       and (old state).links.row((owner, id)) is some(link) {
@@ -71,16 +74,16 @@ fn visit(edit state: State, owner: Str, id: Str, now: Moment) -> Attempt<Listing
     identical(refusal, sharing.gone(link.ending_at(now))) or (link.is_live(now) and lacks_folder)
   }
 
+  // A change that fails saves nothing, so the one refusal that has to be saved is returned.
+  claim (succeeds and result is :refused(_)) == sharing.has_run_out(old state, owner, id, now)
+
+  // Once a visitor is told that the link has run out, it never works again, whatever the clock
+  // says.
   claim if succeeds and result is :refused(refusal) {
     (old state).links.row((owner, id)) is some(link)
       and identical(refusal, sharing.gone(link.ending_at(now)))
-  }
-
-  // Once a visitor has found that the link has run out, it never works again, whatever the clock
-  // says. That refusal is returned, since a change that fails saves nothing.
-  claim if sharing.has_run_out(old state, owner, id, now) {
-    succeeds
       and state.links.row((owner, id)) is some(saved)
+      and saved.openings == link.openings
       and every time: Moment { not saved.is_live(time) }
   }
 
