@@ -1,8 +1,9 @@
+import json
 import tasks
 import server/scenarios { TestClient, day, move_clock, wait }
 import ./helpers {
-  Shared, add_answering, add_file, add_folder, effect_on, names, open_link, post_folder, post_link,
-  refusal, relocate, share, shown, sign_up,
+  Shared, add_answering, add_file, add_folder, choices, effect_on, names, open_link, post_folder,
+  post_link, refusal, relocate, share, shown, sign_up,
 }
 import ./main
 
@@ -301,5 +302,24 @@ test "nobody can confirm their own item for another member's link" {
     file = add_file(bo, "root", "spam")
     expect relocate(bo, "move", file, desk.docs, confirm: [(desk.link, file)]).status() == 404
     expect relocate(bo, "move", file, "root", confirm: [(desk.link, file)]).status() == 409
+  })
+}
+
+// The access test wants a POST /items that works with answers about two items, and there's none.
+test "an addition can't answer for any item but itself, or for another member's link" {
+  with_desk(desk => {
+    Desk { ann, docs, taxes, link, .. } = desk
+    bo = sign_up("bo")
+    photos = add_folder(bo, "root", "photos")
+    his = share(bo, photos)
+    stray = each((link, taxes), (link, docs), (link, photos), (his, "new"), (his, photos))
+    body = json.object()
+      .put("parent", docs)
+      .put("name", "diary")
+      .put("kind", "folder")
+      .put(each("confirm", "exclude"), choices([(link, "new"), stray]))
+    asked = ann.post("/items", body.finish())
+    expect refusal(asked) == "409 needs_confirmation" and not asked.contains(his.id)
+    expect shown(ann, link) == "docs" and shown(bo, his) == "photos"
   })
 }
