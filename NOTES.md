@@ -6,7 +6,9 @@
 - **What is an opening?** Here it's one request that gets a link's whole listing. A visitor whose reply is lost on its way, or whose opening is saved just before a crash, has still used one. The alternative is to let them fetch that listing again for a short time.
 - **Who guards a file's contents?** A listing gives the visitor each file's reference. Ending a link can't take that back, so whatever stores the contents has to limit its use.
 - **What if I move a shared folder into one that I've excluded from its link?** The link follows its folder and goes on working. The excluded folder, and all else in it, stay hidden.
-- **What if the machine's clock is set back past an expiry?** An expiry is final once it's saved, which a job does within about two seconds, and a visit or a move does at once. If the clock goes back before that, as while the server is down or its disk is full, the link works again, even if its owner has seen it listed as `expired`. The alternative is to stop every link whenever the clock goes back.
+- **What if the machine's clock is set back past an expiry?** An expiry is final once it's saved, which a job does within about two seconds, and a visit, or a move or restore that goes ahead, does at once. If the clock goes back before that, as while the server is down or its disk is full, the link works again, even if its owner has seen it listed as `expired`. The alternative is to stop every link whenever the clock goes back.
+- **May one client's unread replies crowd out other large listings?** A listing is sent whole, and is kept until it's read or a minute has passed. So a client that asks for many and reads none can fill memory, and other large listings then get 503, which uses no opening. The alternatives are a proxy that buffers replies, a limit on bytes for each address, or listings in pages.
+- **Is it a secret that a link hides something?** No reply says so, but an opening takes longer for each excluded item that it passes over, so a visitor could tell none from thousands. Hiding that would take a separate index of what each link shows.
 
 ## What must always hold
 1. Moving, restoring or adding an item never exposes it through an existing link unless I confirm that item for that link.
