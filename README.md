@@ -51,6 +51,11 @@ A preview has `links`, each with its `id`, its `recipient` and the item ids that
 
 The answers are `confirm` and `exclude`, each an object from a link's id to a list of item ids. They have to cover every gain and name nothing else. Otherwise nothing changes, and the reply is 409 `needs_confirmation` with a fresh `preview`. An exclusion beats a confirmation, and answers for everything inside a folder. An item that's being added has no id yet, so it's called `new`.
 
+## Limits
+- **The clock.** An expiry is final only once it's saved, which normally takes about two seconds at most. If the machine's clock is set back before that, as while the server is down or its disk is full, the link works again, even if its owner has seen it listed as `expired` or been told `link_ended`.
+- **Unread replies.** A listing is sent whole, and is kept until it's read or a minute has passed. So a client that asks for many and reads none can fill memory, and other large listings then get 503, which uses no opening. A proxy that buffers replies should help.
+- **Reply times.** An opening takes longer for each excluded item that it passes over. So a visitor could tell a link that hides none from one that hides thousands, though no reply says so.
+
 ## What's proved, and what isn't
 A link *ought to show* an item if the link has no saved ending, its folder isn't in the trash, the item is that folder or is now in it within the link's depth, and nothing from the item up to that folder is excluded. Each link also has a saved *list* of the items that it may show.
 
