@@ -1,6 +1,7 @@
 // Steps that the scenes share. Scenes run the real server on a simulated network, disk and clock.
 import json
 import server/scenarios { Reply, TestClient, anonymous, as_user }
+import ./main
 
 pub fn sign_up(name: Str) -> TestClient {
   as_user(name).with_login(anonymous().post("/join", "name={name}&password={name}+password", :form))
@@ -27,6 +28,11 @@ pub fn refusal(reply: Reply) -> Text { "{reply.status()} {reply.text_at("error")
 // The names in a reply's "items", in order, with spaces between them.
 pub fn names(reply: Reply) -> Text {
   List.filled_by(Size(reply.int_at("items.size")), i => reply.text_at("items.{i}.name")).join(" ")
+}
+
+// The same for a list whose order doesn't matter.
+pub fn sorted_names(reply: Reply, field: Str) -> Text {
+  json.decode<List<Named>>(reply.json_at(field)).map(item => item.name).sorted().join(" ")
 }
 
 // A scene starts on 2027-03-01, just after 09:00.
@@ -115,3 +121,50 @@ pub fn effect_on(link: Shared, preview: Reply) -> Text {
   name = Map.of(changes.items, item => (item.id, item.name))
   (change.gains.map(id => "+{name[id]}") + change.loses.map(id => "-{name[id]}")).join(" ")
 }
+
+pub fn exclude_from(owner: TestClient, link: Shared, items: [Text]) -> Reply {
+  owner.post("/links/{link.id}/exclude", json.object().put("items", items).finish())
+}
+
+// Photos holds beach and Trip. Trip holds map, passport and Scans, which holds visa. Private,
+// beside Photos, holds tax. Link B shares Photos, and the later link C shares Trip, both at
+// depth 2.
+pub data Album {
+  ann: TestClient,
+  photos: Text,
+  beach: Text,
+  trip: Text,
+  map: Text,
+  passport: Text,
+  scans: Text,
+  visa: Text,
+  private: Text,
+  tax: Text,
+  b: Shared,
+  c: Shared,
+}
+
+pub fn with_album(scene: fn(Album)) {
+  scenarios.run(main.main, () => {
+    ann = sign_up("ann")
+    (photos, private) = (add_folder(ann, "root", "Photos"), add_folder(ann, "root", "Private"))
+    trip = add_folder(ann, photos, "Trip")
+    scans = add_folder(ann, trip, "Scans")
+    scene(Album {
+      ann,
+      photos,
+      beach: add_file(ann, photos, "beach"),
+      trip,
+      map: add_file(ann, trip, "map"),
+      passport: add_file(ann, trip, "passport"),
+      scans,
+      visa: add_file(ann, scans, "visa"),
+      private,
+      tax: add_file(ann, private, "tax"),
+      b: share(ann, photos, depth: 2, max_openings: 20),
+      c: share(ann, trip, depth: 2, max_openings: 20),
+    })
+  })
+}
+
+pub fn Album.trash(self, id: Str) { expect @ann.post("/items/{id}/trash", "").status() == 200 }

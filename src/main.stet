@@ -10,6 +10,7 @@ import server/http
 import server/members
 import server/saved_state
 import ./accounts
+import ./exclusion_routes
 import ./item_routes
 import ./link_routes
 import ./placing_routes
@@ -21,6 +22,7 @@ fn add_routes(edit router: http.Router<Text>) {
   item_routes.add_routes(edit router)
   placing_routes.add_routes(edit router)
   link_routes.add_routes(edit router)
+  exclusion_routes.add_routes(edit router)
   visitor_routes.add_routes(edit router)
   router.health("/healthz", () => true)
 }

@@ -4,8 +4,8 @@ import server/request_search
 import server/scenarios { TestClient, anonymous, as_user, day, move_clock, wait }
 import server/two_worlds
 import ./helpers {
-  Shared, add_answering, add_file, add_folder, names, open_link, post_folder, post_link, refusal,
-  relocate, share, sign_up,
+  Shared, add_answering, add_file, add_folder, exclude_from, names, open_link, post_folder,
+  post_link, refusal, relocate, share, sign_up,
 }
 
 with scenarios
@@ -43,6 +43,8 @@ fn set_up_customer(name: Str) -> Customer {
   _ = owner.get("/items/{old_work}/restore-preview?to={docs}")
   _ = relocate(owner, "restore", old_work, docs, confirm: work_gains, exclude: work_gains)
   _ = owner.post("/items/{old_work}/trash", "")
+
+  _ = exclude_from(owner, links[0], [plan, old_work])
   Customer { people: [owner], leavers: [(spare, spare.new_request("POST", "/logout", ""))] }
 }
 
@@ -61,6 +63,7 @@ test "no sequence of requests breaks a rule" (seed: request_search.Seed) {
 }
 
 test "nobody else can tell that Ann has a folder" {
+  set_time_limit(5m)
   two_worlds.run(with_server, worlds => {
     (ann, bo) = (set_up_customer("ann").people[0], set_up_customer("bo").people[0])
     _ = worlds.secretly(
@@ -86,7 +89,7 @@ fn set_up_sharing() -> Sharing {
   Sharing { ann, link, docs, drafts, private }
 }
 
-type Hiding = excluded | in_excluded_folder | too_deep | moved_and_excluded | unanswered
+type Hiding = excluded | in_excluded_folder | too_deep | moved_and_excluded | barred | unanswered
 
 test "a visitor with a link can't tell of an item that it hides" {
   set_time_limit(5m)
@@ -99,6 +102,10 @@ test "a visitor with a link can't tell of an item that it hides" {
       :in_excluded_folder => post_folder(ann, private, "diary")
       :too_deep => post_folder(ann, drafts, "diary")
       :moved_and_excluded => relocate(ann, "move", taxes, docs, exclude: [(link, taxes)])
+      :barred => {
+        expect exclude_from(ann, link, [taxes]).status() == 200
+        relocate(ann, "move", taxes, docs)
+      }
       :unanswered => {
         expect post_folder(ann, docs, "diary").status() == 409
         post_folder(ann, "root", "diary")
@@ -144,6 +151,9 @@ test "another member can't tell of Ann's links" {
       _ = relocate(bo, "restore", trip, "root")
       _ = relocate(bo, "move", trip, photos, confirm: [(his, trip), (hers, trip)])
       _ = relocate(bo, "move", trip, photos, exclude: [(his, trip), (hers, docs)])
+      _ = exclude_from(bo, hers, [trip])
+      _ = exclude_from(bo, his, [docs])
+      _ = exclude_from(bo, his, [trip])
       _ = bo.get("/links/{hers.id}")
       _ = bo.post("/links/{hers.id}/withdraw", "")
       _ = bo.delete("/links/{hers.id}")

@@ -3,7 +3,7 @@
 import json { Json }
 import random
 import server/scenarios { Reply, TestClient, kill, start, wait }
-import ./helpers { Shared, choices, open_link, post_link, refusal, sign_up }
+import ./helpers { Shared, choices, exclude_from, open_link, post_link, refusal, sign_up }
 import ./main
 
 // An item, as the model keeps it and as replies show it.
@@ -61,6 +61,12 @@ fn Model.entries(self, ids: Set<Text>) -> List<Entry> { by_id(ids.map(id => @ite
 fn Model.refusal_as_folder(self, id: Str) -> Text? {
   if @items.get(id)?.kind == "file" { return "409 not_a_folder" }
   if @path(id).has("trash") { "409 in_trash" } else { none }
+}
+
+// Why these can't be excluded from a link to `folder`, or none if they can.
+fn Model.refusal_to_exclude(self, folder: Str, ids: [Text]) -> Text? {
+  if ids.any(id => not @items.has(id)) { return "404 not_found" }
+  if ids.any(id => @path(folder).has(id)) { "409 holds_link_folder" } else { none }
 }
 
 // Where a restore with no `to` puts an item.
@@ -327,6 +333,37 @@ fn Run.open(edit self) {
   if listing.openings_left == 0 { @model.links[at].end("used_up") }
 }
 
+// Up to three items from anywhere, perhaps with a repeat. Now and then, one isn't an item.
+fn Run.pick_items(edit self) -> List<Text> {
+  var items = List<Text>()
+  for _ in 0..@rng.below(4) {
+    ids: List<Text> = if @rng.below(16) == 0 {
+      ["root", "trash", "none"]
+    } else {
+      @model.items.keys()
+    }
+
+    if @pick(ids) is some(id) { items.push(id) }
+  }
+
+  items
+}
+
+fn Run.exclude(edit self) {
+  at = @pick_link() else return
+  items = @pick_items()
+  link = @model.links[at]
+  reply = exclude_from(@ann, link.shared, items)
+  if link.status != "live" {
+    expect refusal(reply) == "409 link_ended"
+  } else if @model.refusal_to_exclude(link.folder, items) is some(refused) {
+    expect refusal(reply) == refused
+  } else {
+    expect reply.status() == 200
+    @model.links[at].excluded.extend(items)
+  }
+}
+
 fn Run.withdraw(edit self) {
   at = @pick_link() else return
   @model.links[at].end("withdrawn")
@@ -351,7 +388,7 @@ fn Run.wait_an_hour(edit self) {
 }
 
 fn Run.step(edit self) {
-  match @rng.below(42) {
+  match @rng.below(46) {
     0..=7 => @add()
     8..=17 => @relocate("move", from: "root", to: @pick_place())
     18..=21 => @trash()
@@ -364,6 +401,7 @@ fn Run.step(edit self) {
     38 => @withdraw()
     39 => @delete_link()
     40 => @wait_an_hour()
+    41..=44 => @exclude()
     else => {
       kill()
       start([])
@@ -389,7 +427,7 @@ test "the server agrees with a plain model" with scenarios {
     var run = Run { ann: sign_up("ann"), rng: random.new(u64(seed)) }
     for _ in 0..10 { run.add() }
     for _ in 0..4 { run.share() }
-    for _ in 0..80 {
+    for _ in 0..100 {
       run.step()
       run.expect_links()
     }

@@ -1,0 +1,25 @@
+// The routes by which a member changes what a link hides.
+import json { Json }
+import server/http { Request, Response, SignedIn }
+import server/verbs { Verbs }
+import ./exclusions
+import ./sharing
+import ./state { database }
+import ./views
+
+pub fn add_routes(edit router: http.Router<Text>) {
+  // One of these may name all of a member's items.
+  router.with(http.Options { max_body: 8 << 20, cpu: 5s }, group => {
+    group.write("POST /links/:id/exclude", exclude)
+  })
+}
+
+data Excluding is Json { items: List<Text> }
+
+fn exclude(caller: SignedIn<Text>, request: Request, id: Str, body: Excluding) -> Response {
+  items = Set.of(body.items)
+  database.write(request, caller, (state, tx) => {
+    exclusions.exclude(edit state, tx.user_id, id, items, tx.now)
+    http.json_of(200, views.link(id, sharing.link(state, tx.user_id, id), tx.now))
+  })
+}

@@ -1,0 +1,136 @@
+import tasks
+import server/scenarios { Reply, TestClient, day, kill, move_clock, start, wait }
+import ./helpers {
+  Album, Shared, effect_on, exclude_from, open_link, refusal, relocate, sign_up, sorted_names,
+  with_album,
+}
+
+with scenarios
+
+fn visit(link: Shared) -> Text { sorted_names(open_link(link), "items") }
+
+fn Album.exclude(self, link: Shared, items: [Text]) {
+  expect exclude_from(@ann, link, items).status() == 200
+}
+
+test "excluding hides an item from that link alone, and uses no opening" {
+  with_album(album => {
+    Album { ann, passport, b, c, .. } = album
+    reply = exclude_from(ann, b, [passport])
+    expect reply.status() == 200 and reply.text_at("id") == b.id and reply.int_at("openings") == 0
+    expect visit(b) == "Scans Trip beach map" and visit(c) == "Scans map passport visa"
+    for again in [List<Text>(), [passport], [passport, passport]] { album.exclude(b, again) }
+    kill()
+    start([])
+    expect visit(b) == "Scans Trip beach map"
+  })
+}
+
+test "excluding a folder hides what's inside it, which is asked about if it moves out" {
+  with_album(album => {
+    Album { ann, photos, trip, map, b, .. } = album
+    album.exclude(b, [trip])
+    expect visit(b) == "beach"
+    expect effect_on(b, ann.get("/items/{map}/move-preview?to={photos}")) == "+map"
+  })
+}
+
+test "an item that's outside the link, too deep or in the trash can be barred ahead of time" {
+  with_album(album => {
+    Album { ann, photos, beach, visa, tax, b, .. } = album
+    album.trash(beach)
+    album.exclude(b, [tax, visa, beach])
+    expect relocate(ann, "move", tax, photos).status() == 200
+    expect relocate(ann, "restore", beach, photos).status() == 200
+    expect relocate(ann, "move", visa, photos).status() == 200
+    expect visit(b) == "Scans Trip map passport"
+  })
+}
+
+test "an item can be excluded while the link's folder is in the trash" {
+  with_album(album => {
+    Album { ann, photos, trip, b, c, .. } = album
+    album.trash(photos)
+    album.exclude(b, [trip])
+    expect refusal(exclude_from(ann, c, [photos])) == "409 holds_link_folder"
+    preview = ann.get("/items/{photos}/restore-preview")
+    expect effect_on(b, preview) == "+Photos +beach"
+    expect effect_on(c, preview) == "+Trip +Scans +map +passport +visa"
+  })
+}
+
+test "a refused exclusion hides nothing" {
+  with_album(album => {
+    Album { ann, photos, trip, map, c, .. } = album
+    for holder in [trip, photos] {
+      expect refusal(exclude_from(ann, c, [map, holder])) == "409 holds_link_folder"
+    }
+
+    bo = sign_up("bo")
+    his = helpers.add_file(bo, "root", "spam")
+    for unknown in ["nothing", "", "x".repeat(100_000), "root", "trash", his] {
+      expect exclude_from(ann, c, [map, unknown]).status() == 404
+      expect exclude_from(ann, c, [trip, unknown]).status() == 404
+    }
+
+    for item in [map, his] { expect exclude_from(bo, c, [item]).status() == 404 }
+    expect ann.post("/links/{c.id}/exclude", `{}`).status() == 400
+    expect visit(c) == "Scans map passport visa"
+  })
+}
+
+test "a folder that has come to hold the link's is refused, even if it's already excluded" {
+  with_album(album => {
+    Album { ann, photos, private, b, .. } = album
+    album.exclude(b, [private])
+    expect relocate(ann, "move", photos, private).status() == 200
+    expect refusal(exclude_from(ann, b, [private])) == "409 holds_link_folder"
+  })
+}
+
+// Ends link C in each way that it can end.
+fn Album.end_c(self) {
+  match each("withdrawn", "used_up", "expired", "expired, and not yet saved") {
+    "withdrawn" => { _ = @ann.post("/links/{@c.id}/withdraw", "") }
+    "used_up" => for _ in 0..20 { _ = open_link(@c) }
+    "expired" => wait(day + 5m)
+    else => {
+      // The job that saves expiries is asleep when the clock jumps.
+      wait(10s)
+      move_clock(day)
+    }
+  }
+}
+
+test "a link that has ended is refused, whatever items are named" {
+  with_album(album => {
+    Album { ann, trip, map, c, .. } = album
+    album.end_c()
+    expect refusal(exclude_from(ann, c, [])) == "409 link_ended"
+    for item in [map, trip, "root", "nothing"] {
+      expect refusal(exclude_from(ann, c, [item])) == "409 link_ended"
+    }
+  })
+}
+
+test "whatever fails, an exclusion is saved whole, and always if it was acknowledged" {
+  with_album(album => {
+    Album { ann, beach, trip, b, .. } = album
+    reply = simulate(() => exclude_from(ann, b, [beach, trip]))
+    seen = visit(b)
+    expect seen == "" or (seen == "Scans Trip beach map passport" and reply.end is not :status(200))
+  })
+}
+
+test "an item that's excluded while it's being moved in ends up hidden" {
+  with_album(album => {
+    Album { ann, photos, tax, b, .. } = album
+    statuses = simulate(only: [], () => tasks.map_index(2, i => {
+      if i == 0 { return exclude_from(ann, b, [tax]).status() }
+      relocate(ann, "move", tax, photos, confirm: [(b, tax)]).status()
+    }))
+
+    expect statuses == [200, 200] or statuses == [200, 409]
+    expect not open_link(b).contains(tax)
+  })
+}
