@@ -1,8 +1,8 @@
 import tasks
 import server/scenarios { Reply, TestClient, day, kill, move_clock, start, wait }
 import ./helpers {
-  Album, Shared, effect_on, exclude_from, open_link, refusal, relocate, sign_up, sorted_names,
-  with_album,
+  Album, Shared, effect_on, exclude_from, excluded, open_link, refusal, relocate, sign_up,
+  sorted_names, with_album,
 }
 
 with scenarios
@@ -23,6 +23,19 @@ test "excluding hides an item from that link alone, and uses no opening" {
     kill()
     start([])
     expect visit(b) == "Scans Trip beach map"
+    expect excluded(ann, b) == "passport" and excluded(ann, c) == ""
+  })
+}
+
+test "an exclusion is listed wherever its item is now, until that's deleted for good" {
+  with_album(album => {
+    Album { ann, photos, trip, passport, private, tax, b, .. } = album
+    expect relocate(ann, "move", private, photos, [(b, private)], [(b, tax)]).status() == 200
+    album.exclude(b, [trip, passport])
+    album.trash(trip)
+    expect excluded(ann, b) == "Trip passport tax"
+    expect ann.delete("/items/{trip}").status() == 204
+    expect ann.get("/links/{b.id}").json_at("excluded") == "[{ann.get("/items/{tax}").body}]"
   })
 }
 
@@ -75,7 +88,7 @@ test "a refused exclusion hides nothing" {
 
     for item in [map, his] { expect exclude_from(bo, c, [item]).status() == 404 }
     expect ann.post("/links/{c.id}/exclude", `{}`).status() == 400
-    expect visit(c) == "Scans map passport visa"
+    expect visit(c) == "Scans map passport visa" and excluded(ann, c) == ""
   })
 }
 
@@ -110,6 +123,14 @@ test "a link that has ended is refused, whatever items are named" {
     for item in [map, trip, "root", "nothing"] {
       expect refusal(exclude_from(ann, c, [item])) == "409 link_ended"
     }
+  })
+}
+
+test "a link that has ended lists no exclusions" {
+  with_album(album => {
+    album.exclude(album.c, [album.map])
+    album.end_c()
+    expect excluded(album.ann, album.c) == ""
   })
 }
 

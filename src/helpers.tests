@@ -71,6 +71,10 @@ pub fn share(
 // The names that a link shows, as its owner is told.
 pub fn shown(owner: TestClient, link: Shared) -> Text { names(owner.get("/links/{link.id}")) }
 
+pub fn excluded(owner: TestClient, link: Shared) -> Text {
+  sorted_names(owner.get("/links/{link.id}"), "excluded")
+}
+
 pub fn open_link(link: Shared) -> Reply { anonymous().post("/open/{link.token}", "") }
 
 // Pairs of a link and an item, as a request's "confirm" or "exclude".

@@ -41,7 +41,7 @@ fn page_of(state: State, member: Str, paging: Paging, now: Moment) -> LinkPage {
   LinkPage { links: page.items, next: page.next }
 }
 
-data LinkDetail is Json { link: LinkView, items: List<ItemView> }
+data LinkDetail is Json { link: LinkView, items: List<ItemView>, excluded: List<ItemView> }
 
 // Lets the owner see what a visitor would, without using an opening.
 fn show(caller: SignedIn<Text>, request: Request, id: Str) -> LinkDetail {
@@ -52,7 +52,14 @@ fn show(caller: SignedIn<Text>, request: Request, id: Str) -> LinkDetail {
 fn detail_of(state: State, member: Str, id: Str, now: Moment) -> LinkDetail {
   link = sharing.link(state, member, id)
   shown = sharing.shown_items(state, member, id, link.terms)
-  LinkDetail { link: views.link(id, link, now), items: views.items(state.tree, member, shown) }
+
+  // A link that has just expired keeps its rows until its ending is saved.
+  excluded = if link.is_live(now) { state.sights.exclusions(member, id) } else { [] }
+  LinkDetail {
+    link: views.link(id, link, now),
+    items: views.items(state.tree, member, shown),
+    excluded: views.items(state.tree, member, excluded),
+  }
 }
 
 // No limit has a default, so a link is never wider than its owner said.

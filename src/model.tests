@@ -409,12 +409,15 @@ fn Run.step(edit self) {
   }
 }
 
-data Detail is Json { items: List<Entry> }
+data Detail is Json { items: List<Entry>, excluded: List<Entry> }
 
 fn Run.expect_links(self) {
   for link in @model.links {
     reply = @ann.get("/links/{link.shared.id}")
-    expect by_id(json.decode<Detail>(reply.body).items) == @model.entries(@model.seen(link))
+    detail = json.decode<Detail>(reply.body)
+    excluded = @model.items.keys().filter(id => link.status == "live" and link.excluded.has(id))
+    expect by_id(detail.items) == @model.entries(@model.seen(link))
+    expect by_id(detail.excluded) == @model.entries(Set.of(excluded))
     expect reply.text_at("link.status") == link.status
     expect reply.int_at("link.max_openings") - reply.int_at("link.openings") == link.openings_left
   }

@@ -25,6 +25,15 @@ pub fn Sights.excludes(self, owner: Str, link: Str, item: Str) -> Bool {
   @rows.get((owner, link, item)) == :excluded
 }
 
+pub fn Sights.exclusions(self, owner: Str, link: Str) -> List<Text> {
+  var items = List<Text>()
+  for (_, _, item) in @rows.keys_in(:under((owner, link))) {
+    if @excludes(owner, link, item) { items.push(item) }
+  }
+
+  items
+}
+
 pub fn Sights.show(edit self, owner: Str, link: Str, item: Str) {
   @rows.put((owner, link, item), :shown)
 }
