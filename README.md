@@ -42,7 +42,7 @@ Bodies are JSON, and `?` marks a field that may be left out. All but `/join`, `/
 | `POST /items/:id/restore` | `to`?, answers? | Restores, by default to where it was |
 | `GET /items/:id/move-preview`, `…/trash-preview`, `…/restore-preview` | `to` in the query, as above | Previews that change |
 | `DELETE /items/:id` | | Deletes from the trash for good |
-| `POST /links` | `folder`, `recipient`, `expires_at`, `depth`, `max_openings` | Makes a link, and returns its `token` just this once. At depth 1 it shows only the folder's own items |
+| `POST /links` | `folder`, `recipient`, `expires_at`, `depth`, `max_openings`, `exclude`? | Makes a link that never shows the items in `exclude`, and returns its `token` just this once. At depth 1 it shows only the folder's own items |
 | `GET /links`, `GET /links/:id` | | Lists links, or shows one with its `items` and what's itself `excluded`, without using an opening |
 | `POST /links/:id/exclude` | `items` | Hides those items, and all inside them, from the link. They may be anywhere, but can't be or hold its folder |
 | `POST /links/:id/withdraw`, `DELETE /links/:id` | | Ends a link. Deleting also removes its record |

@@ -1,8 +1,8 @@
 import tasks
 import server/scenarios { Reply, TestClient, day, kill, move_clock, start, wait }
 import ./helpers {
-  Album, Shared, effect_on, exclude_from, excluded, open_link, refusal, relocate, sign_up,
-  sorted_names, with_album,
+  Album, Shared, add_file, effect_on, exclude_from, excluded, open_link, post_link, share, refusal,
+  relocate, sign_up, sorted_names, with_album,
 }
 
 with scenarios
@@ -80,7 +80,7 @@ test "a refused exclusion hides nothing" {
     }
 
     bo = sign_up("bo")
-    his = helpers.add_file(bo, "root", "spam")
+    his = add_file(bo, "root", "spam")
     for unknown in ["nothing", "", "x".repeat(100_000), "root", "trash", his] {
       expect exclude_from(ann, c, [map, unknown]).status() == 404
       expect exclude_from(ann, c, [trip, unknown]).status() == 404
@@ -98,6 +98,30 @@ test "a folder that has come to hold the link's is refused, even if it's already
     album.exclude(b, [private])
     expect relocate(ann, "move", photos, private).status() == 200
     expect refusal(exclude_from(ann, b, [private])) == "409 holds_link_folder"
+  })
+}
+
+test "a new link never shows what it excludes from the start" {
+  with_album(album => {
+    Album { ann, trip, passport, scans, .. } = album
+    link = share(ann, trip, depth: 2, exclude: [passport, scans, passport])
+    expect visit(link) == "map" and excluded(ann, link) == "Scans passport"
+  })
+}
+
+test "no link is made if one of its exclusions is refused" {
+  with_album(album => {
+    Album { ann, photos, trip, map, .. } = album
+    for holder in [trip, photos] {
+      expect refusal(post_link(ann, trip, exclude: [map, holder])) == "409 holds_link_folder"
+    }
+
+    his = add_file(sign_up("bo"), "root", "spam")
+    for unknown in ["nothing", "root", "trash", his] {
+      expect post_link(ann, trip, exclude: [map, unknown]).status() == 404
+    }
+
+    expect ann.get("/links").int_at("links.size") == 2
   })
 }
 

@@ -45,13 +45,15 @@ pub fn post_link(
   max_openings: Int = 5,
   expires_at: Str = tomorrow,
   recipient: Str? = none,
+  exclude: [Text] = [],
 ) -> Reply {
-  body = json.object()
+  var body = json.object()
     .put("folder", folder)
     .put("recipient", recipient else "{owner.name}'s friend")
     .put("expires_at", expires_at)
     .put("depth", depth)
     .put("max_openings", max_openings)
+  if not exclude.is_empty() { body = body.put("exclude", exclude) }
   owner.post("/links", body.finish())
 }
 
@@ -63,8 +65,9 @@ pub fn share(
   depth: Int = 9,
   max_openings: Int = 5,
   expires_at: Str = tomorrow,
+  exclude: [Text] = [],
 ) -> Shared {
-  reply = post_link(owner, folder, depth, max_openings, expires_at)
+  reply = post_link(owner, folder, depth, max_openings, expires_at, exclude: exclude)
   Shared { id: reply.text_at("id"), token: reply.text_at("token") }
 }
 

@@ -8,6 +8,7 @@ import server/http { Created, Reply, Request, Response, SignedIn }
 import server/jobs
 import server/saved_state { Tx }
 import server/verbs { Verbs }
+import ./exclusions
 import ./links { Link, Positive, Recipient, Terms }
 import ./sharing
 import ./state { State, database }
@@ -16,10 +17,14 @@ import ./views { ItemView, LinkView, Paging }
 pub fn add_routes(edit router: http.Router<Text>) {
   router.read("GET /links", list)
   router.read("GET /links/:id", show)
-  router.write("POST /links", create)
   router.write("POST /links/:id/withdraw", withdraw)
   router.write("DELETE /links/:id", delete)
   router.background(() => jobs.when_due(database, s => s.links.times(it => it.expires), expire))
+
+  // A new link may exclude nearly all of a member's items.
+  router.with(http.Options { max_body: 8 << 20, cpu: 5s }, group => {
+    group.write("POST /links", create)
+  })
 }
 
 data LinkPage is Json { links: List<LinkView>, next: Text? }
@@ -69,15 +74,18 @@ data NewLink is Json {
   expires_at: Moment,
   depth: Positive,
   max_openings: Positive,
+  exclude: List<Text> = [],
 }
 
 fn create(caller: SignedIn<Text>, request: Request, new: NewLink) -> Response {
-  NewLink { folder, recipient, expires_at, depth, max_openings } = new
+  NewLink { folder, recipient, expires_at, depth, max_openings, exclude } = new
   (id, token) = (links.new_id(), auth.new_token())
   terms = Terms { folder, recipient, expires_at, depth, max_openings }
   token_hash = token.hash
+  excluded = Set.of(exclude)
   response = database.write(request, caller, (state, tx) => {
     sharing.share(edit state, tx.user_id, id, terms, token_hash, tx.now)
+    exclusions.exclude(edit state, tx.user_id, id, excluded, tx.now)
     Created(views.link(id, sharing.link(state, tx.user_id, id), tx.now)).respond()
   })
 

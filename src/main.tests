@@ -45,6 +45,7 @@ fn set_up_customer(name: Str) -> Customer {
   _ = owner.post("/items/{old_work}/trash", "")
 
   _ = exclude_from(owner, links[0], [plan, old_work])
+  _ = share(owner, docs, exclude: [plan, taxes])
   Customer { people: [owner], leavers: [(spare, spare.new_request("POST", "/logout", ""))] }
 }
 

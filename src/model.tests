@@ -288,10 +288,13 @@ fn Run.share(edit self) {
   // The scene starts at 09:00, so each link expires between two whole hours.
   midnight = Moment.from_seconds(1_803_859_200)
   expires_at = "{midnight + 9h + 30m + 1h * last_hour}"
-  reply = post_link(@ann, folder, depth, openings, expires_at, recipient)
+  excluded = if @rng.below(3) == 0 { @pick_items() } else { [] }
+  reply = post_link(@ann, folder, depth, openings, expires_at, recipient, excluded)
   if folder == "root" {
     expect refusal(reply) == "409 is_root"
   } else if @model.refusal_as_folder(folder) is some(refused) {
+    expect refusal(reply) == refused
+  } else if @model.refusal_to_exclude(folder, excluded) is some(refused) {
     expect refusal(reply) == refused
   } else {
     shared = Shared { id: reply.text_at("id"), token: reply.text_at("token") }
@@ -302,6 +305,7 @@ fn Run.share(edit self) {
       depth,
       openings_left: openings,
       last_hour,
+      excluded: Set.of(excluded),
     })
   }
 }
