@@ -20,7 +20,7 @@ data Children is Json { items: List<ItemView>, next: Text? }
 
 fn list_children(caller: SignedIn<Text>, request: Request, id: Str, paging: Paging) -> Children {
   database.read(request, state => {
-    if id != tree.root and id != tree.trash { _ = state.tree.item(caller.id, id) }
+    state.tree.check_exists(caller.id, id)
     rows = state.tree.items.all_by(it => it.place).under((caller.id, id))
     page = rows.page(paging.from, paging.limit, ((_, child), item) => views.item(child, item))
     Children { items: page.items, next: page.next }

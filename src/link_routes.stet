@@ -2,6 +2,7 @@
 part privacy
 
 import error
+import format { Flat }
 import json { Json }
 import server/auth
 import server/http { Created, Reply, Request, Response, SignedIn }
@@ -20,6 +21,9 @@ pub fn add_routes(edit router: http.Router<Text>) {
   router.write("POST /links/:id/withdraw", withdraw)
   router.write("DELETE /links/:id", delete)
   router.background(() => jobs.when_due(database, s => s.links.times(it => it.expires), expire))
+
+  // This may look at every item that a member's links show.
+  router.with(http.Options { cpu: 5s }, group => group.read("GET /items/:id/links", list_showing))
 
   // A new link may exclude nearly all of a member's items.
   router.with(http.Options { max_body: 8 << 20, cpu: 5s }, group => {
@@ -44,6 +48,46 @@ fn page_of(state: State, member: Str, paging: Paging, now: Moment) -> LinkPage {
   rows = state.links.all().under(member)
   page = rows.page(paging.from, paging.limit, ((_, id), link) => views.link(id, link, now))
   LinkPage { links: page.items, next: page.next }
+}
+
+// A link, and how many items it shows of the one that was asked about and those inside it.
+data Showing is Json { link: Flat<LinkView>, shows: Int }
+data ShowingPage is Json { links: List<Showing>, next: Text? }
+
+fn list_showing(caller: SignedIn<Text>, request: Request, id: Str, paging: Paging) -> ShowingPage {
+  now = Clock.now()
+  database.read(request, state => showing_page_of(state, caller.id, id, paging, now))
+}
+
+fn showing_page_of(
+  state: State,
+  member: Str,
+  item: Str,
+  paging: Paging,
+  now: Moment,
+) -> ShowingPage {
+  state.tree.check_exists(member, item)
+  inside = Set.of(state.tree.subtree(member, item))
+  rows = state.links.all().under(member)
+  page = rows.page<Showing>(paging.from, paging.limit, ((_, id), link) => {
+    showing(state, member, id, link, inside, now)
+  })
+
+  ShowingPage { links: page.items, next: page.next }
+}
+
+// It counts in the listing that a visitor would get, so that the two can't disagree.
+fn showing(
+  state: State,
+  member: Str,
+  id: Str,
+  link: Link,
+  items: Set<Text>,
+  now: Moment,
+) -> Showing? {
+  if not link.is_live(now) { return none }
+  shows = sharing.shown_items(state, member, id, link.terms).count(item => items.has(item))
+  if shows == 0 { none } else { Showing { link: Flat(views.link(id, link, now)), shows } }
 }
 
 data LinkDetail is Json { link: LinkView, items: List<ItemView>, excluded: List<ItemView> }

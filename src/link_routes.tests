@@ -1,5 +1,8 @@
 import server/scenarios { day, move_clock, wait }
-import ./helpers { add_file, add_folder, open_link, post_link, refusal, share, shown, sign_up }
+import ./helpers {
+  Album, exclude_from, with_album, add_file, add_folder, open_link, post_link, refusal, share,
+  shown, sign_up,
+}
 import ./main
 
 with scenarios
@@ -78,5 +81,63 @@ test "links are listed oldest first" {
     made = List.filled_by(6, _ => share(ann, docs).id)
     listed = ann.get("/links")
     expect List.filled_by(6, i => listed.text_at("links.{i}.id")) == made
+  })
+}
+
+// The links that show an item, as in "B4 C5".
+fn Album.links_of(self, item: Str) -> Text {
+  reply = @ann.get("/items/{item}/links")
+  letters = Map.of_pairs([(@b.id, "B"), (@c.id, "C")])
+  List
+    .filled_by(Size(reply.int_at("links.size")), i => {
+      "{letters[reply.text_at("links.{i}.id")]}{reply.int_at("links.{i}.shows")}"
+    })
+    .join(" ")
+}
+
+test "an item's links say how much of it each shows" {
+  with_album(album => {
+    Album { photos, trip, visa, tax, .. } = album
+    expect album.links_of(trip) == "B4 C5"
+    expect album.links_of(photos) == "B6 C5" and album.links_of("root") == "B6 C5"
+    expect album.links_of(visa) == "C1" and album.links_of(tax) == ""
+    album.trash(trip)
+    expect album.links_of(photos) == "B2"
+    expect album.links_of(trip) == "" and album.links_of("trash") == ""
+  })
+}
+
+test "an item's links leave out what's excluded, and links that have just expired" {
+  with_album(album => {
+    Album { ann, trip, scans, visa, c, .. } = album
+    expect exclude_from(ann, c, [scans]).status() == 200
+    expect album.links_of(trip) == "B4 C3" and album.links_of(visa) == ""
+
+    // The job that saves expiries is asleep when the clock jumps.
+    wait(10s)
+    move_clock(day)
+    expect album.links_of(trip) == ""
+  })
+}
+
+test "only its owner can ask for an item's links" {
+  with_album(album => {
+    bo = sign_up("bo")
+    expect bo.get("/items/{album.trip}/links").status() == 404
+    expect bo.get("/items/root/links").int_at("links.size") == 0
+    expect album.ann.get("/items/nothing/links").status() == 404
+  })
+}
+
+test "an item's links come in full pages, past those that don't show it" {
+  with_album(album => {
+    Album { ann, photos, private, .. } = album
+    made = [private, photos, photos, private, private, photos].map(folder => share(ann, folder).id)
+    first = ann.get("/items/{private}/links?limit=2")
+    expect first.text_at("links.0.id") == made[0] and first.text_at("links.1.id") == made[3]
+
+    described = ann.get("/links/{made[4]}").json_at("link").trim_suffix("}")
+    last = ann.get("/items/{private}/links?limit=1&from={first.text_at("next")}")
+    expect last.body == `{"links":[` + described + `,"shows":2}]}`
   })
 }

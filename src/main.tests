@@ -158,7 +158,7 @@ test "another member can't tell of Ann's links" {
       _ = bo.get("/links/{hers.id}")
       _ = bo.post("/links/{hers.id}/withdraw", "")
       _ = bo.delete("/links/{hers.id}")
-      worlds.also_get(["/links?limit=1", "/links?from={hers.id}"])
+      worlds.also_get(["/links?limit=1", "/links?from={hers.id}", "/items/root/links"])
     },
     except: ["POST /open/:token"],
   )

@@ -427,6 +427,19 @@ fn Run.expect_links(self) {
   }
 }
 
+data Showing is Json { id: Text, shows: Int }
+data Showings is Json { links: List<Showing> }
+
+fn Run.expect_showing(edit self) {
+  top = @pick(@model.items.keys() + ["root", "trash"]) else return
+  counts = @model.links.map(link => {
+    Showing { id: link.shared.id, shows: @model.under(top).count(id => @model.sees(link, id)) }
+  })
+
+  expect json.decode<Showings>(@ann.get("/items/{top}/links").body).links
+    == counts.filter(each => each.shows > 0)
+}
+
 test "the server agrees with a plain model" with scenarios {
   set_time_limit(5m)
   seed = each(0..64)
@@ -437,6 +450,7 @@ test "the server agrees with a plain model" with scenarios {
     for _ in 0..100 {
       run.step()
       run.expect_links()
+      run.expect_showing()
     }
   })
 }

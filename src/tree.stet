@@ -52,6 +52,11 @@ pub fn new_id() -> Text { codec.hex(Random.bytes(12)) }
 // Someone else's item gets 404, as if it didn't exist.
 pub fn Tree.item(self, owner: Str, id: Str) -> Item { error.found(@items.get((owner, id))) }
 
+// The same, but the root and the trash pass too.
+pub fn Tree.check_exists(self, owner: Str, id: Str) {
+  if id != root and id != trash { _ = @item(owner, id) }
+}
+
 pub spec fn Tree.parent_of(self, owner: Str, id: Str) -> Text? { @items.row((owner, id))?.parent }
 
 // Whether `id` is `top`, or is at most `levels` below it.
