@@ -3,6 +3,8 @@ import json { Json }
 import server/http { Request, Response, SignedIn }
 import server/verbs { Verbs }
 import ./exclusions
+import ./lifting
+import ./previews { Preview, preview }
 import ./sharing
 import ./state { database }
 import ./views
@@ -11,6 +13,7 @@ pub fn add_routes(edit router: http.Router<Text>) {
   // One of these may name all of a member's items.
   router.with(http.Options { max_body: 8 << 20, cpu: 5s }, group => {
     group.write("POST /links/:id/exclude", exclude)
+    group.read("GET /links/:id/lift-preview", preview_lift)
   })
 }
 
@@ -21,5 +24,14 @@ fn exclude(caller: SignedIn<Text>, request: Request, id: Str, body: Excluding) -
   database.write(request, caller, (state, tx) => {
     exclusions.exclude(edit state, tx.user_id, id, items, tx.now)
     http.json_of(200, views.link(id, sharing.link(state, tx.user_id, id), tx.now))
+  })
+}
+
+data LiftQuery is http.Query { item: Text }
+
+fn preview_lift(caller: SignedIn<Text>, request: Request, id: Str, query: LiftQuery) -> Preview {
+  now = Clock.now()
+  database.read(request, state => {
+    preview(state, caller.id, lifting.plan(state, caller.id, id, query.item, now))
   })
 }

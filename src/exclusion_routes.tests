@@ -1,8 +1,8 @@
 import tasks
 import server/scenarios { Reply, TestClient, day, kill, move_clock, start, wait }
 import ./helpers {
-  Album, Shared, add_file, effect_on, exclude_from, excluded, open_link, post_link, share, refusal,
-  relocate, sign_up, sorted_names, with_album,
+  Album, Shared, add_file, effect_on, exclude_from, excluded, open_link, post_link,
+  get_lift_preview, share, refusal, relocate, sign_up, sorted_names, with_album,
 }
 
 with scenarios
@@ -142,10 +142,12 @@ fn Album.end_c(self) {
 test "a link that has ended is refused, whatever items are named" {
   with_album(album => {
     Album { ann, trip, map, c, .. } = album
+    album.exclude(c, [map])
     album.end_c()
     expect refusal(exclude_from(ann, c, [])) == "409 link_ended"
     for item in [map, trip, "root", "nothing"] {
       expect refusal(exclude_from(ann, c, [item])) == "409 link_ended"
+      expect refusal(get_lift_preview(ann, c, item)) == "409 link_ended"
     }
   })
 }
@@ -177,5 +179,54 @@ test "an item that's excluded while it's being moved in ends up hidden" {
 
     expect statuses == [200, 200] or statuses == [200, 409]
     expect not open_link(b).contains(tax)
+  })
+}
+
+test "a lift's preview stops at the link's depth and at other exclusions, and changes nothing" {
+  with_album(album => {
+    Album { ann, trip, passport, b, .. } = album
+    album.exclude(b, [passport, trip])
+    preview = get_lift_preview(ann, b, trip)
+    expect effect_on(b, preview) == "+Trip +Scans +map" and preview.int_at("links.size") == 1
+    expect visit(b) == "beach" and excluded(ann, b) == "Trip passport"
+  })
+}
+
+// Excludes an item from link B, and leaves it where B wouldn't show it anyway.
+fn Album.exclude_out_of_reach(self) -> Text {
+  (item, trashed) = each((@tax, ""), (@visa, ""), (@beach, @beach), (@beach, @photos))
+
+  @exclude(@b, [item])
+  if not trashed.is_empty() { @trash(trashed) }
+  item
+}
+
+test "a lift's preview is empty if the item is outside the link, too deep or in the trash" {
+  with_album(album => {
+    item = album.exclude_out_of_reach()
+    expect get_lift_preview(album.ann, album.b, item).body == `{"links":[],"items":[]}`
+  })
+}
+
+test "only an item that's itself excluded can be lifted, and only by its owner" {
+  with_album(album => {
+    Album { ann, photos, beach, trip, map, b, c, .. } = album
+    album.exclude(b, [trip])
+    bo = sign_up("bo")
+    his = add_file(bo, "root", "spam")
+    for (member, link, item, refused) in [
+      (ann, b, map, "409 not_excluded"),
+      (ann, b, beach, "409 not_excluded"),
+      (ann, b, photos, "409 not_excluded"),
+      (ann, c, trip, "409 not_excluded"),
+      (ann, b, "root", "404 not_found"),
+      (ann, b, "trash", "404 not_found"),
+      (ann, b, "nothing", "404 not_found"),
+      (ann, b, his, "404 not_found"),
+      (bo, b, trip, "404 not_found"),
+      (bo, c, map, "404 not_found"),
+    ] {
+      expect refusal(get_lift_preview(member, link, item)) == refused
+    }
   })
 }

@@ -1,12 +1,11 @@
 // Hiding items from a link that already exists.
 import error
-import ./links { Terms }
 import ./sharing
 import ./state { State }
 
 // Excludes items from a link wherever they are, and takes all that they hide off its list.
 pub fn exclude(edit state: State, owner: Str, link: Str, items: Set<Text>, now: Moment) {
-  terms = live_terms(state, owner, link, now)
+  terms = sharing.live_terms(state, owner, link, now)
   if items.is_empty() { return }
   if not items.all(item => state.tree.items.has((owner, item))) { fail error.not_found() }
 
@@ -24,13 +23,4 @@ pub fn exclude(edit state: State, owner: Str, link: Str, items: Set<Text>, now: 
     link,
     listed.filter(item => not kept.has(item) and not items.has(item)),
   )
-}
-
-fn live_terms(state: State, owner: Str, link: Str, now: Moment) -> Terms {
-  found = sharing.link(state, owner, link)
-  if not found.is_live(now) {
-    fail error.conflict("That link has ended.", code: "link_ended")
-  }
-
-  found.terms
 }

@@ -133,6 +133,10 @@ pub fn exclude_from(owner: TestClient, link: Shared, items: [Text]) -> Reply {
   owner.post("/links/{link.id}/exclude", json.object().put("items", items).finish())
 }
 
+pub fn get_lift_preview(owner: TestClient, link: Shared, item: Str) -> Reply {
+  owner.get("/links/{link.id}/lift-preview?item={item}")
+}
+
 // Photos holds beach and Trip. Trip holds map, passport and Scans, which holds visa. Private,
 // beside Photos, holds tax. Link B shares Photos, and the later link C shares Trip, both at
 // depth 2.

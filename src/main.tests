@@ -5,7 +5,7 @@ import server/scenarios { TestClient, anonymous, as_user, day, move_clock, wait 
 import server/two_worlds
 import ./helpers {
   Shared, add_answering, add_file, add_folder, exclude_from, names, open_link, post_folder,
-  post_link, refusal, relocate, share, sign_up,
+  post_link, get_lift_preview, refusal, relocate, share, sign_up,
 }
 
 with scenarios
@@ -44,8 +44,13 @@ fn set_up_customer(name: Str) -> Customer {
   _ = relocate(owner, "restore", old_work, docs, confirm: work_gains, exclude: work_gains)
   _ = owner.post("/items/{old_work}/trash", "")
 
+  junk = add_file(owner, "root", "{name} junk")
+  _ = owner.post("/items/{junk}/trash", "")
+  _ = owner.delete("/items/{junk}")
+
   _ = exclude_from(owner, links[0], [plan, old_work])
   _ = share(owner, docs, exclude: [plan, taxes])
+  _ = get_lift_preview(owner, links[0], plan)
   Customer { people: [owner], leavers: [(spare, spare.new_request("POST", "/logout", ""))] }
 }
 
@@ -155,6 +160,8 @@ test "another member can't tell of Ann's links" {
       _ = exclude_from(bo, hers, [trip])
       _ = exclude_from(bo, his, [docs])
       _ = exclude_from(bo, his, [trip])
+      _ = get_lift_preview(bo, hers, docs)
+      _ = get_lift_preview(bo, his, trip)
       _ = bo.get("/links/{hers.id}")
       _ = bo.post("/links/{hers.id}/withdraw", "")
       _ = bo.delete("/links/{hers.id}")

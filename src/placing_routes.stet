@@ -4,11 +4,11 @@ import json { Json }
 import server/http { Created, Reply, Request, Response, SignedIn }
 import server/verbs { Verbs }
 import ./placing
-import ./review { Answers, Choices, Effect, Plan }
-import ./sharing
-import ./state { State, database }
+import ./previews { Preview, ask, preview }
+import ./review { Answers, Choices }
+import ./state { database }
 import ./tree { Item, Kind, Name, Reference, Tree }
-import ./views { ItemView, KindName }
+import ./views { KindName }
 
 pub fn add_routes(edit router: http.Router<Text>) {
   // One of these may touch every item that a member's links cover, and its answers may name them
@@ -23,50 +23,6 @@ pub fn add_routes(edit router: http.Router<Text>) {
     group.write("POST /items/:id/restore", restore)
     group.write("DELETE /items/:id", purge)
   })
-}
-
-data EffectView is Json { id: Text, recipient: Text, gains: List<Text>, loses: List<Text> }
-
-// Links name items by id, and `items` describes each of those once.
-data Preview is Json { links: List<EffectView>, items: List<ItemView> }
-
-fn preview(state: State, owner: Str, planned: Plan) -> Preview {
-  claim if succeeds { tells(result.links, planned.effects, state, owner) }
-
-  var links = List<EffectView>(), ids = Set<Text>()
-  for effect in planned.effects {
-    recipient = sharing.link(state, owner, effect.link).terms.recipient
-    links.push(EffectView { id: effect.link, recipient, gains: effect.gains, loses: effect.losses })
-    ids.extend(effect.gains)
-    ids.extend(effect.losses)
-  }
-
-  Preview { links, items: ids.map(id => views.item(id, planned.item_after(state, owner, id))) }
-}
-
-// Whether each Effect is sent as it is, under its own link's recipient.
-spec fn tells(sent: [EffectView], effects: [Effect], state: State, owner: Str) -> Bool {
-  sent.size == effects.size and every at, effect in effects {
-    state.links.row((owner, effect.link)) is some(link)
-      and sent[at] == EffectView {
-        id: effect.link,
-        recipient: link.terms.recipient,
-        gains: effect.gains,
-        loses: effect.losses,
-      }
-  }
-}
-
-data Question is Json { error: Text, message: Text, preview: Preview }
-
-fn ask(state: State, owner: Str, planned: Plan) -> Response {
-  question = Question {
-    error: "needs_confirmation",
-    message: "Confirm or exclude exactly what these links would gain.",
-    preview: preview(state, owner, planned),
-  }
-
-  http.json(409, json.encode(question))
 }
 
 // `placed` gives the item as it would be afterward, or fails if that isn't possible.

@@ -57,6 +57,16 @@ pub fn share(
 // Someone else's link gets 404, as if it didn't exist.
 pub fn link(state: State, owner: Str, id: Str) -> Link { error.found(state.links.get((owner, id))) }
 
+// The terms of a link whose exclusions can still be changed.
+pub fn live_terms(state: State, owner: Str, id: Str, now: Moment) -> Terms {
+  found = link(state, owner, id)
+  if not found.is_live(now) {
+    fail error.conflict("That link has ended.", code: "link_ended")
+  }
+
+  found.terms
+}
+
 // The ids of what a link shows: its folder first, and each item after its parent.
 pub fn shown_items(state: State, owner: Str, id: Str, terms: Terms) -> List<Text> {
   // Each is in the folder now, within the depth, and neither excluded nor in an excluded folder.
