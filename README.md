@@ -47,6 +47,7 @@ Bodies are JSON, and `?` marks a field that may be left out. All but `/join`, `/
 | `GET /items/:id/links` | | Lists the live links that show the item or anything inside it, each with `shows`, which is how many of those. The id may be `root` or `trash` |
 | `POST /links/:id/exclude` | `items` | Hides those items, and all inside them, from the link. They may be anywhere, but can't be or hold its folder |
 | `GET /links/:id/lift-preview` | `item` in the query | Previews lifting that one exclusion |
+| `POST /links/:id/lift` | `item`, answers? | Lifts it |
 | `POST /links/:id/withdraw`, `DELETE /links/:id` | | Ends a link. Deleting also removes its record |
 | `POST /open/:token` | | Uses one opening, and returns the listing. Or gives 410 with `expired`, `used_up`, `withdrawn` or `unavailable` |
 

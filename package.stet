@@ -7,7 +7,11 @@ limits src/main.stet
   // `including` lets an operator link a subfolder to another disk, which they name in MORE_DATA.
   may edit ($DATA or data) including $MORE_DATA
 
-  // Once a link exists, only placing.stet, which asks the owner, can move an item or show one.
-  only src/placing may use src/tree.Tree.put, src/tree.Tree.remove, src/sights.Sights.show
+  // Once a link exists, only the modules that ask its owner can move an item, show one or lift an
+  // exclusion.
+  only src/placing may use src/tree.Tree.put, src/tree.Tree.remove
+  only src/placing, src/lifting may use src/sights.Sights.show
+  only src/lifting may use src/sights.Sights.lift
+  only src/exclusion_routes may use src/lifting.lift
   only src/sharing may use src/sights.Sights.start_link
   nobody may use saved_state.Tx.skip_proof

@@ -4,7 +4,8 @@ import server/http { Request, Response, SignedIn }
 import server/verbs { Verbs }
 import ./exclusions
 import ./lifting
-import ./previews { Preview, preview }
+import ./previews { Preview, ask, preview }
+import ./review { Answers, Choices }
 import ./sharing
 import ./state { database }
 import ./views
@@ -14,6 +15,7 @@ pub fn add_routes(edit router: http.Router<Text>) {
   router.with(http.Options { max_body: 8 << 20, cpu: 5s }, group => {
     group.write("POST /links/:id/exclude", exclude)
     group.read("GET /links/:id/lift-preview", preview_lift)
+    group.write("POST /links/:id/lift", lift)
   })
 }
 
@@ -33,5 +35,17 @@ fn preview_lift(caller: SignedIn<Text>, request: Request, id: Str, query: LiftQu
   now = Clock.now()
   database.read(request, state => {
     preview(state, caller.id, lifting.plan(state, caller.id, id, query.item, now))
+  })
+}
+
+data Lifting is Json { item: Text, confirm: Choices = Map(), exclude: Choices = Map() }
+
+fn lift(caller: SignedIn<Text>, request: Request, id: Str, body: Lifting) -> Response {
+  answers = Answers { confirm: body.confirm, exclude: body.exclude }
+  database.write(request, caller, (state, tx) => {
+    match lifting.lift(edit state, tx.user_id, id, body.item, answers, tx.now) {
+      :lifted => http.json_of(200, views.link(id, sharing.link(state, tx.user_id, id), tx.now))
+      :unanswered(planned) => ask(state, tx.user_id, planned)
+    }
   })
 }

@@ -1,8 +1,10 @@
+import json
 import tasks
 import server/scenarios { Reply, TestClient, day, kill, move_clock, start, wait }
 import ./helpers {
-  Album, Shared, add_file, effect_on, exclude_from, excluded, open_link, post_link,
-  get_lift_preview, share, refusal, relocate, sign_up, sorted_names, with_album,
+  Album, Shared, add_file, add_folder, choices, lift_from, post_folder, effect_on, exclude_from,
+  excluded, open_link, post_link, get_lift_preview, share, refusal, relocate, sign_up, sorted_names,
+  with_album,
 }
 
 with scenarios
@@ -148,6 +150,7 @@ test "a link that has ended is refused, whatever items are named" {
     for item in [map, trip, "root", "nothing"] {
       expect refusal(exclude_from(ann, c, [item])) == "409 link_ended"
       expect refusal(get_lift_preview(ann, c, item)) == "409 link_ended"
+      expect refusal(lift_from(ann, c, item)) == "409 link_ended"
     }
   })
 }
@@ -201,10 +204,14 @@ fn Album.exclude_out_of_reach(self) -> Text {
   item
 }
 
-test "a lift's preview is empty if the item is outside the link, too deep or in the trash" {
+test "a lift asks nothing if the item is outside the link, too deep or in the trash" {
   with_album(album => {
+    Album { ann, b, .. } = album
     item = album.exclude_out_of_reach()
-    expect get_lift_preview(album.ann, album.b, item).body == `{"links":[],"items":[]}`
+    expect get_lift_preview(ann, b, item).body == `{"links":[],"items":[]}`
+    expect refusal(lift_from(ann, b, item, exclude: [item])) == "409 needs_confirmation"
+    expect lift_from(ann, b, item).status() == 200
+    expect excluded(ann, b) == "" and not ann.get("/links/{b.id}").contains(item)
   })
 }
 
@@ -227,6 +234,126 @@ test "only an item that's itself excluded can be lifted, and only by its owner" 
       (bo, c, map, "404 not_found"),
     ] {
       expect refusal(get_lift_preview(member, link, item)) == refused
+      expect refusal(lift_from(member, link, item)) == refused
     }
+  })
+}
+
+test "a lift asks about what the link showed before, and what was put inside since" {
+  with_album(album => {
+    Album { ann, trip, map, passport, scans, b, c, .. } = album
+    album.exclude(b, [passport, trip])
+    adding = json.object()
+      .put("parent", trip)
+      .put("name", "note")
+      .put("kind", "file")
+      .put("content", "blob:note")
+    asked = ann.post("/items", adding.finish())
+    expect asked.int_at("preview.links.size") == 1 and asked.text_at("preview.links.0.id") == c.id
+    note = ann.post("/items", adding.put("confirm", choices([(c, "new")])).finish()).text_at("id")
+    preview = get_lift_preview(ann, b, trip)
+    expect effect_on(b, preview) == "+Trip +Scans +map +note"
+
+    partial = lift_from(ann, b, trip, confirm: [trip, map, scans])
+    expect refusal(partial) == "409 needs_confirmation"
+      and partial.json_at("preview") == preview.body
+    expect visit(b) == "beach"
+
+    lifted = lift_from(ann, b, trip, confirm: [trip, map, scans], exclude: [note])
+    expect lifted.status() == 200
+      and lifted.text_at("id") == b.id
+      and lifted.int_at("openings") == 1
+    expect visit(b) == "Scans Trip beach map" and excluded(ann, b) == "note passport"
+  })
+}
+
+test "an item that was barred ahead of time shows once it's lifted and confirmed" {
+  with_album(album => {
+    Album { ann, photos, private, tax, b, .. } = album
+    album.exclude(b, [tax])
+    expect effect_on(b, ann.get("/items/{private}/move-preview?to={photos}")) == "+Private"
+    expect relocate(ann, "move", private, photos, confirm: [(b, private)]).status() == 200
+    asked = lift_from(ann, b, tax)
+    expect refusal(asked) == "409 needs_confirmation"
+    expect asked.json_at("preview.links.0.gains") == json.encode([tax])
+    expect lift_from(ann, b, tax, confirm: [tax]).status() == 200
+    expect visit(b) == "Private Scans Trip beach map passport tax"
+  })
+}
+
+test "an item that's lifted inside an excluded folder stays hidden, and is asked about later" {
+  with_album(album => {
+    Album { ann, trip, passport, b, .. } = album
+    album.exclude(b, [passport, trip])
+    expect lift_from(ann, b, passport).status() == 200 and visit(b) == "beach"
+    expect effect_on(b, get_lift_preview(ann, b, trip)) == "+Trip +Scans +map +passport"
+  })
+}
+
+test "if a lift's answers exclude the item itself, it stays excluded" {
+  with_album(album => {
+    Album { ann, trip, map, b, .. } = album
+    album.exclude(b, [trip])
+    expect lift_from(ann, b, trip, confirm: [trip], exclude: [trip, map]).status() == 200
+    expect visit(b) == "beach" and excluded(ann, b) == "Trip map"
+  })
+}
+
+test "an exclusion from a move can be lifted after a restart, from one link alone, time after time" {
+  with_album(album => {
+    Album { ann, trip, tax, b, c, .. } = album
+    expect relocate(ann, "move", tax, trip, exclude: [(b, tax), (c, tax)]).status() == 200
+    kill()
+    start([])
+    for _ in 0..2 {
+      expect lift_from(ann, b, tax, confirm: [tax]).status() == 200
+      expect open_link(b).contains(tax) and excluded(ann, c) == "tax"
+      expect refusal(lift_from(ann, b, tax, confirm: [tax])) == "409 not_excluded"
+      album.exclude(b, [tax])
+    }
+  })
+}
+
+// The access test wants a lift that works with answers about two links, and there's none.
+test "a lift's answers can't name another link, or an item that it wouldn't show" {
+  with_album(album => {
+    Album { ann, beach, passport, tax, b, c, .. } = album
+    for link in [b, c] { album.exclude(link, [passport]) }
+    bo = sign_up("bo")
+    his = share(bo, add_folder(bo, "root", "photos"))
+    for stray in [(c, passport), (his, passport), (b, beach), (b, tax), (b, "nothing")] {
+      for answer in ["confirm", "exclude"] {
+        body = json.object().put("item", passport).put(answer, choices([(b, passport), stray]))
+        asked = ann.post("/links/{b.id}/lift", body.finish())
+        expect refusal(asked) == "409 needs_confirmation" and not asked.contains(his.id)
+      }
+    }
+
+    expect excluded(ann, b) == "passport" and excluded(ann, c) == "passport"
+  })
+}
+
+test "an item that's added during a lift isn't shown" {
+  with_album(album => {
+    Album { ann, scans, visa, c, .. } = album
+    album.exclude(c, [scans])
+    statuses = simulate(only: [], () => tasks.map_index(2, i => {
+      if i == 0 { return post_folder(ann, scans, "diary").status() }
+      lift_from(ann, c, scans, confirm: [scans, visa]).status()
+    }))
+
+    expect statuses == [201, 409] or statuses == [409, 200]
+    expect not open_link(c).contains("diary")
+  })
+}
+
+test "whatever fails, a lift and its answers are saved together" {
+  with_album(album => {
+    Album { ann, scans, visa, c, .. } = album
+    album.exclude(c, [scans])
+    reply = simulate(() => lift_from(ann, c, scans, confirm: [scans], exclude: [visa]))
+    after = (visit(c), excluded(ann, c))
+    expect after == ("Scans map passport", "visa")
+      or (after == ("map passport", "Scans") and reply.end is not :status(200))
   })
 }

@@ -137,6 +137,21 @@ pub fn get_lift_preview(owner: TestClient, link: Shared, item: Str) -> Reply {
   owner.get("/links/{link.id}/lift-preview?item={item}")
 }
 
+// The answers are about the link that's lifted from.
+pub fn lift_from(
+  owner: TestClient,
+  link: Shared,
+  item: Str,
+  confirm: [Text] = [],
+  exclude: [Text] = [],
+) -> Reply {
+  body = json.object()
+    .put("item", item)
+    .put("confirm", choices(confirm.map(id => (link, id))))
+    .put("exclude", choices(exclude.map(id => (link, id))))
+  owner.post("/links/{link.id}/lift", body.finish())
+}
+
 // Photos holds beach and Trip. Trip holds map, passport and Scans, which holds visa. Private,
 // beside Photos, holds tax. Link B shares Photos, and the later link C shares Trip, both at
 // depth 2.

@@ -1,6 +1,6 @@
 // The one way that an exclusion is lifted, which asks about all that the link would then show.
 import error
-import ./review { Effect, Plan }
+import ./review { Answers, Effect, Plan }
 import ./sharing
 import ./state { State }
 
@@ -25,4 +25,25 @@ pub fn plan(state: State, owner: Str, link: Str, id: Str, now: Moment) -> Plan {
     item,
     effects: if gains.is_empty() { [] } else { [Effect { link, gains, losses: [] }] },
   }
+}
+
+pub type Outcome = lifted | unanswered(Plan)
+
+// Lifts one exclusion, if the answers settle all that the link would gain by it.
+pub fn lift(
+  edit state: State,
+  owner: Str,
+  link: Str,
+  id: Str,
+  answers: Answers,
+  now: Moment,
+) -> Outcome {
+  planned = plan(state, owner, link, id, now)
+  to_show = review.decide(state, owner, planned, answers) else return :unanswered(planned)
+
+  // The answers come last, so if they exclude the item itself, it stays excluded.
+  state.sights.lift(owner, link, id)
+  for (_, gain) in to_show { state.sights.show(owner, link, gain) }
+  if answers.exclude.get(link) is some(items) { state.sights.exclude(owner, link, items) }
+  :lifted
 }

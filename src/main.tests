@@ -4,8 +4,8 @@ import server/request_search
 import server/scenarios { TestClient, anonymous, as_user, day, move_clock, wait }
 import server/two_worlds
 import ./helpers {
-  Shared, add_answering, add_file, add_folder, exclude_from, names, open_link, post_folder,
-  post_link, get_lift_preview, refusal, relocate, share, sign_up,
+  Shared, add_answering, add_file, add_folder, exclude_from, names, open_link, lift_from,
+  post_folder, post_link, get_lift_preview, refusal, relocate, share, sign_up,
 }
 
 with scenarios
@@ -50,7 +50,9 @@ fn set_up_customer(name: Str) -> Customer {
 
   _ = exclude_from(owner, links[0], [plan, old_work])
   _ = share(owner, docs, exclude: [plan, taxes])
-  _ = get_lift_preview(owner, links[0], plan)
+  _ = get_lift_preview(owner, links[0], taxes)
+  _ = lift_from(owner, links[0], taxes, confirm: ids, exclude: ids)
+  _ = lift_from(owner, links[0], old_work)
   Customer { people: [owner], leavers: [(spare, spare.new_request("POST", "/logout", ""))] }
 }
 
@@ -162,6 +164,8 @@ test "another member can't tell of Ann's links" {
       _ = exclude_from(bo, his, [trip])
       _ = get_lift_preview(bo, hers, docs)
       _ = get_lift_preview(bo, his, trip)
+      _ = lift_from(bo, hers, docs)
+      _ = lift_from(bo, his, trip)
       _ = bo.get("/links/{hers.id}")
       _ = bo.post("/links/{hers.id}/withdraw", "")
       _ = bo.delete("/links/{hers.id}")

@@ -7,7 +7,14 @@ pub type Sight = shown | excluded
 pub type Sights {
   // By owner, link and item.
   pub readonly rows: store.Table<(Text, Text, Text), Sight> = store.Table(),
+
+  // Each owner's latest lift. It's only here so that `State.rules` can tell a lift from an
+  // exclusion that's lost by mistake.
+  pub readonly lifts: store.Table<Text, Lift, store.Unsaved> = store.Table(),
 }
+
+// `count` tells it from an earlier lift of the same exclusion.
+pub data Lift { link: Text, item: Text, count: Int }
 
 pub type SightKey = (Text, Text, Text)
 
@@ -47,7 +54,8 @@ pub fn Sights.forget(edit self, owner: Str, link: Str, items: [Text]) {
   for item in items { @rows.remove((owner, link, item)) }
 }
 
-// An exclusion lasts as long as the link and the item do, wherever the item goes.
+// Unless it's lifted, an exclusion lasts as long as the link and the item do, wherever the item
+// goes.
 pub fn Sights.exclude(edit self, owner: Str, link: Str, items: Set<Text>) {
   claim every key: SightKey {
     is_excluded = key.0 == owner and key.1 == link and items.has(key.2)
@@ -62,6 +70,17 @@ pub fn Sights.exclude(edit self, owner: Str, link: Str, items: Set<Text>) {
 
     @rows.put((owner, link, item), :excluded)
   }
+}
+
+pub fn Sights.lift(edit self, owner: Str, link: Str, item: Str) {
+  @rows.remove((owner, link, item))
+  @lifts.put(owner, Lift { link, item, count: (@lifts.get(owner)?.count else 0) + 1 })
+}
+
+// Whether this is the exclusion that its owner has lifted since `before`.
+pub fn Sights.has_lifted(self, before: Sights, owner: Str, link: Str, item: Str) -> Bool {
+  latest = @lifts.get(owner) else return false
+  latest.link == link and latest.item == item and before.lifts.get(owner) != latest
 }
 
 // Gives a new link what's in its folder, which its owner agrees to by making it.
@@ -107,4 +126,5 @@ pub fn Sights.remove_owner(edit self, owner: Str) {
   }
 
   _ = @rows.remove_range(:under(owner))
+  @lifts.remove(owner)
 }

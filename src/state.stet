@@ -166,11 +166,13 @@ pub State is saved_state.Stored {
     stays_excluded = sights.all_changes(before.sights.rows, ((owner, id, item), was, sight) => {
       is_moot = not items.has((owner, item))
         or not (links.get((owner, id)) is some(link) and link.ending is none)
-      was != :excluded or sight == :excluded or (sight is none and is_moot)
+      was != :excluded
+        or sight == :excluded
+        or (sight is none and is_moot)
+        or (owner == tx.user_id and after.sights.has_lifted(before.sights, owner, id, item))
     })
 
-    kept_excluded =
-      tx.keeps_rule("an exclusion lasts as long as its link and its item", stays_excluded)
+    kept_excluded = tx.keeps_rule("an exclusion lasts until its owner lifts it", stays_excluded)
     proved require kept_excluded
 
     // A request may go over a quota, and then gets 409 with the message.

@@ -111,14 +111,37 @@ test "only a live link can come to show more" {
   expect broken_by("ann", state => show_more(edit state, 1), now: start + 1h) == rule
 }
 
-test "an exclusion lasts as long as its link and its item" {
-  rule = "an exclusion lasts as long as its link and its item"
+const exclusion_rule = "an exclusion lasts until its owner lifts it"
+
+test "an exclusion that isn't lifted lasts as long as its link and its item" {
+  rule = exclusion_rule
   expect broken_by("ann", state => state.sights.show("ann", "first", "diary")) == rule
   expect broken_by("ann", state => state.sights.forget("ann", "first", ["diary"])) == rule
   expect broken_by("ann", state => {
     state.sights.forget("ann", "first", ["diary"])
     state.tree.remove("ann", ["diary"])
   }) is none
+}
+
+test "only its owner's lift of that very exclusion ends it" {
+  expect broken_by("ann", state => state.sights.lift("ann", "first", "diary")) is none
+  expect broken_by("", state => state.sights.lift("ann", "first", "diary")) == exclusion_rule
+  for (link, item) in [("first", "taxes"), ("ended", "diary")] {
+    expect broken_by("ann", state => {
+      state.sights.lift("ann", link, item)
+      state.sights.forget("ann", "first", ["diary"])
+    }) == exclusion_rule
+  }
+}
+
+test "an earlier change's lift doesn't end an exclusion that was made again" {
+  var before = sample()
+  before.sights.lift("ann", "first", "diary")
+  before.sights.exclude("ann", "first", Set.of(["diary"]))
+  var after = copy before, tx = saved_state.fake_tx("ann", start)
+  after.sights.forget("ann", "first", ["diary"])
+  saved_state.run_rules(before, after, edit tx)
+  expect tx.broken_rule.map(broken => "{broken.text()}") == exclusion_rule
 }
 
 test "a member has at most 10,000 items" {
@@ -146,7 +169,9 @@ test "a removed member's rows are deleted, and nobody else's are" {
   add_folder(edit state, "bo", "docs")
   add_link(edit state, "bo", "first")
   state.sights.start_link("bo", "first", ["docs"])
+  state.sights.lift("bo", "first", "diary")
   state.remove_member(edit tx, "bo")
+  expect state.sights.lifts.size() == 0
   expect state.tree.items.all().keys() == [("ann", "diary"), ("ann", "docs")]
   expect state.links.all().keys() == [("ann", "ended"), ("ann", "first")]
   expect state.sights.rows.all().keys() == [("ann", "first", "diary"), ("ann", "first", "docs")]
