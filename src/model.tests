@@ -91,13 +91,12 @@ fn Preview.sorted(self) -> Preview {
   Preview { links: links.sorted_by(change => change.id[..]), items: by_id(@items) }
 }
 
-// What would change for each link if `item` were saved.
-fn Model.preview(self, item: Entry) -> Preview {
-  after = @with_item(item)
+// What would change for each link, if an item were placed or an exclusion lifted to give `after`.
+fn Model.preview(self, after: Model) -> Preview {
   var links = List<Change>(), ids = Set<Text>()
-  for link in @links {
-    gains = after.seen(link).difference(@seen(link)).into_list()
-    loses = @seen(link).difference(after.seen(link)).into_list()
+  for at, link in @links {
+    gains = after.seen(after.links[at]).difference(@seen(link)).into_list()
+    loses = @seen(link).difference(after.seen(after.links[at])).into_list()
     if gains.is_empty() and loses.is_empty() { continue }
     ids.extend(gains + loses)
     links.push(Change { id: link.shared.id, recipient: link.recipient, gains, loses })
@@ -106,8 +105,8 @@ fn Model.preview(self, item: Entry) -> Preview {
   Preview { links, items: after.entries(ids) }
 }
 
-fn Model.expect_preview(self, text: Str, item: Entry) {
-  expect json.decode<Preview>(text).sorted() == @preview(item).sorted()
+fn Model.expect_preview(self, text: Str, after: Model) {
+  expect json.decode<Preview>(text).sorted() == @preview(after).sorted()
 }
 
 type Run { ann: TestClient, rng: random.Rng, model: Model = Model {}, links_made: Int = 0 }
@@ -124,12 +123,12 @@ fn Run.pick_place(edit self) -> Text {
   @pick(places + ["root"]) else "root"
 }
 
-// A request that places an item, without its answers.
-data Placing { path: Text, fields: List<(Text, Text?)> }
+// A request that places an item or lifts an exclusion, without its answers.
+data Asking { path: Text, fields: List<(Text, Text?)> }
 
 fn Run.send(
   self,
-  request: Placing,
+  request: Asking,
   confirm: [(Shared, Text)] = [],
   exclude: [(Shared, Text)] = [],
 ) -> Reply {
@@ -141,15 +140,15 @@ fn Run.send(
   @ann.post(request.path, body.finish())
 }
 
-// Answers at random, and sends the request that saves `item`: first with one answer too few, then
-// with one too many, and then as it should be.
-fn Run.place(edit self, request: Placing, item: Entry) {
-  var after = @model.with_item(item)
+// Answers at random, and sends a request about item `id` that leads to `after`: first with one
+// answer too few, then with one too many, and then as it should be. Returns that reply, and what it
+// excluded.
+fn Run.answer(edit self, request: Asking, id: Text, after: Model) -> (Reply, List<(Shared, Text)>) {
   var needed = List<(Shared, Text)>(), spare = List<(Shared, Text)>()
   var exclude = List<(Shared, Text)>(), strays = List<(Shared, Text)>()
-  for link in @model.links {
-    gains = after.seen(link).difference(@model.seen(link))
-    if not gains.has(item.id) { strays.push((link.shared, item.id)) }
+  for at, link in after.links {
+    gains = after.seen(link).difference(@model.seen(@model.links[at]))
+    if not gains.has(id) { strays.push((link.shared, id)) }
     var answered = copy link
     for gain in gains {
       if @rng.below(5) == 0 {
@@ -171,18 +170,23 @@ fn Run.place(edit self, request: Placing, item: Entry) {
   if not needed.is_empty() {
     var too_few = needed + spare
     too_few.remove(@rng.below(needed.size))
-    @expect_question(@send(request, too_few, exclude), item)
+    @expect_question(@send(request, too_few, exclude), after)
   }
 
   if @rng.choice(strays) is some(stray) {
     match @rng.below(6) {
-      0 => @expect_question(@send(request, needed + [stray], exclude), item)
-      1 => @expect_question(@send(request, needed, exclude + [stray]), item)
+      0 => @expect_question(@send(request, needed + [stray], exclude), after)
+      1 => @expect_question(@send(request, needed, exclude + [stray]), after)
       else => {}
     }
   }
 
-  reply = @send(request, needed + spare, exclude)
+  (@send(request, needed + spare, exclude), exclude)
+}
+
+fn Run.place(edit self, request: Asking, item: Entry) {
+  after = @model.with_item(item)
+  (reply, exclude) = @answer(request, item.id, after)
   is_new = item.id == "new"
   expect reply.status() == if is_new { 201 } else { 200 }
   saved = if is_new { Entry { ..item, id: reply.text_at("id") } } else { item }
@@ -200,16 +204,16 @@ fn Run.place(edit self, request: Placing, item: Entry) {
   }
 }
 
-fn Run.expect_question(self, reply: Reply, item: Entry) {
+fn Run.expect_question(self, reply: Reply, after: Model) {
   expect refusal(reply) == "409 needs_confirmation"
-  @model.expect_preview(reply.json_at("preview"), item)
+  @model.expect_preview(reply.json_at("preview"), after)
 }
 
 fn Run.add(edit self) {
   (parent, name) = (@pick_place(), @pick_name())
   content: Text? = if @rng.below(4) == 0 { "blob:{@rng.below(1_000)}" } else { none }
   kind: Text = if content is none { "folder" } else { "file" }
-  request = Placing {
+  request = Asking {
     path: "/items",
     fields: [("parent", parent), ("name", name), ("kind", kind), ("content", content)],
   }
@@ -224,7 +228,7 @@ fn Run.add(edit self) {
 // Moves or restores one of the items that are under `from`.
 fn Run.relocate(edit self, action: Str, from: Str, to: Text?) {
   id = @pick(@model.under(from)) else return
-  request = Placing { path: "/items/{id}/{action}", fields: [("to", to)] }
+  request = Asking { path: "/items/{id}/{action}", fields: [("to", to)] }
   preview = @ann.get("{request.path}-preview{to.map(folder => "?to={folder}") else ""}")
   parent = to else @model.way_back(id) else ""
   refused: Text? = if parent.is_empty() {
@@ -243,14 +247,14 @@ fn Run.relocate(edit self, action: Str, from: Str, to: Text?) {
   }
 
   item = Entry { ..@model.items[id], parent }
-  @model.expect_preview(preview.body, item)
+  @model.expect_preview(preview.body, @model.with_item(item))
   @place(request, item)
 }
 
 fn Run.trash(edit self) {
   id = @pick(@model.under("root")) else return
   item = Entry { ..@model.items[id], parent: "trash" }
-  @model.expect_preview(@ann.get("/items/{id}/trash-preview").body, item)
+  @model.expect_preview(@ann.get("/items/{id}/trash-preview").body, @model.with_item(item))
   expect @ann.post("/items/{id}/trash", "").status() == 200
   @model.trashed_from[id] = @model.items[id].parent
   @model.items[id] = item
@@ -368,6 +372,38 @@ fn Run.exclude(edit self) {
   }
 }
 
+// It usually names an item that's excluded, if there is one.
+fn Run.lift(edit self) {
+  at = @pick_link() else return
+  link = @model.links[at]
+  is_careless = link.excluded.is_empty() or @rng.below(8) == 0
+  id = @pick(if is_careless { @model.items.keys() } else { link.excluded.keys() }) else return
+  request = Asking { path: "/links/{link.shared.id}/lift", fields: [("item", id)] }
+  preview = @ann.get("{request.path}-preview?item={id}")
+  refused: Text? = if link.status != "live" {
+    "409 link_ended"
+  } else if not @model.items.has(id) {
+    "404 not_found"
+  } else if not link.excluded.has(id) {
+    "409 not_excluded"
+  } else {
+    none
+  }
+
+  if refused is some(reason) {
+    expect refusal(preview) == reason and refusal(@send(request)) == reason
+    return
+  }
+
+  var after = copy @model
+  _ = after.links[at].excluded.swap_remove(id)
+  @model.expect_preview(preview.body, after)
+  (reply, exclude) = @answer(request, id, after)
+  expect reply.status() == 200
+  for (_, item) in exclude { after.links[at].excluded.add(item) }
+  @model = after
+}
+
 fn Run.withdraw(edit self) {
   at = @pick_link() else return
   @model.links[at].end("withdrawn")
@@ -392,7 +428,7 @@ fn Run.wait_an_hour(edit self) {
 }
 
 fn Run.step(edit self) {
-  match @rng.below(46) {
+  match @rng.below(54) {
     0..=7 => @add()
     8..=17 => @relocate("move", from: "root", to: @pick_place())
     18..=21 => @trash()
@@ -405,7 +441,8 @@ fn Run.step(edit self) {
     38 => @withdraw()
     39 => @delete_link()
     40 => @wait_an_hour()
-    41..=44 => @exclude()
+    41..=46 => @exclude()
+    47..=52 => @lift()
     else => {
       kill()
       start([])
@@ -447,7 +484,7 @@ test "the server agrees with a plain model" with scenarios {
     var run = Run { ann: sign_up("ann"), rng: random.new(u64(seed)) }
     for _ in 0..10 { run.add() }
     for _ in 0..4 { run.share() }
-    for _ in 0..100 {
+    for _ in 0..110 {
       run.step()
       run.expect_links()
       run.expect_showing()
