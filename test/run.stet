@@ -13,6 +13,9 @@ data Listing is Json { items: List<Entry> }
 data Link is Json { id: Text, token: Text }
 data Effect is Json { id: Text, gains: List<Text> }
 data Preview is Json { links: List<Effect> }
+data Detail is Json { items: List<Entry>, excluded: List<Entry> }
+data Showing is Json { shows: Int }
+data Showings is Json { links: List<Showing> }
 data Count is Json { openings: Int }
 data Counts is Json { links: List<Count> }
 
@@ -72,18 +75,19 @@ fn add_largest_file(api: web.Client, parent: Str, filler: Str = "c") {
   _ = call(api, 201, "POST", "/items", file.put("content", filler.repeat(1_024)).finish())
 }
 
-fn link_to(folder: Str) -> Text {
+fn link_to(folder: Str, depth: Int = max_items, exclude: [Text] = []) -> Text {
   json.object()
     .put("folder", folder)
     .put("recipient", "r".repeat(255))
     .put("expires_at", "9999-01-01T00:00:00Z")
-    .put("depth", max_items)
+    .put("depth", depth)
+    .put("exclude", exclude)
     .put("max_openings", 50)
     .finish()
 }
 
-fn share(api: web.Client, folder: Str) -> Link {
-  json.decode<Link>(call(api, 201, "POST", "/links", link_to(folder)))
+fn share(api: web.Client, folder: Str, depth: Int = max_items, exclude: [Text] = []) -> Link {
+  json.decode<Link>(call(api, 201, "POST", "/links", link_to(folder, depth, exclude)))
 }
 
 fn confirm_all(api: web.Client, action: Str, id: Str, to: Str) {
@@ -98,6 +102,60 @@ fn check_listing(api: web.Client, link: Link, size: Int) {
   if listed != size { panic("{listed} items were listed, and not {size}") }
 }
 
+fn detail_of(api: web.Client, link: Link) -> Detail {
+  json.decode<Detail>(call(api, 200, "GET", "/links/{link.id}"))
+}
+
+fn exclude(api: web.Client, status: Int, link: Link, items: [Text]) {
+  body = json.object().put("items", items).finish()
+  _ = call(api, status, "POST", "/links/{link.id}/exclude", body)
+}
+
+fn lift_confirming_all(api: web.Client, status: Int, link: Link, item: Str) {
+  preview = json.decode<Preview>(call(api, 200, "GET", "/links/{link.id}/lift-preview?item={item}"))
+  confirm = Map.of(preview.links, effect => (effect.id, effect.gains))
+  body = json.object().put("item", item).put("confirm", confirm).finish()
+  _ = call(api, status, "POST", "/links/{link.id}/lift", body)
+}
+
+// `total` is how many items they show in all, counted once for each link.
+fn check_links_of_root(api: web.Client, count: Int, total: Int) {
+  links = json.decode<Showings>(call(api, 200, "GET", "/items/root/links?limit=1000")).links
+  shown = links.sum(link => link.shows)
+  if links.size != count or shown != total {
+    panic("{links.size} links show {shown} items, and not {count} and {total}")
+  }
+}
+
+// Starts and ends at the quota, where ten links each show `shared`, its one folder and all the
+// files.
+fn try_exclusions(api: web.Client, shared: Str, link: Link) {
+  check_links_of_root(api, 10, 10 * max_items)
+  ids = detail_of(api, link).items.map(item => item.id)
+  (big, files) = (ids[1], ids[2..])
+  exclude(api, 200, link, [big])
+  lift_confirming_all(api, 200, link, big)
+  check_listing(api, link, max_items - 1)
+
+  // Once another link has taken two of the places that an exclusion frees, the files don't fit.
+  exclude(api, 200, link, [big])
+  shallow = share(api, shared, depth: 1)
+  exclude(api, 409, link, files)
+  lift_confirming_all(api, 409, link, big)
+  check_listing(api, link, 0)
+  _ = call(api, 204, "DELETE", "/links/{shallow.id}")
+  lift_confirming_all(api, 200, link, big)
+
+  exclude(api, 200, link, files)
+  check_listing(api, link, 1)
+  excluded = detail_of(api, link).excluded.map(item => item.id)
+  if excluded.sorted() != files.sorted() { panic("the exclusions weren't listed") }
+
+  _ = call(api, 204, "DELETE", "/links/{link.id}")
+  check_listing(api, share(api, shared, exclude: excluded), 1)
+  check_links_of_root(api, 10, 9 * max_items + 2)
+}
+
 // Moves a folder of the largest files under ten links, which then cover all that they may.
 fn fill_wide(api: web.Client) -> (Text, Link) {
   (shared, big) = (add_folder(api, "root"), add_folder(api, "root"))
@@ -110,6 +168,7 @@ fn fill_wide(api: web.Client) -> (Text, Link) {
   _ = call(api, 200, "POST", "/items/{shared}/trash")
   confirm_all(api, "restore", shared, "root")
   _ = call(api, 200, "GET", "/links/{links[0].id}")
+  try_exclusions(api, shared, links[1])
   (shared, links[0])
 }
 
@@ -130,10 +189,20 @@ fn try_deep(api: web.Client) {
   for i in 1..chains.size { confirm_all(api, "move", chains[i].0, chains[i - 1].1) }
   (top, bottom) = (chains[0].0, chains[chains.size - 1].1)
 
-  for _ in 0..9 { check_listing(api, share(api, top), max_items - 2) }
+  links = List.filled_by(9, _ => share(api, top))
+  for link in links { check_listing(api, link, max_items - 2) }
   _ = tasks.map_index(max_links - 9, max_tasks: 16, _ => share(api, shared))
   _ = call(api, 409, "POST", "/links", link_to(shared))
   _ = call(api, 409, "GET", "/items/{top}/move-preview?to={shared}")
+  check_links_of_root(api, max_links, 9 * (max_items - 1) + max_links - 9)
+
+  nested = detail_of(api, links[0]).items.map(item => item.id)
+  exclude(api, 200, links[0], nested[1..])
+  lift_confirming_all(api, 200, links[0], nested[1])
+  check_listing(api, links[0], 1)
+  exclude(api, 200, links[1], [nested[1]])
+  lift_confirming_all(api, 200, links[1], nested[1])
+
   confirm_all(api, "move", bottom, shared)
   _ = call(api, 200, "GET", "/links?limit=1000")
   _ = call(api, 204, "DELETE", "/me")
