@@ -59,6 +59,9 @@ pub fn link(state: State, owner: Str, id: Str) -> Link { error.found(state.links
 
 // The terms of a link whose exclusions can still be changed.
 pub fn live_terms(state: State, owner: Str, id: Str, now: Moment) -> Terms {
+  claim succeeds == state.is_live(owner, id, now)
+  claim if succeeds { state.links.row((owner, id))?.terms == result }
+
   found = link(state, owner, id)
   if not found.is_live(now) {
     fail error.conflict("That link has ended.", code: "link_ended")
@@ -296,7 +299,7 @@ spec fn has_no_sights(state: State, owner: Str, id: Str) -> Bool {
 }
 
 // The tree is as it was, and so are every other link and its list.
-spec fn changes_only_link(before: State, after: State, owner: Str, id: Str) -> Bool {
+pub spec fn changes_only_link(before: State, after: State, owner: Str, id: Str) -> Bool {
   identical(after.tree, before.tree)
     and every key: (Text, Text) {
       (key.0 == owner and key.1 == id) or after.links.row(key) == before.links.row(key)
@@ -304,4 +307,9 @@ spec fn changes_only_link(before: State, after: State, owner: Str, id: Str) -> B
     and every key: SightKey {
       (key.0 == owner and key.1 == id) or after.sights.rows.row(key) == before.sights.rows.row(key)
     }
+}
+
+// The same, and the link's own record is too, so no opening is used.
+pub spec fn changes_only_list(before: State, after: State, owner: Str, id: Str) -> Bool {
+  changes_only_link(before, after, owner, id) and identical(after.links, before.links)
 }

@@ -33,6 +33,10 @@ pub fn Sights.excludes(self, owner: Str, link: Str, item: Str) -> Bool {
 }
 
 pub fn Sights.exclusions(self, owner: Str, link: Str) -> List<Text> {
+  claim every item: Text {
+    result.has(item) == (@rows.row((owner, link, item)) == :excluded)
+  }
+
   var items = List<Text>()
   for (_, _, item) in @rows.keys_in(:under((owner, link))) {
     if @excludes(owner, link, item) { items.push(item) }
