@@ -131,7 +131,7 @@ proof fn hidden_is_unreached(
     != answers.hide(before, owner, planned, link, effect.gains, item)
 
   Terms { folder, depth, .. } = terms
-  hide_by_parent(before, after.tree, owner, planned, answers, link, effect.gains)
+  review.hide_by_parent(before, after.tree, owner, planned, answers, link, effect.gains)
 
   // If the link's own folder is a gain, it's the first, so no hidden gain holds it.
   if effect.gains.has(folder) {
@@ -157,33 +157,6 @@ proof fn hidden_is_unreached(
     depth,
     id => answers.hide(before, owner, planned, link, effect.gains, id),
   )
-}
-
-// Since parents come first, one pass over the gains finds all that's inside an excluded folder.
-proof fn hide_by_parent(
-  before: State,
-  placed: Tree,
-  owner: Str,
-  planned: Plan,
-  answers: Answers,
-  link: Str,
-  gains: [Text],
-) {
-  require every id: Text {
-    placed.parent_of(owner, id) == planned.parent_after(before, owner, id)
-  }
-
-  require placed.has_parents_first(owner, gains)
-  claim every id in gains {
-    answers.hide(before, owner, planned, link, gains, id)
-      == (answers.excludes(link, id)
-        or (placed.parent_of(owner, id) is some(parent)
-          and answers.hide(before, owner, planned, link, gains, parent)))
-  }
-
-  if not gains.is_empty() {
-    hide_by_parent(before, placed, owner, planned, answers, link, gains[..gains.size - 1])
-  }
 }
 
 proof fn purging_stays_valid(before: State, after: State, owner: Str, id: Str, now: Moment) {

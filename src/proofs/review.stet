@@ -225,8 +225,13 @@ proof fn walk_keeps_order(
   }
 }
 
-proof fn filter_keeps_order(placed: Tree, owner: Str, ids: [Text], keeps: fn(Text) -> Bool) {
-  require placed.has_parents_first(owner, ids)
+pub proof fn filter_keeps_order(placed: Tree, owner: Str, ids: [Text], keeps: fn(Text) -> Bool) {
+  require every at, id in ids {
+    if keeps(id) and placed.parent_of(owner, id) is some(parent) and ids.has(parent) {
+      ids[..at].has(parent)
+    }
+  }
+
   claim every at, id in ids.filter(keeps) {
     if placed.parent_of(owner, id) is some(parent) and ids.has(parent) and keeps(parent) {
       ids.filter(keeps)[..at].has(parent)
@@ -239,5 +244,32 @@ proof fn filter_keeps_order(placed: Tree, owner: Str, ids: [Text], keeps: fn(Tex
     earlier = ids[..ids.size - 1]
     filter_keeps_order(placed, owner, earlier, keeps)
     prove ids == earlier + [last]
+  }
+}
+
+// Since parents come first, one pass over the gains finds all that's inside an excluded folder.
+pub proof fn hide_by_parent(
+  before: State,
+  placed: Tree,
+  owner: Str,
+  planned: Plan,
+  answers: Answers,
+  link: Str,
+  gains: [Text],
+) {
+  require every id: Text {
+    placed.parent_of(owner, id) == planned.parent_after(before, owner, id)
+  }
+
+  require placed.has_parents_first(owner, gains)
+  claim every id in gains {
+    answers.hide(before, owner, planned, link, gains, id)
+      == (answers.excludes(link, id)
+        or (placed.parent_of(owner, id) is some(parent)
+          and answers.hide(before, owner, planned, link, gains, parent)))
+  }
+
+  if not gains.is_empty() {
+    hide_by_parent(before, placed, owner, planned, answers, link, gains[..gains.size - 1])
   }
 }
