@@ -85,6 +85,18 @@ fn showing(
   items: Set<Text>,
   now: Moment,
 ) -> Showing? {
+  // A link is listed just if it's live and shows one of the items.
+  claim (result is not none)
+    == (link.is_live(now)
+      and any seen in sharing.shown_items(state, member, id, link.terms) { items.has(seen) })
+
+  // `visit` claims that a visitor is sent these same `shown_items`.
+  claim if result is some(sent) {
+    sent.link.value == views.link(id, link, now)
+      and sent.shows
+        == sharing.shown_items(state, member, id, link.terms).count(seen => items.has(seen))
+  }
+
   if not link.is_live(now) { return none }
   shows = sharing.shown_items(state, member, id, link.terms).count(item => items.has(item))
   if shows == 0 { none } else { Showing { link: Flat(views.link(id, link, now)), shows } }
@@ -99,6 +111,13 @@ fn show(caller: SignedIn<Text>, request: Request, id: Str) -> LinkDetail {
 }
 
 fn detail_of(state: State, member: Str, id: Str, now: Moment) -> LinkDetail {
+  claim if succeeds {
+    every item: Text {
+      (any view in result.excluded { view.id == item })
+        == (state.is_live(member, id, now) and state.sight(member, id, item) == :excluded)
+    }
+  }
+
   link = sharing.link(state, member, id)
   shown = sharing.shown_items(state, member, id, link.terms)
 
