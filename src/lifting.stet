@@ -161,7 +161,6 @@ pub fn lift(
   spec lifted = state.reach(owner, link)
   spec sights_lifted = state.sights
   for at, (_, gain) in to_show {
-    invariant identical(state.sights.lifts, sights_lifted.lifts)
     invariant every key: SightKey {
       is_shown = key.0 == owner and key.1 == link and to_show[..at].has((link, key.2))
       state.sights.rows.row(key) == if is_shown { :shown } else { sights_lifted.rows.row(key) }
@@ -173,7 +172,6 @@ pub fn lift(
   if answers.exclude.get(link) is some(items) { state.sights.exclude(owner, link, items) }
   prove is_carried_out(old state, state, owner, link, planned, answers)
   prove if (old state).is_valid() { state.is_valid_link(owner, link) } by {
-    prove lifts_only((old state).reach(owner, link), lifted, id)
     lifting_stays_valid(old state, state, lifted, planned, answers)
   }
 

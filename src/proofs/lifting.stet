@@ -42,7 +42,6 @@ proof fn lifting_stays_valid(
         and if answered.has(folder, depth, item) { lifted.has(folder, depth, item) }
     } by {
       reach.excluding_more(lifted, was, folder, depth, item)
-      reach.excluding_more(lifted, answered, folder, depth, item)
     }
 
     prove not is_gained(before, lifted, folder)
@@ -63,10 +62,6 @@ proof fn lifting_stays_valid(
             and was.has(folder, depth, item)
             and before.tree.parent_of(owner, item) is some(parent) {
           was.has(folder, depth, parent)
-        }
-      } by {
-        if before.tree.parent_of(owner, item) is some(parent) {
-          reach.reaches_more(was, folder, depth - 1, depth, parent)
         }
       }
 
