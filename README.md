@@ -1,6 +1,6 @@
 # Expiring Share Links
 
-An HTTP service that keeps each member's folder tree and its share links, each with an expiry, a depth and a limit on openings. Before an item is moved, restored or added, it lists who would gain or lose sight of what, and the owner confirms or excludes each gain. A file's contents live elsewhere: the service keeps only a reference to them.
+An HTTP service that keeps each member's folder tree and its share links, each with an expiry, a depth and a limit on openings. Before an item is moved, restored or added, it lists who would gain or lose sight of what, and the owner confirms or excludes each gain. They can also exclude an item from a link at any time, and lift that later. A file's contents live elsewhere: the service keeps only a reference to them.
 
     stet build && tmp/main
 
@@ -26,6 +26,11 @@ ann /items/$trip/move '{"to":"'$photos'","confirm":{"'$link'":["'$trip'"]},"excl
 
 # Bo sees Trip, and not the passport.
 curl -s -X POST $url/open/$token
+
+# Later she lifts that exclusion, asks who can see the passport, and hides all of Trip.
+ann /links/$link/lift '{"item":"'$passport'","confirm":{"'$link'":["'$passport'"]}}'
+ann /items/$passport/links
+ann /links/$link/exclude '{"items":["'$trip'"]}'
 ```
 
 ## Routes
@@ -55,6 +60,8 @@ A preview has `links`, each with its `id`, its `recipient` and the item ids that
 
 The answers are `confirm` and `exclude`, each an object from a link's id to a list of item ids. They have to cover every gain and name nothing else. Otherwise nothing changes, and the reply is 409 `needs_confirmation` with a fresh `preview`. An exclusion beats a confirmation, and answers for everything inside a folder. An item that's being added has no id yet, so it's called `new`.
 
+Excluding and lifting return the link. Naming the link's folder, or one that now holds it, gives 409 `holds_link_folder`, and lifting an item that isn't itself excluded gives 409 `not_excluded`. Once a link has ended, these and the lift's preview give 409 `link_ended`, and its `excluded` is empty.
+
 ## Limits
 - **The clock.** An expiry is final only once it's saved, which normally takes about two seconds at most. If the machine's clock is set back before that, as while the server is down or its disk is full, the link works again, even if its owner has seen it listed as `expired` or been told `link_ended`.
 - **Unread replies.** A listing is sent whole, and is kept until it's read or a minute has passed. So a client that asks for many and reads none can fill memory, and other large listings then get 503, which uses no opening. A proxy that buffers replies should help.
@@ -65,14 +72,20 @@ A link *ought to show* an item if the link has no saved ending, its folder isn't
 
 **Proved of every route and job**
 - If each link's list has exactly what it ought to show, it still has afterward. A new server starts that way. So an item that leaves a link's reach leaves its list, and is asked about if it comes back.
-- An exclusion lasts until its item is deleted for good, or its link ends or is deleted. Only a live link's list grows.
+- An exclusion lasts until its owner lifts that very one, its item is deleted for good, or its link ends or is deleted. The compiler lets only src/exclusion_routes.stet start a lift. Only a live link's list grows.
 - Nothing changes a link's terms, lowers its count or undoes a saved ending (expired, used up or withdrawn). So a restore can't revive one.
 - Only its owner can change an item, make, withdraw or delete a link, or add to a link's list.
 - No visitor's opening is counted once the link's owner has deleted their account.
 
 **Proved of the functions that the routes call**
 - A preview's gains and losses are exactly what each live link would come to show or cease to, each under that link's recipient.†
-- A move, a restore or an addition goes ahead exactly when the answers name only its preview's gains, and confirm each one that no exclusion hides, unless there are over 100,000 gains. It then adds those to the lists, saves the exclusions and takes the losses off. Otherwise it changes nothing. It never adds an item that isn't confirmed for that link, or that's excluded. The compiler lets no module add to a list but the one that does this and the one that makes links.
+- A move, a restore or an addition goes ahead exactly when the answers name only its preview's gains, and confirm each one that no exclusion hides, unless there are over 100,000 gains. It then adds those to the lists, saves the exclusions and takes the losses off. Otherwise it changes nothing. It never adds an item that isn't confirmed for that link, or that's excluded. The compiler lets no module add to a list but the ones that do this, lift exclusions and make links.
+- Excluding succeeds exactly when the link is live, and each item is its owner's and neither is nor holds its folder. It then excludes just those, lifts none and shows nothing new. Only a named item that the link didn't show or exclude can take more of the quota.
+- A lift's preview gains exactly what the link ought to show without that one exclusion, and doesn't yet.† It's refused just if the link isn't live, or the item is unknown or isn't itself excluded.
+- A lift goes ahead exactly when its answers settle that preview, by a move's rules. It shows only items that are confirmed for that link in that call, and saves the answers' exclusions. Every other exclusion stays, and so does this one if the answers name it.
+- Excluding and lifting change no item, no link's record and no other link's list, and a refusal changes nothing.
+- A live link's `excluded` has just the items that are themselves excluded from it, and an ended link's has none.
+- Given the items that are inside one, a link's `shows` is how many of them its visitor's listing has, and a link is left out just if that's none or it isn't live. Finding those items is proved too. Passing them on, and the paging, are only tested.
 - A listing has only items that are on the link's list, are in its folder now and within its depth, and are neither excluded nor in an excluded folder there. It has all that the link ought to show.†
 - An opening succeeds exactly when the link hasn't ended or expired, has an opening left, and its folder isn't in the trash.† Each listing adds one to the count, and only the last one ends the link. A refused visit uses no opening, and ends no live link.
 - A visit to a link that has expired saves its ending, so setting the clock back afterward can't revive it.
@@ -91,9 +104,9 @@ A link *ought to show* an item if the link has no saved ending, its folder isn't
 
 **Only tested**
 - Which moves and restores are possible, and where a restore goes without `to`. How replies describe an item, a preview's `items`, the wording of refusals, and that nothing is listed twice. Random histories are compared with a plain model.
-- That the routes pass on the right caller, link, answers and items, and send what those functions return. That the job which saves expiries ends only links that have expired.
+- That the routes pass on the right caller, link, answers and items, and send what those functions return. That only the lift's route lifts, and that a new link's `exclude` is saved with it. That the job which saves expiries ends only links that have expired.
 - That no reply at all, by its ids, order or refusal, tells a visitor of an item that's excluded or too deep, or tells another member of my items or links. Scenes are played with and without the secret, and compared.
-- That the limit on openings holds with visitors at once, crashes and disk failures, and that a move is saved together with its answers.
+- That the limit on openings holds with visitors at once, crashes and disk failures, and that a move or a lift is saved together with its answers.
 - That the built server works at each quota, and that a listing which it has no memory for uses no opening.
 
-Start reading at src/placing.stet, which changes the tree, src/review.stet, which previews, and src/state.stet, which has the rules on every change. src/reach.stet says what a link ought to show, and the lemmas are in src/proofs/.
+Start reading at src/placing.stet, which changes the tree, src/review.stet, which previews, src/exclusions.stet and src/lifting.stet, which change what a link hides, and src/state.stet, which has the rules on every change. src/reach.stet says what a link ought to show, and the lemmas are in src/proofs/.
