@@ -1,7 +1,7 @@
 # Notes
 
 ## Open questions
-- **What if I exclude a folder that's already excluded, and now holds the link's folder?** The ticket calls the first harmless, and refuses the second. It gets 409 `holds_link_folder` and stays excluded, since a 200 would suggest that all inside it is hidden.
+- **May I change the expiry of a link that has already ended?** The ticket says that the token then works until the new time, and makes no exception, but rule 4 says that an ended link never works again. Rule 4 is kept: a link that has expired, even a moment ago, or is withdrawn or used up, gets 409 `link_ended` and doesn't change. So a link has to be extended before it runs out.
 
 ## What must always hold
 1. Moving, restoring or adding an item never exposes it through an existing link unless I confirm that item for that link.
@@ -14,17 +14,21 @@
 8. My links stop working the moment that I delete my account.
 9. Lifting an exclusion never shows an item unless I confirm it for that link in that request.
 10. A link's `shows` counts exactly what its visitor would see of that item and what's inside it.
+11. Only I can change when my link expires, and only by asking for that.
+12. Changing when a link expires changes nothing else: no other term, no count, no exclusion and no other link.
 
 ## Other rules
 - Each member has their own tree, so an item's owner and its links' owner are the same person.
-- A new link shows what's in its folder at that time, apart from its `exclude`, without asking. The root can't be shared, and a link's terms can't be edited.
+- A new link shows what's in its folder at that time, apart from its `exclude`, without asking. The root can't be shared, and of a link's terms only `expires_at` can be edited.
+- I may set a live link's expiry to any time in the future, as often as I like, even while its folder is in the trash. The old time then no longer matters. The refusals come in this order: 400, 404, and then `link_ended`.
+- A write that's repeated under its idempotency key isn't done again, and gets its first reply, with the `expires_at` that the link had then.
 - Links are listed oldest first, by the machine's clock.
 - A link stops at the instant of `expires_at`. It keeps its first ending, so withdrawing an expired link leaves it expired.
 - An expiry is final once it's saved, which a job does within about two seconds, and a visit, or a move or restore that goes ahead, does at once. Until then, setting the machine's clock back undoes it.
 - A link follows its folder when that moves, even into a folder that's excluded from it. The excluded folder, and all else in it, stay hidden.
 - Adding an item asks, as a move does.
 - A change that only takes sight away needs no answers. An item that leaves a link's reach is asked about again if it comes back.
-- I may exclude any of my items from a live link, wherever it is, except the link's folder or one that now holds it. An excluded item isn't asked about, even after it has left and come back.
+- I may exclude any of my items from a live link, wherever it is, except the link's folder or one that now holds it. That gets 409 `holds_link_folder` even if it's already excluded, and it then stays excluded. An excluded item isn't asked about, even after it has left and come back.
 - Lifting an exclusion asks about all that would then show, even what the link showed before. Other exclusions stay, and so does this one if the answers exclude the item. If nothing would show, it takes no answers, and the item is asked about when it next comes into reach.
 - Excluding and lifting use no opening, and change no item and no other link. Their refusals come in this order: 404 for the link, `link_ended`, 404 for any item, and then `holds_link_folder` or `not_excluded`. A lift's preview is refused as the lift would be.
 - An item that's hidden only by an excluded folder is asked about if it moves to where the link reaches.
