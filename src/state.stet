@@ -4,7 +4,7 @@ part proofs/state
 
 import server/saved_state { Tx }
 import server/store
-import ./links { Links, Terms }
+import ./links { Link, Links, Terms }
 import ./reach { Reach }
 import ./sights { Sight, Sights }
 import ./tree { Name, Tree }
@@ -18,7 +18,14 @@ pub type State {
   pub tree: Tree = Tree.empty(),
   pub links: Links = store.Table(),
   pub sights: Sights = Sights.empty(),
+
+  // Each owner's latest change of an expiry. It's only here so that `State.rules` can tell one that
+  // they asked for from one that's made by mistake.
+  pub readonly expiry_changes: store.Table<Text, ExpiryChange, store.Unsaved> = store.Table(),
 }
+
+// `count` tells it from an earlier change to the same time.
+pub data ExpiryChange { link: Text, expires_at: Moment, count: Int }
 
 pub State is store.Tables
 
@@ -74,15 +81,31 @@ pub fn State.rename(edit self, owner: Str, id: Str, name: Name) {
   @tree.rename(owner, id, name)
 }
 
+pub fn State.set_expiry(edit self, owner: Str, id: Str, expires_at: Moment) {
+  link = @links.get((owner, id)) else panic("the caller has found the link")
+  @links.put((owner, id), Link { ..link, terms: Terms { ..link.terms, expires_at } })
+  count = (@expiry_changes.get(owner)?.count else 0) + 1
+  @expiry_changes.put(owner, ExpiryChange { link: id, expires_at, count })
+}
+
+// Whether this is the expiry that the link's owner has set since `before`.
+fn State.has_set_expiry(self, before: State, owner: Str, id: Str, expires_at: Moment) -> Bool {
+  latest = @expiry_changes.get(owner) else return false
+  latest.link == id
+    and latest.expires_at == expires_at
+    and before.expiry_changes.get(owner) != latest
+}
+
 // Deletes a removed member's rows. The library calls it as that member.
 pub fn State.remove_member(edit self, edit tx: Tx, _member_id: Str) {
   claim if (old self).is_valid() { @is_valid() } by { @the_rest_stays_valid(old self) }
 
   // A new table won't compile until it's listed here.
-  State { tree: _, links: _, sights: _ } = self
+  State { tree: _, links: _, sights: _, expiry_changes: _ } = self
   @tree.remove_owner(tx.user_id)
   _ = @links.remove_range(:under(tx.user_id))
   @sights.remove_owner(tx.user_id)
+  @expiry_changes.remove(tx.user_id)
   prove every link: Text { @links.row((tx.user_id, link)) is none }
   prove every owner: Text, link: Text {
     owner == tx.user_id or is_untouched(old self, self, owner, link)
@@ -96,7 +119,7 @@ pub State is saved_state.Stored {
   // saved. state.tests breaks each one on purpose.
   fn rules(before: State, after: State, edit tx: Tx) {
     // A new table won't compile until it's listed here.
-    State { tree: _, links, sights: _ } = after
+    State { tree: _, links, sights: _, expiry_changes: _ } = after
     items = after.tree.items
     sights = after.sights.rows
 
@@ -127,17 +150,36 @@ pub State is saved_state.Stored {
     kept_members = tx.keeps_rule("a link opens only while its owner has an account", only_members)
     proved require kept_members
 
-    // Link's own `where` keeps the count within the limit.
+    // Every term but the expiry is fixed. Link's own `where` keeps the count within the limit.
     only_runs_down = links.all_changes(before.links, (_, was, link) => match (was, link) {
-      (some(earlier), some(later)) => later.terms == earlier.terms
-        and later.token_hash == earlier.token_hash
+      (some(earlier), some(later)) => later.token_hash == earlier.token_hash
+        and later.terms == Terms { ..earlier.terms, expires_at: later.terms.expires_at }
         and later.openings >= earlier.openings
       else => true
     })
 
     kept_runs_down =
-      tx.keeps_rule("a link keeps its terms, and never gets an opening back", only_runs_down)
+      tx.keeps_rule("a link keeps its fixed terms, and never gets an opening back", only_runs_down)
     proved require kept_runs_down
+
+    only_as_asked = links.all_changes(before.links, ((owner, id), was, link) => match (was, link) {
+      (some(earlier), some(later)) => later.terms.expires_at == earlier.terms.expires_at
+        or (owner == tx.user_id and after.has_set_expiry(before, owner, id, later.terms.expires_at))
+      else => true
+    })
+
+    kept_as_asked = tx.keeps_rule("an expiry changes only as its owner asks", only_as_asked)
+    proved require kept_as_asked
+
+    // The next rule is about saved endings, so it doesn't cover a link that has only just expired.
+    only_in_time = links.all_changes(before.links, (_, was, link) => match (was, link) {
+      (some(earlier), some(later)) =>
+        later.terms.expires_at == earlier.terms.expires_at or earlier.is_live(tx.now)
+      else => true
+    })
+
+    kept_in_time = tx.keeps_rule("only a live link's expiry can change", only_in_time)
+    proved require kept_in_time
 
     stays_ended = links.all_changes(before.links, (_, was, link) => match (was, link) {
       (some(earlier), some(later)) => earlier.ending is none or later.ending == earlier.ending

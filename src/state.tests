@@ -80,13 +80,51 @@ test "a link opens only while its owner has an account" {
     == "a link opens only while its owner has an account"
 }
 
-test "a link keeps its terms, and never gets an opening back" {
-  rule = "a link keeps its terms, and never gets an opening back"
+test "a link keeps its fixed terms, and never gets an opening back" {
+  rule = "a link keeps its fixed terms, and never gets an opening back"
   expect broken_by_link_change("first", link => link.openings = 2) is none
   expect broken_by_link_change("first", link => link.openings = 0) == rule
   expect broken_by_link_change("first", link => link.terms.max_openings = 3) == rule
-  expect broken_by_link_change("first", link => link.terms.expires_at += 1h) == rule
+  expect broken_by_link_change("first", link => link.terms.depth = 2) == rule
+  expect broken_by_link_change("first", link => link.terms.folder = "diary") == rule
+  expect broken_by_link_change("first", link => link.terms.recipient = "Di") == rule
   expect broken_by_link_change("first", link => link.token_hash = [0; 32]) == rule
+}
+
+const expiry_rule = "an expiry changes only as its owner asks"
+
+test "an expiry changes only as its owner asks" {
+  later = start + 2h
+  expect broken_by("ann", state => state.set_expiry("ann", "first", later)) is none
+  for other in ["bo", ""] {
+    expect broken_by(other, state => state.set_expiry("ann", "first", later)) == expiry_rule
+  }
+
+  expect broken_by_link_change("first", link => link.terms.expires_at += 1h) == expiry_rule
+  for (id, asked) in [("new", later), ("first", later + 1h)] {
+    expect broken_by("ann", state => {
+      add_link(edit state, "ann", "new")
+      state.set_expiry("ann", id, asked)
+      change_link(edit state, "first", link => link.terms.expires_at = later)
+    }) == expiry_rule
+  }
+}
+
+test "what an earlier change asked for doesn't let an expiry change again" {
+  var after = sample(), tx = saved_state.fake_tx("ann", start)
+  after.set_expiry("ann", "first", start + 2h)
+  var before = copy after
+  change_link(edit before, "first", link => link.terms.expires_at = start + 1h)
+  saved_state.run_rules(before, after, edit tx)
+  expect tx.broken_rule.map(broken => "{broken.text()}") == expiry_rule
+}
+
+test "only a live link's expiry can change" {
+  rule = "only a live link's expiry can change"
+  (due, later) = (start + 1h, start + 2h)
+  expect broken_by("ann", state => state.set_expiry("ann", "ended", later)) == rule
+  expect broken_by("ann", state => state.set_expiry("ann", "first", later), now: due - 1ms) is none
+  expect broken_by("ann", state => state.set_expiry("ann", "first", later), now: due) == rule
 }
 
 test "a link that has ended stays ended" {
@@ -170,8 +208,9 @@ test "a removed member's rows are deleted, and nobody else's are" {
   add_link(edit state, "bo", "first")
   state.sights.start_link("bo", "first", ["docs"])
   state.sights.lift("bo", "first", "diary")
+  state.set_expiry("bo", "first", start + 2h)
   state.remove_member(edit tx, "bo")
-  expect state.sights.lifts.size() == 0
+  expect state.sights.lifts.size() == 0 and state.expiry_changes.size() == 0
   expect state.tree.items.all().keys() == [("ann", "diary"), ("ann", "docs")]
   expect state.links.all().keys() == [("ann", "ended"), ("ann", "first")]
   expect state.sights.rows.all().keys() == [("ann", "first", "diary"), ("ann", "first", "docs")]
