@@ -15,3 +15,6 @@ limits src/main.stet
   only src/exclusion_routes may use src/lifting.lift
   only src/sharing may use src/sights.Sights.start_link
   nobody may use saved_state.Tx.skip_proof
+
+  // An expiry changes only by the route that's for that.
+  only src/expiry_routes may use src/state.State.set_expiry

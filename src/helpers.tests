@@ -12,14 +12,18 @@ pub fn post_folder(owner: TestClient, parent: Str, name: Str) -> Reply {
   owner.post("/items", body.finish())
 }
 
+pub fn post_file(owner: TestClient, parent: Str, name: Str) -> Reply {
+  body = json.object().put("parent", parent).put("name", name).put("kind", "file")
+  owner.post("/items", body.put("content", "blob:{name}").finish())
+}
+
 // These two return the new item's id.
 pub fn add_folder(owner: TestClient, parent: Str, name: Str) -> Text {
   post_folder(owner, parent, name).text_at("id")
 }
 
 pub fn add_file(owner: TestClient, parent: Str, name: Str) -> Text {
-  body = json.object().put("parent", parent).put("name", name).put("kind", "file")
-  owner.post("/items", body.put("content", "blob:{name}").finish()).text_at("id")
+  post_file(owner, parent, name).text_at("id")
 }
 
 // A refusal's status and code, as in "409 in_trash".
@@ -36,7 +40,10 @@ pub fn sorted_names(reply: Reply, field: Str) -> Text {
 }
 
 // A scene starts on 2027-03-01, just after 09:00.
+const scene_start = Moment.from_seconds(1_803_891_600)
 const tomorrow = "2027-03-02T09:00:00Z"
+
+pub fn time_at(since_start: Duration) -> Text { "{scene_start + since_start}" }
 
 pub fn post_link(
   owner: TestClient,
@@ -69,6 +76,10 @@ pub fn share(
 ) -> Shared {
   reply = post_link(owner, folder, depth, max_openings, expires_at, exclude: exclude)
   Shared { id: reply.text_at("id"), token: reply.text_at("token") }
+}
+
+pub fn patch_expiry(owner: TestClient, link: Shared, expires_at: Str) -> Reply {
+  owner.patch("/links/{link.id}", json.object().put("expires_at", expires_at).finish())
 }
 
 // The names that a link shows, as its owner is told.

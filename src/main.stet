@@ -11,6 +11,7 @@ import server/members
 import server/saved_state
 import ./accounts
 import ./exclusion_routes
+import ./expiry_routes
 import ./item_routes
 import ./link_routes
 import ./placing_routes
@@ -23,6 +24,7 @@ fn add_routes(edit router: http.Router<Text>) {
   placing_routes.add_routes(edit router)
   link_routes.add_routes(edit router)
   exclusion_routes.add_routes(edit router)
+  expiry_routes.add_routes(edit router)
   visitor_routes.add_routes(edit router)
   router.health("/healthz", () => true)
 }

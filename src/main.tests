@@ -5,7 +5,8 @@ import server/scenarios { TestClient, anonymous, as_user, day, move_clock, wait 
 import server/two_worlds
 import ./helpers {
   Shared, add_answering, add_file, add_folder, exclude_from, names, open_link, lift_from,
-  post_folder, post_link, get_lift_preview, refusal, relocate, share, sign_up,
+  post_folder, post_link, get_lift_preview, refusal, relocate, share, sign_up, patch_expiry,
+  time_at,
 }
 
 with scenarios
@@ -53,6 +54,7 @@ fn set_up_customer(name: Str) -> Customer {
   _ = get_lift_preview(owner, links[0], taxes)
   _ = lift_from(owner, links[0], taxes, confirm: ids, exclude: ids)
   _ = lift_from(owner, links[0], old_work)
+  _ = patch_expiry(owner, links[0], time_at(72h))
   Customer { people: [owner], leavers: [(spare, spare.new_request("POST", "/logout", ""))] }
 }
 
@@ -128,7 +130,7 @@ test "a visitor with a link can't tell of an item that it hides" {
   })
 }
 
-type LinkEvent = made | opened | withdrawn | deleted
+type LinkEvent = made | opened | extended | withdrawn | deleted
 
 // Opening is left out, since it's meant to work for anyone who's given the token.
 test "another member can't tell of Ann's links" {
@@ -148,6 +150,7 @@ test "another member can't tell of Ann's links" {
       secret = worlds.secretly(owner: ann, outsiders: [bo], () => match event {
         :made => post_link(ann, docs)
         :opened => open_link(link)
+        :extended => patch_expiry(ann, link, time_at(72h))
         :withdrawn => ann.post("/links/{link.id}/withdraw", "")
         :deleted => ann.delete("/links/{link.id}")
       })
@@ -166,6 +169,8 @@ test "another member can't tell of Ann's links" {
       _ = get_lift_preview(bo, his, trip)
       _ = lift_from(bo, hers, docs)
       _ = lift_from(bo, his, trip)
+      _ = patch_expiry(bo, hers, time_at(48h))
+      _ = patch_expiry(bo, his, time_at(48h))
       _ = bo.get("/links/{hers.id}")
       _ = bo.post("/links/{hers.id}/withdraw", "")
       _ = bo.delete("/links/{hers.id}")

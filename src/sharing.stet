@@ -31,10 +31,7 @@ pub fn share(
   }
 
   Terms { folder, depth, expires_at, .. } = terms
-  if expires_at <= now {
-    fail error.bad_request("expires_at has to be in the future.")
-  }
-
+  check_expiry(expires_at, now)
   if folder == tree.root {
     fail error.conflict("The root can't be shared.", code: "is_root")
   }
@@ -54,10 +51,16 @@ pub fn share(
   prove if (old state).is_valid() { state.is_valid_link(owner, id) }
 }
 
+pub fn check_expiry(expires_at: Moment, now: Moment) {
+  if expires_at <= now {
+    fail error.bad_request("expires_at has to be in the future.")
+  }
+}
+
 // Someone else's link gets 404, as if it didn't exist.
 pub fn link(state: State, owner: Str, id: Str) -> Link { error.found(state.links.get((owner, id))) }
 
-// The terms of a link whose exclusions can still be changed.
+// The terms of a link whose exclusions and expiry can still be changed.
 pub fn live_terms(state: State, owner: Str, id: Str, now: Moment) -> Terms {
   claim succeeds == state.is_live(owner, id, now)
   claim if succeeds { state.links.row((owner, id))?.terms == result }

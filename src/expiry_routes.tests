@@ -1,0 +1,161 @@
+import server/scenarios { TestClient, anonymous, kill, move_clock, start, wait }
+import ./helpers {
+  Shared, add_file, add_folder, effect_on, excluded, names, open_link, patch_expiry, post_file,
+  refusal, share, shown, sign_up, time_at,
+}
+import ./links { Ending }
+import ./main
+
+with scenarios
+
+// Photos holds beach and passport. Link B shares it without passport, and the later link C shares
+// all of it. Each allows 5 openings, and expires at 24 hours.
+data Photos { ann: TestClient, photos: Text, beach: Text, b: Shared, c: Shared }
+
+fn with_photos(scene: fn(Photos)) {
+  scenarios.run(main.main, () => {
+    ann = sign_up("ann")
+    photos = add_folder(ann, "root", "Photos")
+    (beach, passport) = (add_file(ann, photos, "beach"), add_file(ann, photos, "passport"))
+    b = share(ann, photos, depth: 1, exclude: [passport])
+    scene(Photos { ann, photos, beach, b, c: share(ann, photos, depth: 1) })
+  })
+}
+
+fn set_expiry(owner: TestClient, link: Shared, since_start: Duration) {
+  reply = patch_expiry(owner, link, time_at(since_start))
+  expect reply.status() == 200 and reply.text_at("expires_at") == time_at(since_start)
+}
+
+test "a link with a new expiry keeps all else, and each reply has the new time" {
+  with_photos(scene => {
+    Photos { ann, beach, b, c, .. } = scene
+    for _ in 0..2 { expect open_link(b).status() == 200 }
+    (detail, later) = (ann.get("/links/{b.id}").body, time_at(72h))
+
+    reply = patch_expiry(ann, b, later)
+    expect reply.status() == 200 and reply.text_at("expires_at") == later
+    expect reply.int_at("openings") == 2 and reply.int_at("max_openings") == 5
+    expect reply.text_at("status") == "live"
+    expect not reply.body.contains("token") and not reply.contains(b.token)
+
+    listed = ann.get("/links")
+    expect listed.json_at("links.0") == reply.body and listed.text_at("links.1.id") == c.id
+    expect listed.text_at("links.1.expires_at") == time_at(24h)
+    expect ann.get("/links/{b.id}").body == detail.replace(time_at(24h), later)
+    expect ann.get("/items/{beach}/links").text_at("links.0.expires_at") == later
+
+    listing = open_link(b)
+    expect names(listing) == "beach" and listing.text_at("expires_at") == later
+    expect listing.int_at("openings_left") == 2
+  })
+}
+
+test "a later expiry outlasts a restart, and the link works until then" {
+  with_photos(scene => {
+    Photos { ann, beach, b, c, .. } = scene
+    set_expiry(ann, b, 72h)
+    kill()
+    start([])
+
+    wait(48h)
+    expect names(open_link(b)) == "beach" and excluded(ann, b) == "passport"
+    expect refusal(open_link(c)) == "410 expired"
+    showing = ann.get("/items/{beach}/links")
+    expect showing.int_at("links.size") == 1 and showing.text_at("links.0.id") == b.id
+    expect showing.int_at("links.0.shows") == 1
+
+    wait(24h)
+    expect refusal(open_link(b)) == "410 expired"
+  })
+}
+
+test "an expiry can be made earlier, or set to what it is" {
+  with_photos(scene => {
+    Photos { ann, b, c, .. } = scene
+    for since_start in [72h, 1h, 1h] { set_expiry(ann, b, since_start) }
+    wait(59m)
+    expect names(open_link(b)) == "beach"
+    wait(1m)
+    expect refusal(open_link(b)) == "410 expired" and names(open_link(c)) == "beach passport"
+  })
+}
+
+test "a link is still asked about after its old expiry" {
+  with_photos(scene => {
+    Photos { ann, photos, b, .. } = scene
+    set_expiry(ann, b, 72h)
+    wait(48h)
+    asked = post_file(ann, photos, "diary")
+    expect refusal(asked) == "409 needs_confirmation"
+    expect asked.int_at("preview.links.size") == 1 and asked.text_at("preview.links.0.id") == b.id
+  })
+}
+
+test "an expiry can be changed while the link's folder is in the trash" {
+  with_photos(scene => {
+    Photos { ann, photos, b, .. } = scene
+    expect ann.post("/items/{photos}/trash", "").status() == 200
+    set_expiry(ann, b, 72h)
+    expect refusal(open_link(b)) == "410 unavailable"
+    wait(48h)
+    preview = ann.get("/items/{photos}/restore-preview")
+    expect preview.int_at("links.size") == 1 and effect_on(b, preview) == "+Photos +beach"
+  })
+}
+
+test "a bad time, any other field or another member is refused, and changes nothing" {
+  with_photos(scene => {
+    Photos { ann, b, .. } = scene
+    listed = ann.get("/links")
+    expect listed.int_at("links.0.depth") == 1
+      and listed.text_at("links.0.expires_at") == time_at(24h)
+
+    for body in [`{}`, `{"expires_at":null}`, `{"expires_at":"2099-01-01T00:00:00Z","depth":2}`] {
+      expect ann.patch("/links/{b.id}", body).status() == 400
+    }
+
+    for time in ["soon", "2020-01-01T00:00:00Z"] {
+      expect patch_expiry(ann, b, time).status() == 400
+    }
+
+    unknown = patch_expiry(ann, Shared { id: "nothing", token: "" }, time_at(72h))
+    expect refusal(unknown) == "404 not_found"
+    expect refusal(patch_expiry(sign_up("bo"), b, time_at(72h))) == "404 not_found"
+    expect patch_expiry(anonymous(), b, time_at(72h)).status() == 401
+    expect ann.get("/links").body == listed.body
+  })
+}
+
+test "a new expiry doesn't revive a link that has ended" {
+  ending = each(Ending.all)
+  with_photos(scene => {
+    Photos { ann, b, .. } = scene
+    match ending {
+      :expired => wait(25h)
+      :used_up => for _ in 0..5 { expect open_link(b).status() == 200 }
+      :withdrawn => {
+        expect ann.post("/links/{b.id}/withdraw", "").status() == 200
+      }
+    }
+
+    listed = ann.get("/links")
+    expect refusal(patch_expiry(ann, b, time_at(72h))) == "409 link_ended"
+    expect patch_expiry(ann, b, time_at(-1h)).status() == 400
+    expect patch_expiry(sign_up("bo"), b, time_at(72h)).status() == 404
+    expect ann.get("/links").body == listed.body and refusal(open_link(b)) == "410 {ending}"
+  })
+}
+
+test "a new expiry doesn't revive a link whose expiry isn't saved yet" {
+  with_photos(scene => {
+    Photos { ann, b, .. } = scene
+
+    // The job that saves expiries is asleep when the clock jumps, so the link still has its list.
+    wait(10s)
+    move_clock(24h)
+    expect refusal(patch_expiry(ann, b, time_at(72h))) == "409 link_ended"
+    expect shown(ann, b) == "Photos beach"
+    expect refusal(open_link(b)) == "410 expired"
+  })
+}
