@@ -1,4 +1,7 @@
-import server/scenarios { TestClient, anonymous, kill, move_clock, start, wait }
+import tasks
+import server/scenarios {
+  TestClient, anonymous, kill, move_clock, power_loss, set_disk_fault, start, wait,
+}
 import ./helpers {
   Shared, add_file, add_folder, effect_on, excluded, names, open_link, patch_expiry, post_file,
   refusal, share, shown, sign_up, time_at,
@@ -157,5 +160,64 @@ test "a new expiry doesn't revive a link whose expiry isn't saved yet" {
     expect refusal(patch_expiry(ann, b, time_at(72h))) == "409 link_ended"
     expect shown(ann, b) == "Photos beach"
     expect refusal(open_link(b)) == "410 expired"
+  })
+}
+
+test "the job saves an expiry at its new time, so setting the clock back can't undo it" {
+  since_start = each(3h, 72h)
+  with_photos(scene => {
+    Photos { ann, b, .. } = scene
+    set_expiry(ann, b, since_start)
+    wait(since_start + 5m)
+    move_clock(-2h)
+    expect refusal(patch_expiry(ann, b, time_at(96h))) == "409 link_ended"
+    expect refusal(open_link(b)) == "410 expired"
+  })
+}
+
+test "a link isn't ended at its old time while the new one is still being saved" {
+  with_photos(scene => {
+    Photos { ann, b, .. } = scene
+    expect patch_expiry(ann, b, "{Clock.now() + 2s}").status() == 200
+    set_disk_fault(:slow(6s))
+    statuses = tasks.map_index(2, i => {
+      if i == 0 { return patch_expiry(ann, b, time_at(72h)).status() }
+      wait(3s)
+      open_link(b).status()
+    })
+
+    set_disk_fault(:ok)
+    wait(1m)
+    expect statuses == [200, 200] and names(open_link(b)) == "beach"
+  })
+}
+
+test "a new expiry undoes no opening or withdrawal that comes at the same time" {
+  with_photos(scene => {
+    Photos { ann, b, .. } = scene
+    statuses = simulate(only: [], () => tasks.map_index(4, i => match i {
+      0 => patch_expiry(ann, b, time_at(72h)).status()
+      1 => ann.post("/links/{b.id}/withdraw", "").status()
+      else => open_link(b).status()
+    }))
+
+    after = ann.get("/links/{b.id}")
+    outcome = (statuses[0], after.text_at("link.expires_at"))
+    expect outcome == (200, time_at(72h)) or outcome == (409, time_at(24h))
+    expect after.int_at("link.openings") == statuses[2..].count(status => status == 200)
+    expect refusal(open_link(b)) == "410 withdrawn"
+  })
+}
+
+test "a retry under an idempotency key doesn't undo a later change of the expiry" {
+  with_photos(scene => {
+    Photos { ann, b, .. } = scene
+    with_key = ann.with_header("idempotency-key", "k")
+    set_expiry(with_key, b, 72h)
+    set_expiry(ann, b, 1h)
+    power_loss()
+    start([])
+    set_expiry(with_key, b, 72h)
+    expect open_link(b).text_at("expires_at") == time_at(1h)
   })
 }
