@@ -3,7 +3,9 @@
 import json { Json }
 import random
 import server/scenarios { Reply, TestClient, kill, start, wait }
-import ./helpers { Shared, choices, exclude_from, open_link, post_link, refusal, sign_up }
+import ./helpers {
+  Shared, choices, exclude_from, open_link, patch_expiry, post_link, refusal, sign_up, time_at,
+}
 import ./main
 
 // An item, as the model keeps it and as replies show it.
@@ -23,6 +25,9 @@ data ModelLink {
 fn ModelLink.end(edit self, status: Str) {
   if @status == "live" { @status = status }
 }
+
+// Each link expires between two whole hours.
+fn expiry_in(hour: Int) -> Text { time_at(1h * hour + 30m) }
 
 data Model {
   items: Map<Text, Entry> = Map(),
@@ -288,12 +293,8 @@ fn Run.share(edit self) {
   last_hour = @model.hour + @rng.below(3)
   @links_made += 1
   recipient = "friend {@links_made}"
-
-  // The scene starts at 09:00, so each link expires between two whole hours.
-  midnight = Moment.from_seconds(1_803_859_200)
-  expires_at = "{midnight + 9h + 30m + 1h * last_hour}"
   excluded = if @rng.below(3) == 0 { @pick_items() } else { [] }
-  reply = post_link(@ann, folder, depth, openings, expires_at, recipient, excluded)
+  reply = post_link(@ann, folder, depth, openings, expiry_in(last_hour), recipient, excluded)
   if folder == "root" {
     expect refusal(reply) == "409 is_root"
   } else if @model.refusal_as_folder(folder) is some(refused) {
@@ -318,7 +319,13 @@ fn Run.pick_link(edit self) -> Size? {
   if @model.links.is_empty() { none } else { @rng.below(@model.links.size) }
 }
 
-data Listing is Json { id: Text, name: Text, openings_left: Int, items: List<Entry> }
+data Listing is Json {
+  id: Text,
+  name: Text,
+  expires_at: Text,
+  openings_left: Int,
+  items: List<Entry>,
+}
 
 fn Run.open(edit self) {
   at = @pick_link() else return
@@ -333,6 +340,7 @@ fn Run.open(edit self) {
   expect Listing { ..listing, items: by_id(listing.items) } == Listing {
     id: link.folder,
     name: @model.items[link.folder].name,
+    expires_at: expiry_in(link.last_hour),
     openings_left: link.openings_left - 1,
     items: @model.entries(@model.seen(link)).filter(item => item.id != link.folder),
   }
@@ -404,6 +412,22 @@ fn Run.lift(edit self) {
   @model = after
 }
 
+// Now and then, the time has passed.
+fn Run.change_expiry(edit self) {
+  at = @pick_link() else return
+  link = @model.links[at]
+  last_hour = @model.hour - 1 + @rng.below(5)
+  reply = patch_expiry(@ann, link.shared, expiry_in(last_hour))
+  if last_hour < @model.hour {
+    expect reply.status() == 400
+  } else if link.status != "live" {
+    expect refusal(reply) == "409 link_ended"
+  } else {
+    expect reply.status() == 200 and reply.body == @ann.get("/links").json_at("links.{at}")
+    @model.links[at].last_hour = last_hour
+  }
+}
+
 fn Run.withdraw(edit self) {
   at = @pick_link() else return
   @model.links[at].end("withdrawn")
@@ -428,7 +452,7 @@ fn Run.wait_an_hour(edit self) {
 }
 
 fn Run.step(edit self) {
-  match @rng.below(54) {
+  match @rng.below(58) {
     0..=7 => @add()
     8..=17 => @relocate("move", from: "root", to: @pick_place())
     18..=21 => @trash()
@@ -443,6 +467,7 @@ fn Run.step(edit self) {
     40 => @wait_an_hour()
     41..=46 => @exclude()
     47..=52 => @lift()
+    53..=56 => @change_expiry()
     else => {
       kill()
       start([])
@@ -460,6 +485,7 @@ fn Run.expect_links(self) {
     expect by_id(detail.items) == @model.entries(@model.seen(link))
     expect by_id(detail.excluded) == @model.entries(Set.of(excluded))
     expect reply.text_at("link.status") == link.status
+    expect reply.text_at("link.expires_at") == expiry_in(link.last_hour)
     expect reply.int_at("link.max_openings") - reply.int_at("link.openings") == link.openings_left
   }
 }
