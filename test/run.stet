@@ -18,9 +18,11 @@ data Showing is Json { shows: Int }
 data Showings is Json { links: List<Showing> }
 data Count is Json { openings: Int }
 data Counts is Json { links: List<Count> }
+data Expiry is Json { expires_at: Text }
 
 const max_items = 10_000
 const max_links = 1_000
+const last_expiry = Expiry { expires_at: "9999-12-31T23:59:59.999Z" }
 
 // Starts the server, and waits until it says that it's ready.
 fn start(memory: Setting = "1G") -> exec.Child {
@@ -104,6 +106,10 @@ fn check_listing(api: web.Client, link: Link, size: Int) {
 
 fn detail_of(api: web.Client, link: Link) -> Detail {
   json.decode<Detail>(call(api, 200, "GET", "/links/{link.id}"))
+}
+
+fn extend(api: web.Client, link: Link) {
+  _ = call(api, 200, "PATCH", "/links/{link.id}", json.encode(last_expiry))
 }
 
 fn exclude(api: web.Client, status: Int, link: Link, items: [Text]) {
@@ -194,6 +200,7 @@ fn try_deep(api: web.Client) {
   _ = tasks.map_index(max_links - 9, max_tasks: 16, _ => share(api, shared))
   _ = call(api, 409, "POST", "/links", link_to(shared))
   _ = call(api, 409, "GET", "/items/{top}/move-preview?to={shared}")
+  extend(api, links[0])
   check_links_of_root(api, max_links, 9 * (max_items - 1) + max_links - 9)
 
   nested = detail_of(api, links[0]).items.map(item => item.id)
@@ -247,11 +254,14 @@ fn main() {
   var server = start()
   ann = join(url, "ann")
   (shared, link) = fill_wide(ann)
+  extend(ann, link)
 
   // It's all really on the disk.
   _ = exec.stop(server, :kill, 0s)
   server = start()
   check_listing(ann, link, max_items - 1)
+  expiry = json.decode<Expiry>(call(ann, 200, "POST", "/open/{link.token}"))
+  if expiry != last_expiry { panic("the new expiry was lost") }
   _ = call(ann, 200, "POST", "/links/{link.id}/withdraw")
   _ = call(ann, 200, "POST", "/items/{shared}/trash")
   _ = call(ann, 204, "DELETE", "/items/{shared}")
