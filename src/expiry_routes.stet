@@ -2,6 +2,7 @@
 import json { Json }
 import server/http { Request, Response, SignedIn }
 import server/verbs { Verbs }
+import ./links { Link, Terms }
 import ./sharing
 import ./state { State, database }
 import ./views { LinkView }
@@ -23,6 +24,33 @@ fn change_expiry(
   expires_at: Moment,
   now: Moment,
 ) -> LinkView {
+  claim succeeds == (expires_at > now and (old state).is_live(owner, id, now))
+  claim if fails { identical(state, old state) }
+
+  // The link gets that expiry, and the reply describes it as it now is.
+  claim if succeeds {
+    (old state).links.row((owner, id)) is some(was)
+      and state.links.row((owner, id)) is some(saved)
+      and saved == Link { ..was, terms: Terms { ..was.terms, expires_at } }
+      and result == views.link(id, saved, now)
+  }
+
+  // It's live until the new time, whatever the old one was.
+  claim if succeeds {
+    every time: Moment { state.is_live(owner, id, time) == (time < expires_at) }
+  }
+
+  // No link is revived, and none stops at once.
+  claim every member: Text, link: Text {
+    state.is_live(member, link, now) == (old state).is_live(member, link, now)
+  }
+
+  claim sharing.changes_only_link(old state, state, owner, id)
+  claim identical(state.sights, (old state).sights)
+  claim if succeeds and (old state).is_valid() { state.is_valid() } by {
+    state.the_rest_stays_valid(old state)
+  }
+
   sharing.check_expiry(expires_at, now)
 
   // A link that has ended never works again, even if its expiry isn't saved yet.

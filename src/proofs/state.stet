@@ -1,10 +1,11 @@
 // Lemmas for the changes that move nothing in a link's folder.
 part of state
 
-// Names and counts of openings make no difference to what a link ought to show.
+// Names, expiries and counts of openings make no difference to what a link ought to show.
 pub spec fn is_untouched(before: State, after: State, owner: Str, link: Str) -> Bool {
   (was, now) = (before.links.row((owner, link)), after.links.row((owner, link)))
-  now?.terms == was?.terms
+  now?.terms.folder == was?.terms.folder
+    and now?.terms.depth == was?.terms.depth
     and now?.ending == was?.ending
     and after.tree.has_same_shape(before.tree, owner)
     and every item: Text {
