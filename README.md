@@ -1,6 +1,6 @@
 # Expiring Share Links
 
-An HTTP service that keeps each member's folder tree and its share links, each with an expiry, a depth and a limit on openings. Before an item is moved, restored or added, it lists who would gain or lose sight of what, and the owner confirms or excludes each gain. They can also exclude an item from a link at any time, and lift that later. A file's contents live elsewhere: the service keeps only a reference to them.
+An HTTP service that keeps each member's folder tree and its share links, each with an expiry, a depth and a limit on openings. Before an item is moved, restored or added, it lists who would gain or lose sight of what, and the owner confirms or excludes each gain. They can also exclude an item from a link at any time, lift that later, and change when a live link expires. A file's contents live elsewhere: the service keeps only a reference to them.
 
     stet build && tmp/main
 
@@ -31,6 +31,9 @@ curl -s -X POST $url/open/$token
 ann /links/$link/lift '{"item":"'$passport'","confirm":{"'$link'":["'$passport'"]}}'
 ann /items/$passport/links
 ann /links/$link/exclude '{"items":["'$trip'"]}'
+
+# Bo needs another week, and keeps the token that he has.
+curl -s -X PATCH -H "Authorization: Bearer $session" $url/links/$link --json '{"expires_at":"2099-01-08T00:00:00Z"}'
 ```
 
 ## Routes
@@ -49,6 +52,7 @@ Bodies are JSON, and `?` marks a field that may be left out. All but `/join`, `/
 | `DELETE /items/:id` | | Deletes from the trash for good |
 | `POST /links` | `folder`, `recipient`, `expires_at`, `depth`, `max_openings`, `exclude`? | Makes a link that never shows the items in `exclude`, and returns its `token` just this once. At depth 1 it shows only the folder's own items |
 | `GET /links`, `GET /links/:id` | | Lists links, or shows one with its `items` and what's itself `excluded`, without using an opening |
+| `PATCH /links/:id` | `expires_at` | Changes when a live link expires, to any time in the future, and nothing else |
 | `GET /items/:id/links` | | Lists the live links that show the item or anything inside it, each with `shows`, which is how many of those. The id may be `root` or `trash` |
 | `POST /links/:id/exclude` | `items` | Hides those items, and all inside them, from the link. They may be anywhere, but can't be or hold its folder |
 | `GET /links/:id/lift-preview` | `item` in the query | Previews lifting that one exclusion |
@@ -60,10 +64,11 @@ A preview has `links`, each with its `id`, its `recipient` and the item ids that
 
 The answers are `confirm` and `exclude`, each an object from a link's id to a list of item ids. They have to cover every gain and name nothing else. Otherwise nothing changes, and the reply is 409 `needs_confirmation` with a fresh `preview`. An exclusion beats a confirmation, and answers for everything inside a folder. An item that's being added has no id yet, so it's called `new`.
 
-Excluding and lifting return the link. Naming the link's folder, or one that now holds it, gives 409 `holds_link_folder`, and lifting an item that isn't itself excluded gives 409 `not_excluded`. Once a link has ended, these and the lift's preview give 409 `link_ended`, and its `excluded` is empty.
+Excluding, lifting and changing the expiry return the link. Naming the link's folder, or one that now holds it, gives 409 `holds_link_folder`, and lifting an item that isn't itself excluded gives 409 `not_excluded`. Once a link has ended, these and the lift's preview give 409 `link_ended`, and its `excluded` is empty. So a link can only be extended before it expires.
 
 ## Limits
 - **The clock.** An expiry is final only once it's saved, which normally takes about two seconds at most. If the machine's clock is set back before that, as while the server is down or its disk is full, the link works again, even if its owner has seen it listed as `expired` or been told `link_ended`.
+- **A last-moment extension.** If the old time passes while a new one is still being saved, the owner's other reads treat the link as expired until it is. Visitors wait for the save, and get in.
 - **Unread replies.** A listing is sent whole, and is kept until it's read or a minute has passed. So a client that asks for many and reads none can fill memory, and other large listings then get 503, which uses no opening. A proxy that buffers replies should help.
 - **Reply times.** An opening takes longer for each excluded item that it passes over. So a visitor could tell a link that hides none from one that hides thousands, though no reply says so.
 
@@ -73,7 +78,8 @@ A link *ought to show* an item if the link has no saved ending, its folder isn't
 **Proved of every route and job**
 - If each link's list has exactly what it ought to show, it still has afterward. A new server starts that way. So an item that leaves a link's reach leaves its list, and is asked about if it comes back.
 - An exclusion lasts until its owner lifts that very one, its item is deleted for good, or its link ends or is deleted. The compiler lets only src/exclusion_routes.stet start a lift. Only a live link's list grows.
-- Nothing changes a link's terms, lowers its count or undoes a saved ending (expired, used up or withdrawn). So a restore can't revive one.
+- Nothing changes a link's token or any term but its expiry, lowers its count or undoes a saved ending (expired, used up or withdrawn). So a restore can't revive one.
+- A link's expiry changes only while it's live, and only to the time that its owner sets for it in that change. The compiler lets no module set one but src/expiry_routes.stet, which has just `PATCH /links/:id`, and src/state.stet, which has the rules.
 - Only its owner can change an item, make, withdraw or delete a link, or add to a link's list.
 - No visitor's opening is counted once the link's owner has deleted their account.
 
@@ -84,6 +90,7 @@ A link *ought to show* an item if the link has no saved ending, its folder isn't
 - A lift's preview gains exactly what the link ought to show without that one exclusion, and doesn't yet.† It's refused just if the link isn't live, or the item is unknown or isn't itself excluded.
 - A lift goes ahead exactly when its answers settle that preview, by a move's rules. It shows only items that are confirmed for that link in that call, and saves the answers' exclusions. Every other exclusion stays, and so does this one if the answers name it.
 - Excluding and lifting change no item, no link's record and no other link's list, and a refusal changes nothing.
+- Changing an expiry succeeds exactly when the link is live and the time is in the future. The link is then live until just that time, unless something else ends it, and the reply describes it. No other term, count, exclusion, list, item or link changes, and a refusal changes nothing.
 - A live link's `excluded` has just the items that are themselves excluded from it, and an ended link's has none.
 - Given the items that are inside one, a link's `shows` is how many of them its visitor's listing has, and a link is left out just if that's none or it isn't live. Finding those items is proved too. Passing them on, and the paging, are only tested.
 - A listing has only items that are on the link's list, are in its folder now and within its depth, and are neither excluded nor in an excluded folder there. It has all that the link ought to show.†
@@ -104,7 +111,8 @@ A link *ought to show* an item if the link has no saved ending, its folder isn't
 
 **Only tested**
 - Which moves and restores are possible, and where a restore goes without `to`. How replies describe an item, a preview's `items`, the wording of refusals, and that nothing is listed twice. Random histories are compared with a plain model.
-- That the routes pass on the right caller, link, answers and items, and send what those functions return. That only the lift's route lifts, and that a new link's `exclude` is saved with it. That the job which saves expiries ends only links that have expired.
+- That the routes pass on the right caller, link, answers, items and time, and send what those functions return. That only the lift's route lifts, and that a new link's `exclude` is saved with it. That the job which saves expiries ends only links that have expired.
+- That a new expiry outlasts a restart, that the job goes by it, and that each reply gives it. Which refusal a bad request for one gets.
 - That no reply at all, by its ids, order or refusal, tells a visitor of an item that's excluded or too deep, or tells another member of my items or links. Scenes are played with and without the secret, and compared.
 - That the limit on openings holds with visitors at once, crashes and disk failures, and that a move or a lift is saved together with its answers.
 - That the built server works at each quota, and that a listing which it has no memory for uses no opening.
