@@ -47,9 +47,7 @@ fn change_expiry(
 
   claim sharing.changes_only_link(old state, state, owner, id)
   claim identical(state.sights, (old state).sights)
-  claim if succeeds and (old state).is_valid() { state.is_valid() } by {
-    state.the_rest_stays_valid(old state)
-  }
+  claim if succeeds and (old state).is_valid() { state.is_valid() }
 
   sharing.check_expiry(expires_at, now)
 
