@@ -73,10 +73,12 @@ Excluding, lifting and changing the expiry return the link. Naming the link's fo
 - **Reply times.** An opening takes longer for each excluded item that it passes over. So a visitor could tell a link that hides none from one that hides thousands, though no reply says so.
 
 ## What's proved, and what isn't
-A link *ought to show* an item if the link has no saved ending, its folder isn't in the trash, the item is that folder or is now in it within the link's depth, and nothing from the item up to that folder is excluded. Each link also has a saved *list* of the items that it may show.
+A link is *live* until it expires, is used up or is withdrawn. That ending is then *saved*, which for an expiry takes a moment (see Limits).
+
+A link *ought to show* its folder and what's now in it, down to its depth, apart from each excluded item there and all inside that. It ought to show nothing while its folder is in the trash, or once its ending is saved. Each link also has a saved *list* of the items that it may show. The list is *right* if it has exactly what the link ought to show, and the rules marked † rest on that.
 
 **Proved of every route and job**
-- If each link's list has exactly what it ought to show, it still has afterward. A new server starts that way. So an item that leaves a link's reach leaves its list, and is asked about if it comes back.
+- A new server's lists are right, and every change keeps them right. So an item that leaves a link's reach leaves its list, and is asked about if it comes back.
 - An exclusion lasts until its owner lifts that very one, its item is deleted for good, or its link ends or is deleted. The compiler lets only src/exclusion_routes.stet start a lift. Only a live link's list grows.
 - Nothing changes a link's token or any term but its expiry, lowers its count or undoes a saved ending (expired, used up or withdrawn). So a restore can't revive one.
 - A link's expiry changes only while it's live, and only to the time that its owner sets for it in that change. The compiler lets no module set one but src/expiry_routes.stet, which has just `PATCH /links/:id`, and src/state.stet, which has the rules.
@@ -85,24 +87,28 @@ A link *ought to show* an item if the link has no saved ending, its folder isn't
 
 **Proved of the functions that the routes call**
 - A preview's gains and losses are exactly what each live link would come to show or cease to, each under that link's recipient.†
-- A move, a restore or an addition goes ahead exactly when the answers name only its preview's gains, and confirm each one that no exclusion hides, unless there are over 100,000 gains. It then adds those to the lists, saves the exclusions and takes the losses off. Otherwise it changes nothing. It never adds an item that isn't confirmed for that link, or that's excluded. The compiler lets no module add to a list but the ones that do this, lift exclusions and make links.
-- Excluding succeeds exactly when the link is live, and each item is its owner's and neither is nor holds its folder. It then excludes just those, lifts none and shows nothing new. Only a named item that the link didn't show or exclude can take more of the quota.
+- A move, a restore or an addition goes ahead exactly when the answers confirm or exclude all of its preview's gains and name nothing else, unless there are over 100,000 gains. Otherwise it changes nothing. Excluding a folder answers for what's inside it.
+- One that goes ahead saves the exclusions, adds the gains that they don't hide to the lists, and takes the losses off. A link whose own folder is excluded is withdrawn.
+- None of them adds an item that isn't confirmed for that link, or that's excluded. The compiler lets no module add to a list but the ones that place items, lift exclusions and make links.
+- Excluding succeeds exactly when the link is live, and each item is its owner's and neither is nor holds its folder. It then excludes just those, lifts none and shows nothing new. Excluding what the link already shows or excludes takes no more of the quota.
 - A lift's preview gains exactly what the link ought to show without that one exclusion, and doesn't yet.† It's refused just if the link isn't live, or the item is unknown or isn't itself excluded.
-- A lift goes ahead exactly when its answers settle that preview, by a move's rules. It shows only items that are confirmed for that link in that call, and saves the answers' exclusions. Every other exclusion stays, and so does this one if the answers name it.
+- A lift goes ahead exactly when its answers cover that preview's gains and name nothing else, as for a move. It shows only items that are confirmed for that link in that call, and saves the answers' exclusions. Every other exclusion stays, and so does this one if the answers exclude the item.
 - Excluding and lifting change no item, no link's record and no other link's list, and a refusal changes nothing.
-- Changing an expiry succeeds exactly when the link is live and the time is in the future. The link is then live until just that time, unless something else ends it, and the reply describes it. No other term, count, exclusion, list, item or link changes, and a refusal changes nothing.
+- Changing an expiry succeeds exactly when the link is live and the time is in the future. The link is then live until just that time, unless something else ends it. No other term, count, exclusion, list, item or link changes, and a refusal changes nothing.
 - A live link's `excluded` has just the items that are themselves excluded from it, and an ended link's has none.
-- Given the items that are inside one, a link's `shows` is how many of them its visitor's listing has, and a link is left out just if that's none or it isn't live. Finding those items is proved too. Passing them on, and the paging, are only tested.
-- A listing has only items that are on the link's list, are in its folder now and within its depth, and are neither excluded nor in an excluded folder there. It has all that the link ought to show.†
+- In `GET /items/:id/links`, a link's `shows` counts the item and those inside it that would be picked for its visitor. A link is left out just if that's none or it isn't live. Finding what's inside and counting are each proved. Joining the two, and the paging, are only tested.
+- The items picked for a visitor are all on the link's list, in its folder now and within its depth, and neither excluded nor in an excluded folder there. They're all that the link ought to show.† That the listing then has each of them is only tested.
 - An opening succeeds exactly when the link hasn't ended or expired, has an opening left, and its folder isn't in the trash.† Each listing adds one to the count, and only the last one ends the link. A refused visit uses no opening, and ends no live link.
 - A visit to a link that has expired saves its ending, so setting the clock back afterward can't revive it.
 - A visitor's reply is made from the link and the listed items alone, and a refusal from the link's ending alone.†
 - Withdrawing a link saves an ending, keeping any earlier one, and empties its list. Deleting one removes both. Making, opening, withdrawing or deleting a link changes no item, and no other link or list.
-- `GET /links` lists only my links. Making, changing or deleting the record of someone else's link makes no difference to my `GET /links/:id`, and if I try to withdraw or delete theirs, I get the same 404 as for no link at all.
+- `GET /links` lists only the caller's links. Their `GET /links/:id` doesn't depend on any other member's link records, and withdrawing or deleting someone else's link gets the same 404 as no link at all.
 
 **Where the proofs stop**
-- † rests on the lists being right. Nothing checks that as the server runs, so it isn't proved of data that was saved before this proof existed, or edited by hand.
-- They're about calls that return, and take the store's word for how its tables work. They say nothing of how long a reply takes.
+- Nothing checks that the lists are right as the server runs. So the † rules aren't proved of data that was saved before that proof existed, or edited by hand.
+- It isn't proved of every route and job that only a visit uses an opening, or that no link is marked expired or used up too early. Beyond the functions above, that's only tested.
+- "Succeeds", "goes ahead" and "saves" assume that the change can be saved. A quota, a full disk or full memory can still refuse it.
+- The proofs are about calls that return, and take the store's word for how its tables work. They say nothing of how long a reply takes.
 
 **Checked on every change, which is refused if it fails**
 - A link's count stays within its limit.
@@ -110,10 +116,11 @@ A link *ought to show* an item if the link has no saved ending, its folder isn't
 - The quotas in NOTES.md.
 
 **Only tested**
-- Which moves and restores are possible, and where a restore goes without `to`. How replies describe an item, a preview's `items`, the wording of refusals, and that nothing is listed twice. Random histories are compared with a plain model.
-- That the routes pass on the right caller, link, answers, items and time, and send what those functions return. That only the lift's route lifts, and that a new link's `exclude` is saved with it. That the job which saves expiries ends only links that have expired.
+- Which moves and restores are possible, and where a restore goes without `to`. Random histories are compared with a plain model.
+- How replies describe an item or a link, including its `status`, `expires_at` and `openings_left`. A preview's `items`, the wording of refusals, that `GET /links` leaves no link out, and that nothing is listed twice.
+- That the routes pass on the right caller, link, answers, items and time, send what those functions return, and change nothing more. That a token opens only its own link, that only the lift's route lifts, and that a new link's `exclude` is saved with it. That the job which saves expiries ends only links that have expired.
 - That a new expiry outlasts a restart, that the job goes by it, and that each reply gives it. Which refusal a bad request for one gets.
-- That no reply at all, by its ids, order or refusal, tells a visitor of an item that's excluded or too deep, or tells another member of my items or links. Scenes are played with and without the secret, and compared.
+- That no reply at all, by its ids, order or refusal, tells a visitor of an item that's excluded or too deep, or tells one member of another's items or links. Scenes are played with and without the secret, and compared.
 - That the limit on openings holds with visitors at once, crashes and disk failures, and that a move or a lift is saved together with its answers.
 - That the built server works at each quota, and that a listing which it has no memory for uses no opening.
 
