@@ -1,10 +1,10 @@
 import tasks
 import server/scenarios {
-  TestClient, anonymous, kill, move_clock, power_loss, set_disk_fault, start, wait,
+  TestClient, anonymous, kill, move_clock, power_loss, set_disk_fault, start, stored_rows, wait,
 }
 import ./helpers {
   Shared, add_file, add_folder, effect_on, excluded, names, open_link, patch_expiry, post_file,
-  refusal, share, shown, sign_up, time_at,
+  refusal, scene_start, share, shown, sign_up, time_at,
 }
 import ./links { Ending }
 import ./main
@@ -160,6 +160,22 @@ test "a new expiry doesn't revive a link whose expiry isn't saved yet" {
     expect refusal(patch_expiry(ann, b, time_at(72h))) == "409 link_ended"
     expect shown(ann, b) == "Photos beach"
     expect refusal(open_link(b)) == "410 expired"
+  })
+}
+
+test "a link lists nothing from the instant that it expires" {
+  with_photos(scene => {
+    Photos { ann, b, .. } = scene
+    wait(10s)
+    move_clock(24h - (Clock.now() - scene_start) - 1m)
+    expect ann.get("/links/{b.id}").text_at("link.status") == "live"
+    expect shown(ann, b) == "Photos beach" and excluded(ann, b) == "passport"
+
+    // The job that saves expiries is asleep when the clock jumps.
+    move_clock(1m)
+    expect ann.get("/links/{b.id}").text_at("link.status") == "expired"
+    expect shown(ann, b) == "" and excluded(ann, b) == ""
+    expect stored_rows("sights.rows").size == 6
   })
 }
 

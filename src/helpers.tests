@@ -40,7 +40,7 @@ pub fn sorted_names(reply: Reply, field: Str) -> Text {
 }
 
 // A scene starts on 2027-03-01, just after 09:00.
-const scene_start = Moment.from_seconds(1_803_891_600)
+pub const scene_start = Moment.from_seconds(1_803_891_600)
 const tomorrow = "2027-03-02T09:00:00Z"
 
 pub fn time_at(since_start: Duration) -> Text { "{scene_start + since_start}" }
