@@ -111,6 +111,17 @@ fn show(caller: SignedIn<Text>, request: Request, id: Str) -> LinkDetail {
 }
 
 fn detail_of(state: State, member: Str, id: Str, now: Moment) -> LinkDetail {
+  // It lists items just if a visitor would get in now, and then the ones that they would be sent.
+  claim if succeeds {
+    state.links.row((member, id)) is some(found)
+      and if found.is_live(now) {
+        result.items
+          == views.items(state.tree, member, sharing.shown_items(state, member, id, found.terms))
+      } else {
+        result.items.is_empty()
+      }
+  }
+
   claim if succeeds {
     every item: Text {
       (any view in result.excluded { view.id == item })
