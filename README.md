@@ -64,7 +64,7 @@ A preview has `links`, each with its `id`, its `recipient` and the item ids that
 
 The answers are `confirm` and `exclude`, each an object from a link's id to a list of item ids. They have to cover every gain and name nothing else. Otherwise nothing changes, and the reply is 409 `needs_confirmation` with a fresh `preview`. An exclusion beats a confirmation, and answers for everything inside a folder. An item that's being added has no id yet, so it's called `new`.
 
-Excluding, lifting and changing the expiry return the link. Naming the link's folder, or one that now holds it, gives 409 `holds_link_folder`, and lifting an item that isn't itself excluded gives 409 `not_excluded`. Once a link has ended, these and the lift's preview give 409 `link_ended`, and its `excluded` is empty. So a link can only be extended before it expires.
+Excluding, lifting and changing the expiry return the link. Naming the link's folder, or one that now holds it, gives 409 `holds_link_folder`, and lifting an item that isn't itself excluded gives 409 `not_excluded`. Once a link has ended, these and the lift's preview give 409 `link_ended`, and its `items` and `excluded` are empty. So a link can only be extended before it expires.
 
 ## Limits
 - **The clock.** An expiry is final only once it's saved, which normally takes about two seconds at most. If the machine's clock is set back before that, as while the server is down or its disk is full, the link works again, even if its owner has seen it listed as `expired` or been told `link_ended`.
@@ -95,7 +95,7 @@ A link *ought to show* its folder and what's now in it, down to its depth, apart
 - A lift goes ahead exactly when its answers cover that preview's gains and name nothing else, as for a move. It shows only items that are confirmed for that link in that call, and saves the answers' exclusions. Every other exclusion stays, and so does this one if the answers exclude the item.
 - Excluding and lifting change no item, no link's record and no other link's list, and a refusal changes nothing.
 - Changing an expiry succeeds exactly when the link is live and the time is in the future. The link is then live until just that time, unless something else ends it. No other term, count, exclusion, list, item or link changes, and a refusal changes nothing.
-- A live link's `excluded` has just the items that are themselves excluded from it, and an ended link's has none.
+- A live link's `items` are those that would be picked for its visitor, and its `excluded` has just the items that are themselves excluded from it. From the instant that it ends, both are empty.
 - In `GET /items/:id/links`, a link's `shows` counts the item and those inside it that would be picked for its visitor. A link is left out just if that's none or it isn't live. Finding what's inside and counting are each proved. Joining the two, and the paging, are only tested.
 - The items picked for a visitor are all on the link's list, in its folder now and within its depth, and neither excluded nor in an excluded folder there. They're all that the link ought to show.† That the listing then has each of them is only tested.
 - An opening succeeds exactly when the link hasn't ended or expired, has an opening left, and its folder isn't in the trash.† Each listing adds one to the count, and only the last one ends the link. A refused visit uses no opening, and ends no live link.

@@ -158,7 +158,7 @@ test "a new expiry doesn't revive a link whose expiry isn't saved yet" {
     wait(10s)
     move_clock(24h)
     expect refusal(patch_expiry(ann, b, time_at(72h))) == "409 link_ended"
-    expect shown(ann, b) == "Photos beach"
+    expect stored_rows("sights.rows").size == 6
     expect refusal(open_link(b)) == "410 expired"
   })
 }

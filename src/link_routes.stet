@@ -130,14 +130,15 @@ fn detail_of(state: State, member: Str, id: Str, now: Moment) -> LinkDetail {
   }
 
   link = sharing.link(state, member, id)
-  shown = sharing.shown_items(state, member, id, link.terms)
+  view = views.link(id, link, now)
 
-  // A link that has just expired keeps its rows until its ending is saved.
-  excluded = if link.is_live(now) { state.sights.exclusions(member, id) } else { [] }
+  // A link's rows can outlast it.
+  if not link.is_live(now) { return LinkDetail { link: view, items: [], excluded: [] } }
+
   LinkDetail {
-    link: views.link(id, link, now),
-    items: views.items(state.tree, member, shown),
-    excluded: views.items(state.tree, member, excluded),
+    link: view,
+    items: views.items(state.tree, member, sharing.shown_items(state, member, id, link.terms)),
+    excluded: views.items(state.tree, member, state.sights.exclusions(member, id)),
   }
 }
 
