@@ -5,12 +5,11 @@ import settings
 import tasks
 import unix
 import web
+import ./driver {
+  Entry, Link, add_folder, add_largest_file, call, check_listing, folder_in, join, link_to,
+  max_items, max_links, send, share, start,
+}
 
-data Login is Json { name: Text, password: Text }
-data Joined is Json { token: Text }
-data Entry is Json { id: Text }
-data Listing is Json { items: List<Entry> }
-data Link is Json { id: Text, token: Text }
 data Effect is Json { id: Text, gains: List<Text> }
 data Preview is Json { links: List<Effect> }
 data Detail is Json { items: List<Entry>, excluded: List<Entry> }
@@ -20,88 +19,13 @@ data Count is Json { openings: Int }
 data Counts is Json { links: List<Count> }
 data Expiry is Json { expires_at: Text }
 
-const max_items = 10_000
-const max_links = 1_000
 const last_expiry = Expiry { expires_at: "9999-12-31T23:59:59.999Z" }
-
-// Starts the server, and waits until it says that it's ready.
-fn start(memory: Setting = "1G") -> exec.Child {
-  program = settings.program("PROGRAM") else panic("PROGRAM isn't set")
-  options = exec.Start {
-    output: :pipe,
-    error: :inherit,
-    settings: [exec.EnvVar { name: "STET_MEMORY", value: memory }],
-    overrides: exec.any_environment(),
-  }
-
-  :started(server) = exec.start(program, options) else panic("the server didn't start")
-  if Exec.stream(server, :output)?.next() is none { panic("the server didn't start") }
-  server
-}
-
-fn join(url: Url, name: Str) -> web.Client {
-  var api = web.Client { site: web.site(url) }
-  token =
-    api.post_json<Joined>("/join", json.encode(Login { name, password: "a long password" })).token
-  api.auth = web.bearer_from_secret(copy token, url)
-  api
-}
-
-fn send(api: web.Client, method: Str, path: Url, body: Str = "") -> web.Response {
-  sent: web.Body = if body.is_empty() { :empty } else { :bytes("application/json", body) }
-  :response(reply) =
-    api.send(path, web.Request { method, body: sent, max_body: 64 << 20 }) else panic("no reply")
-  reply
-}
-
-// Returns the reply's body, which has to come with this status.
-fn call(api: web.Client, status: Int, method: Str, path: Url, body: Str = "") -> List<u8> {
-  reply = send(api, method, path, body)
-  if reply.status != status {
-    panic("{method} {path} got {reply.status}, and not {status}")
-  }
-
-  reply.body
-}
-
-fn folder_in(parent: Str) -> Text {
-  json.object().put("parent", parent).put("name", "folder").put("kind", "folder").finish()
-}
-
-fn add_folder(api: web.Client, parent: Str) -> Text {
-  json.decode<Entry>(call(api, 201, "POST", "/items", folder_in(parent))).id
-}
-
-fn add_largest_file(api: web.Client, parent: Str, filler: Str = "c") {
-  file = json.object().put("parent", parent).put("name", "n".repeat(255)).put("kind", "file")
-  _ = call(api, 201, "POST", "/items", file.put("content", filler.repeat(1_024)).finish())
-}
-
-fn link_to(folder: Str, depth: Int = max_items, exclude: [Text] = []) -> Text {
-  json.object()
-    .put("folder", folder)
-    .put("recipient", "r".repeat(255))
-    .put("expires_at", "9999-01-01T00:00:00Z")
-    .put("depth", depth)
-    .put("exclude", exclude)
-    .put("max_openings", 50)
-    .finish()
-}
-
-fn share(api: web.Client, folder: Str, depth: Int = max_items, exclude: [Text] = []) -> Link {
-  json.decode<Link>(call(api, 201, "POST", "/links", link_to(folder, depth, exclude)))
-}
 
 fn confirm_all(api: web.Client, action: Str, id: Str, to: Str) {
   preview = json.decode<Preview>(call(api, 200, "GET", "/items/{id}/{action}-preview?to={to}"))
   confirm = Map.of(preview.links, link => (link.id, link.gains))
   body = json.object().put("to", to).put("confirm", confirm).finish()
   _ = call(api, 200, "POST", "/items/{id}/{action}", body)
-}
-
-fn check_listing(api: web.Client, link: Link, size: Int) {
-  listed = json.decode<Listing>(call(api, 200, "POST", "/open/{link.token}")).items.size
-  if listed != size { panic("{listed} items were listed, and not {size}") }
 }
 
 fn detail_of(api: web.Client, link: Link) -> Detail {

@@ -1,0 +1,87 @@
+// Steps that the scripts share. They run the built server, on real sockets and files.
+import exec
+import json { Json }
+import settings
+import web
+
+data Login is Json { name: Text, password: Text }
+data Joined is Json { token: Text }
+pub data Entry is Json { id: Text }
+pub data Listing is Json { items: List<Entry> }
+pub data Link is Json { id: Text, token: Text }
+
+pub const max_items = 10_000
+pub const max_links = 1_000
+
+// Starts the server, and waits until it says that it's ready.
+pub fn start(memory: Setting = "1G") -> exec.Child {
+  program = settings.program("PROGRAM") else panic("PROGRAM isn't set")
+  options = exec.Start {
+    output: :pipe,
+    error: :inherit,
+    settings: [exec.EnvVar { name: "STET_MEMORY", value: memory }],
+    overrides: exec.any_environment(),
+  }
+
+  :started(server) = exec.start(program, options) else panic("the server didn't start")
+  if Exec.stream(server, :output)?.next() is none { panic("the server didn't start") }
+  server
+}
+
+pub fn join(url: Url, name: Str) -> web.Client {
+  var api = web.Client { site: web.site(url) }
+  token =
+    api.post_json<Joined>("/join", json.encode(Login { name, password: "a long password" })).token
+  api.auth = web.bearer_from_secret(copy token, url)
+  api
+}
+
+pub fn send(api: web.Client, method: Str, path: Url, body: Str = "") -> web.Response {
+  sent: web.Body = if body.is_empty() { :empty } else { :bytes("application/json", body) }
+  :response(reply) =
+    api.send(path, web.Request { method, body: sent, max_body: 64 << 20 }) else panic("no reply")
+  reply
+}
+
+// Returns the reply's body, which has to come with this status.
+pub fn call(api: web.Client, status: Int, method: Str, path: Url, body: Str = "") -> List<u8> {
+  reply = send(api, method, path, body)
+  if reply.status != status {
+    panic("{method} {path} got {reply.status}, and not {status}")
+  }
+
+  reply.body
+}
+
+pub fn folder_in(parent: Str) -> Text {
+  json.object().put("parent", parent).put("name", "folder").put("kind", "folder").finish()
+}
+
+pub fn add_folder(api: web.Client, parent: Str) -> Text {
+  json.decode<Entry>(call(api, 201, "POST", "/items", folder_in(parent))).id
+}
+
+pub fn add_largest_file(api: web.Client, parent: Str, filler: Str = "c") {
+  file = json.object().put("parent", parent).put("name", "n".repeat(255)).put("kind", "file")
+  _ = call(api, 201, "POST", "/items", file.put("content", filler.repeat(1_024)).finish())
+}
+
+pub fn link_to(folder: Str, depth: Int = max_items, exclude: [Text] = []) -> Text {
+  json.object()
+    .put("folder", folder)
+    .put("recipient", "r".repeat(255))
+    .put("expires_at", "9999-01-01T00:00:00Z")
+    .put("depth", depth)
+    .put("exclude", exclude)
+    .put("max_openings", 50)
+    .finish()
+}
+
+pub fn share(api: web.Client, folder: Str, depth: Int = max_items, exclude: [Text] = []) -> Link {
+  json.decode<Link>(call(api, 201, "POST", "/links", link_to(folder, depth, exclude)))
+}
+
+pub fn check_listing(api: web.Client, link: Link, size: Int) {
+  listed = json.decode<Listing>(call(api, 200, "POST", "/open/{link.token}")).items.size
+  if listed != size { panic("{listed} items were listed, and not {size}") }
+}
