@@ -2,6 +2,7 @@
 import exec
 import json { Json }
 import settings
+import tasks
 import web
 
 data Login is Json { name: Text, password: Text }
@@ -9,6 +10,7 @@ data Joined is Json { token: Text }
 pub data Entry is Json { id: Text }
 pub data Listing is Json { items: List<Entry> }
 pub data Link is Json { id: Text, token: Text }
+data Refusal is Json { error: Text }
 
 pub const max_items = 10_000
 pub const max_links = 1_000
@@ -61,9 +63,38 @@ pub fn add_folder(api: web.Client, parent: Str) -> Text {
   json.decode<Entry>(call(api, 201, "POST", "/items", folder_in(parent))).id
 }
 
+fn file_in(parent: Str, name: Str, content: Str) -> Text {
+  file = json.object().put("parent", parent).put("name", name).put("kind", "file")
+  file.put("content", content).finish()
+}
+
+fn largest_file_in(parent: Str, filler: Str = "c") -> Text {
+  file_in(parent, "n".repeat(255), filler.repeat(1_024))
+}
+
 pub fn add_largest_file(api: web.Client, parent: Str, filler: Str = "c") {
-  file = json.object().put("parent", parent).put("name", "n".repeat(255)).put("kind", "file")
-  _ = call(api, 201, "POST", "/items", file.put("content", filler.repeat(1_024)).finish())
+  _ = call(api, 201, "POST", "/items", largest_file_in(parent, filler))
+}
+
+// Returns the new files' ids.
+pub fn add_photos(api: web.Client, parent: Str, count: Size) -> List<Text> {
+  tasks.map_index(count, max_tasks: 16, _ => {
+    json.decode<Entry>(call(api, 201, "POST", "/items", file_in(parent, "photo.jpg", "blob:17"))).id
+  })
+}
+
+// Adds the largest files until one is refused. Returns true if that's for lack of memory, and false
+// if it's for the member's quota.
+pub fn fills_server(api: web.Client) -> Bool {
+  refusals = tasks.map_index(16, _ => {
+    loop {
+      status = send(api, "POST", "/items", largest_file_in("root")).status
+      if status == 507 or status == 409 { return status }
+      if status != 201 { panic("adding a file got {status}") }
+    }
+  })
+
+  refusals.has(507)
 }
 
 pub fn link_to(folder: Str, depth: Int = max_items, exclude: [Text] = []) -> Text {
@@ -73,7 +104,7 @@ pub fn link_to(folder: Str, depth: Int = max_items, exclude: [Text] = []) -> Tex
     .put("expires_at", "9999-01-01T00:00:00Z")
     .put("depth", depth)
     .put("exclude", exclude)
-    .put("max_openings", 50)
+    .put("max_openings", 999)
     .finish()
 }
 
@@ -84,4 +115,9 @@ pub fn share(api: web.Client, folder: Str, depth: Int = max_items, exclude: [Tex
 pub fn check_listing(api: web.Client, link: Link, size: Int) {
   listed = json.decode<Listing>(call(api, 200, "POST", "/open/{link.token}")).items.size
   if listed != size { panic("{listed} items were listed, and not {size}") }
+}
+
+pub fn check_refused(api: web.Client, link: Link, status: Int, code: Str) {
+  refusal = json.decode<Refusal>(call(api, status, "POST", "/open/{link.token}"))
+  if refusal.error != code { panic("a visitor got {refusal.error}, and not {code}") }
 }
