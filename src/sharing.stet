@@ -192,6 +192,7 @@ pub fn end(edit state: State, owner: Str, id: Str, ending: Ending, now: Moment) 
   }
 
   claim changes_only_link(old state, state, owner, id)
+  claim removes_few_sights(old state, state)
   claim if succeeds and (old state).is_valid() { state.is_valid() } by {
     state.the_rest_stays_valid(old state)
   }
@@ -261,6 +262,7 @@ pub fn delete(edit state: State, owner: Str, id: Str) {
   }
 
   claim changes_only_link(old state, state, owner, id)
+  claim removes_few_sights(old state, state)
   claim if succeeds and (old state).is_valid() { state.is_valid() } by {
     state.the_rest_stays_valid(old state)
   }
@@ -299,6 +301,11 @@ pub spec fn is_ended(
 
 spec fn has_no_sights(state: State, owner: Str, id: Str) -> Bool {
   every item: Text { state.sights.rows.row((owner, id, item)) is none }
+}
+
+// A change needs memory for each row that it removes, and a full server has little to spare.
+spec fn removes_few_sights(before: State, after: State) -> Bool {
+  after.sights.rows.size() >= before.sights.rows.size() - 50
 }
 
 // The tree is as it was, and so are every other link and its list.

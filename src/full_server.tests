@@ -1,0 +1,73 @@
+// What has to work on a full server. Here the store refuses additions, but no task runs out of
+// memory, so test/full.stet tries the largest links on the built server.
+import runtime
+import server/scenarios { kill, move_clock, start, wait }
+import ./helpers {
+  add_file, add_folder, open_link, patch_expiry, post_folder, refusal, share, sign_up, time_at,
+}
+import ./main
+
+with scenarios
+
+type Way = withdrawn | deleted | shortened | expired | expired_and_visited | used_up
+type Shape = trashed | small | large
+
+test "a full server saves every ending of every link" {
+  set_time_limit(5m)
+  (way, shape, has_many_keys) = (each(Way.all), each(Shape.all), each(false, true))
+  if way is :used_up and shape is :trashed { return }
+  scenarios.run(main.main, () => {
+    ann = sign_up("ann")
+    docs = add_folder(ann, "root", "docs")
+    if shape is :large {
+      for _ in 0..120 { _ = add_file(ann, docs, "plan") }
+    }
+
+    link = share(ann, docs, max_openings: 1)
+    if shape is :trashed { expect ann.post("/items/{docs}/trash", "").status() == 200 }
+
+    // A full store takes no new idempotency key from a member who has this many.
+    if has_many_keys {
+      for i in 0..1_000 {
+        keyed = ann.with_header("idempotency-key", "{i}")
+        expect keyed.patch("/items/{docs}", `{"name":"docs"}`).status() == 200
+      }
+    }
+
+    owner = if has_many_keys { ann.with_header("idempotency-key", "last") } else { ann }
+    wait(10s)
+    runtime.simulate_memory_shortage(true)
+    expect post_folder(ann, "root", "more").status() == 507
+    match way {
+      :withdrawn => {
+        expect owner.post("/links/{link.id}/withdraw", "").status() == 200
+      }
+      :deleted => { expect owner.delete("/links/{link.id}").status() == 204 }
+      :shortened => {
+        expect patch_expiry(owner, link, time_at(1h)).status() == 200
+        move_clock(2h)
+        wait(5s)
+        move_clock(-2h)
+      }
+      :expired => {
+        move_clock(24h)
+        wait(5s)
+        move_clock(-24h)
+      }
+      :expired_and_visited => {
+        move_clock(24h)
+        expect refusal(open_link(link)) == "410 expired"
+        move_clock(-24h)
+      }
+      :used_up => { expect open_link(link).status() == 200 }
+    }
+
+    kill()
+    start([])
+    expect refusal(open_link(link)) == match way {
+      :withdrawn | :used_up => "410 {way}"
+      :deleted => "404 not_found"
+      :shortened | :expired | :expired_and_visited => "410 expired"
+    }
+  })
+}
