@@ -8,7 +8,9 @@ pub spec fn is_preview_of(state: State, placed: Tree, owner: Str, id: Str, paren
   placed.moves_only(state.tree, owner, id)
     and placed.parent_of(owner, id) == parent
     and placed.parent_of(owner, tree.trash) is none
-    and every link: Text { state.is_in_step(owner, link) }
+    and every link: Text {
+      if state.has_list(owner, link) { state.is_in_step(owner, link) }
+    }
 }
 
 // Each Effect is exact, and a live link that has none would show just what it does now.

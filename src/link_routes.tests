@@ -1,4 +1,6 @@
-import server/scenarios { day, move_clock, wait }
+import server/scenarios {
+  becomes_true, day, kill, move_clock, set_disk_fault, start, stored_rows, wait,
+}
 import ./helpers {
   Album, exclude_from, with_album, add_file, add_folder, open_link, post_link, refusal, share,
   shown, sign_up,
@@ -71,6 +73,36 @@ test "an expired link stays expired, even if it's withdrawn or the clock is set 
     move_clock(-2h)
     expect refusal(open_link(link)) == "410 expired"
     expect ann.post("/links/{link.id}/withdraw", "").text_at("status") == "expired"
+  })
+}
+
+test "an ended link lists nothing while its rows are swept, and a restart goes on with them" {
+  is_deleted = each(false, true)
+  scenarios.run(main.main, () => {
+    ann = sign_up("ann")
+    docs = add_folder(ann, "root", "docs")
+    for _ in 0..299 { _ = add_file(ann, docs, "plan") }
+    (link, other) = (share(ann, docs), share(ann, docs))
+
+    set_disk_fault(:slow(1s))
+    if is_deleted {
+      expect ann.delete("/links/{link.id}").status() == 204
+    } else {
+      expect ann.post("/links/{link.id}/withdraw", "").status() == 200
+      expect shown(ann, link) == ""
+    }
+
+    expect ann.get("/items/{docs}/links").int_at("links.size") == 1
+    expect ann.get("/items/{docs}/trash-preview").int_at("links.size") == 1
+    kill()
+    expect stored_rows("sights.rows").size > 300
+
+    set_disk_fault(:ok)
+    start([])
+    move_clock(-day)
+    expect open_link(link).status() == if is_deleted { 404 } else { 410 }
+    expect becomes_true(10s, () => stored_rows("sights.leftovers").is_empty())
+    expect stored_rows("sights.rows").size == 300 and open_link(other).int_at("items.size") == 299
   })
 }
 

@@ -27,6 +27,13 @@ pub fn place(
     }
   }
 
+  // A link that it ends gains nothing.
+  claim every key: SightKey {
+    if state.sights.rows.row(key) == :shown and (old state).sights.rows.row(key) != :shown {
+      state.is_live(key.0, key.1, now)
+    }
+  }
+
   // What they exclude is hidden, even if they also confirmed it.
   claim if succeeds and result is :placed {
     every link: Text, hidden: Text {
@@ -97,7 +104,7 @@ spec fn is_carried_out(
           or names_folder(before, owner, answers.exclude, link) {
         sharing.is_ended(before, after, owner, link, :withdrawn, now)
       } else {
-        after.links.row((owner, link)) == before.links.row((owner, link)) and every item: Text {
+        after.has_same_record(before, owner, link) and every item: Text {
           after.sight(owner, link, item) == sight_after(before, owner, planned, answers, link, item)
         }
       }
@@ -176,6 +183,7 @@ fn exclude_all(edit state: State, owner: Str, choices: Choices, now: Moment) {
 
     // A restore may exclude a link's own folder, which leaves it nothing to show, ever.
     if state.links.get((owner, link)) is some(found) and items.has(found.terms.folder) {
+      state.sights.remove_link(owner, link)
       sharing.end(edit state, owner, link, :withdrawn, now)
     }
   }
@@ -191,9 +199,10 @@ spec fn are_excluded(
 ) -> Bool {
   if names_folder(before, owner, choices, link) {
     return sharing.is_ended(before, after, owner, link, :withdrawn, now)
+      and every item: Text { after.sight(owner, link, item) is none }
   }
 
-  after.links.row((owner, link)) == before.links.row((owner, link)) and every item: Text {
+  after.has_same_record(before, owner, link) and every item: Text {
     is_chosen = choices.get(link) is some(items) and items.has(item)
     after.sight(owner, link, item)
       == if is_chosen { :excluded } else { before.sight(owner, link, item) }
@@ -203,6 +212,7 @@ spec fn are_excluded(
 // Deletes an item in the trash for good, with all that's inside it, and withdraws their links.
 pub fn purge(edit state: State, owner: Str, id: Str, now: Moment) {
   claim if succeeds { is_purged(old state, state, owner, id, now) }
+  claim sharing.only_removes_sights(old state, state)
   claim if succeeds and (old state).is_valid() { state.is_valid() }
 
   state.tree.check_in_trash(owner, id)
@@ -225,7 +235,7 @@ spec fn is_purged(before: State, after: State, owner: Str, id: Str, now: Moment)
       if member == owner and is_link_under(before, owner, id, link) {
         sharing.is_ended(before, after, owner, link, :withdrawn, now)
       } else {
-        after.links.row((member, link)) == before.links.row((member, link)) and every item: Text {
+        after.has_same_record(before, member, link) and every item: Text {
           is_gone = member == owner and before.tree.is_under(owner, id, item)
           after.sight(member, link, item)
             == if is_gone { none } else { before.sight(member, link, item) }

@@ -3,7 +3,7 @@ import error
 import ./links { Ending, Link, Terms, TokenHash }
 import ./reach
 import ./sights { SightKey }
-import ./state { State }
+import ./state { State, batch_size }
 import ./tree
 
 pub fn share(
@@ -153,7 +153,7 @@ pub fn open(edit state: State, owner: Str, id: Str, now: Moment) -> List<Text> {
     identical(refusal, gone(was.ending_at(now)))
   }
 
-  claim changes_only_link(old state, state, owner, id)
+  claim changes_only_link(old state, state, owner, id) and only_removes_sights(old state, state)
   claim if succeeds and (old state).is_valid() { state.is_valid() }
 
   claim if fails { identical(state, old state) }
@@ -178,7 +178,7 @@ pub fn gone(ending: Ending?) -> error.Error {
   }
 }
 
-// A link keeps its first ending. It also forgets its items, so there's nothing left to revive.
+// A link keeps its first ending. It also starts to forget its items, and a job does the rest.
 pub fn end(edit state: State, owner: Str, id: Str, ending: Ending, now: Moment) {
   claim if (old state).links.row((owner, id)) is not none {
     succeeds and is_ended(old state, state, owner, id, ending, now)
@@ -192,21 +192,18 @@ pub fn end(edit state: State, owner: Str, id: Str, ending: Ending, now: Moment) 
   }
 
   claim changes_only_link(old state, state, owner, id)
-  claim removes_few_sights(old state, state)
+  claim only_removes_sights(old state, state) and removes_few_sights(old state, state)
   claim if succeeds and (old state).is_valid() { state.is_valid() } by {
     state.the_rest_stays_valid(old state)
   }
 
   ended = link(state, owner, id)
   state.links.put((owner, id), Link { ..ended, ending: ended.ending_at(now) else ending })
-  state.sights.remove_link(owner, id)
+  state.sights.sweep(owner, id, batch_size)
 }
 
 pub fn end_expired(edit state: State, owner: Str, now: Moment) {
-  claim every key: (Text, Text, Text) {
-    if state.sights.rows.row(key) == :shown { (old state).sights.rows.row(key) == :shown }
-  }
-
+  claim only_removes_sights(old state, state)
   claim succeeds and identical(state.tree, (old state).tree)
   claim every member: Text, id: Text {
     if member == owner and has_run_out(old state, member, id, now) {
@@ -226,6 +223,7 @@ pub fn end_where(
   now: Moment,
   picks: fn(Link) -> Bool,
 ) {
+  claim only_removes_sights(old state, state)
   claim succeeds and identical(state.tree, (old state).tree)
   claim every member: Text, id: Text {
     if member == owner and (old state).links.row((member, id)) is some(was) and picks(was) {
@@ -237,7 +235,7 @@ pub fn end_where(
 
   keys = state.links.all().under(owner).keys()
   for at, (_, id) in keys {
-    invariant identical(state.tree, (old state).tree)
+    invariant identical(state.tree, (old state).tree) and only_removes_sights(old state, state)
     invariant every member: Text, other: Text {
       if keys[..at].has((member, other))
           and (old state).links.row((member, other)) is some(was)
@@ -258,18 +256,18 @@ pub fn delete(edit state: State, owner: Str, id: Str) {
   claim succeeds == ((old state).links.row((owner, id)) is not none)
   claim if fails refusal { identical(refusal, error.not_found()) }
   claim if succeeds {
-    state.links.row((owner, id)) is none and has_no_sights(state, owner, id)
+    state.links.row((owner, id)) is none and state.sights.is_dropped(owner, id)
   }
 
   claim changes_only_link(old state, state, owner, id)
-  claim removes_few_sights(old state, state)
+  claim only_removes_sights(old state, state) and removes_few_sights(old state, state)
   claim if succeeds and (old state).is_valid() { state.is_valid() } by {
     state.the_rest_stays_valid(old state)
   }
 
   _ = link(state, owner, id)
   state.links.remove((owner, id))
-  state.sights.remove_link(owner, id)
+  state.sights.sweep(owner, id, batch_size)
 }
 
 // The link's count is one higher, and it has ended just if that was its last opening.
@@ -285,7 +283,7 @@ pub spec fn has_run_out(state: State, owner: Str, id: Str, now: Moment) -> Bool 
   state.links.row((owner, id)) is some(found) and found.ending is none and not found.is_live(now)
 }
 
-// The link's first ending is now saved, or else `ending` is, and its list is empty.
+// The link's first ending is now saved, or else `ending` is, and its list is dropped.
 pub spec fn is_ended(
   before: State,
   after: State,
@@ -296,11 +294,13 @@ pub spec fn is_ended(
 ) -> Bool {
   before.links.row((owner, id)) is some(was)
     and after.links.row((owner, id)) == Link { ..was, ending: was.ending_at(now) else ending }
-    and has_no_sights(after, owner, id)
+    and after.sights.is_dropped(owner, id)
 }
 
-spec fn has_no_sights(state: State, owner: Str, id: Str) -> Bool {
-  every item: Text { state.sights.rows.row((owner, id, item)) is none }
+pub spec fn only_removes_sights(before: State, after: State) -> Bool {
+  every key: SightKey {
+    after.sights.rows.row(key) is none or after.sights.rows.row(key) == before.sights.rows.row(key)
+  }
 }
 
 // A change needs memory for each row that it removes, and a full server has little to spare.
@@ -312,7 +312,9 @@ spec fn removes_few_sights(before: State, after: State) -> Bool {
 pub spec fn changes_only_link(before: State, after: State, owner: Str, id: Str) -> Bool {
   identical(after.tree, before.tree)
     and every key: (Text, Text) {
-      (key.0 == owner and key.1 == id) or after.links.row(key) == before.links.row(key)
+      (key.0 == owner and key.1 == id)
+        or (after.links.row(key) == before.links.row(key)
+          and after.sights.leftovers.row(key) == before.sights.leftovers.row(key))
     }
     and every key: SightKey {
       (key.0 == owner and key.1 == id) or after.sights.rows.row(key) == before.sights.rows.row(key)

@@ -8,6 +8,9 @@ pub type Sights {
   // By owner, link and item.
   pub readonly rows: store.Table<(Text, Text, Text), Sight> = store.Table(),
 
+  // The links that have ended or been deleted, and still have rows. By owner and link.
+  pub readonly leftovers: Leftovers = store.Table(),
+
   // Each owner's latest lift. It's only here so that `State.rules` can tell a lift from an
   // exclusion that's lost by mistake.
   pub readonly lifts: store.Table<Text, Lift, store.Unsaved> = store.Table(),
@@ -15,6 +18,15 @@ pub type Sights {
 
 // `count` tells it from an earlier lift of the same exclusion.
 pub data Lift { link: Text, item: Text, count: Int }
+
+// Each holds its turn to be swept. That's a time in 1970, so it's due however the clock is set.
+pub type Leftovers = store.Table<(Text, Text), Moment, store.InMemory, LeftoverIndexes>
+
+pub data LeftoverIndexes { turn: store.Due }
+
+pub LeftoverIndexes is store.Indexes<(Text, Text), Moment> {
+  fn add_keys(edit self, _key: (Text, Text), turn: Moment) { @turn.add(turn) }
+}
 
 pub type SightKey = (Text, Text, Text)
 
@@ -95,7 +107,9 @@ pub fn Sights.start_link(edit self, owner: Str, link: Str, items: [Text]) {
   }
 
   claim every item in items { (old self).rows.row((owner, link, item)) is none }
+  claim @leftovers.row((owner, link)) is none
 
+  if @leftovers.has((owner, link)) { panic("a link's id is never used again") }
   for item in items { @rows.insert((owner, link, item), :shown) }
 }
 
@@ -124,11 +138,43 @@ pub fn Sights.remove_link(edit self, owner: Str, link: Str) {
   _ = @rows.remove_range(:under((owner, link)))
 }
 
+// Removes up to `limit` of a link's rows. It stays among the leftovers until it has none.
+pub fn Sights.sweep(edit self, owner: Str, link: Str, limit: Size) {
+  claim every key: SightKey {
+    @rows.row(key) == (old self).rows.row(key)
+      or (key.0 == owner and key.1 == link and @rows.row(key) is none)
+  }
+
+  claim @rows.size() >= (old self).rows.size() - limit
+  claim @is_dropped(owner, link)
+  claim @leftovers.differs_only_at((old self).leftovers, (owner, link))
+
+  keys = @rows.all().under((owner, link)).limit(limit).keys()
+  for at, key in keys {
+    invariant @rows.size() >= (old self).rows.size() - at
+
+    @rows.remove(key)
+  }
+
+  if @rows.count_under((owner, link)) == 0 {
+    @leftovers.remove((owner, link))
+  } else {
+    @leftovers.put((owner, link), (@leftovers.get((owner, link)) else Moment.epoch()) + 1ms)
+  }
+}
+
+// The link has no rows, or they're waiting to be swept.
+pub spec fn Sights.is_dropped(self, owner: Str, link: Str) -> Bool {
+  @leftovers.row((owner, link)) is not none
+    or every item: Text { @rows.row((owner, link, item)) is none }
+}
+
 pub fn Sights.remove_owner(edit self, owner: Str) {
   claim every key: SightKey {
     @rows.row(key) == if key.0 == owner { none } else { (old self).rows.row(key) }
   }
 
   _ = @rows.remove_range(:under(owner))
+  _ = @leftovers.remove_range(:under(owner))
   @lifts.remove(owner)
 }

@@ -14,6 +14,9 @@ const max_items = 10_000
 const max_links = 1_000
 pub const max_sights = 100_000
 
+// How many rows a change may remove, if it has to work however little memory is left.
+pub const batch_size = 50
+
 pub type State {
   pub tree: Tree = Tree.empty(),
   pub links: Links = store.Table(),
@@ -39,6 +42,11 @@ pub spec fn State.is_live(self, owner: Str, link: Str, now: Moment) -> Bool {
   @links.row((owner, link)) is some(found) and found.is_live(now)
 }
 
+// Whether the link exists, and has no saved ending.
+pub spec fn State.has_list(self, owner: Str, link: Str) -> Bool {
+  @links.row((owner, link)) is some(found) and found.ending is none
+}
+
 pub spec fn State.reach(self, owner: Str, link: Str) -> Reach {
   Reach { tree: @tree, sights: @sights, owner, link }
 }
@@ -50,14 +58,15 @@ pub spec fn State.is_in_step(self, owner: Str, link: Str) -> Bool {
   }
 }
 
-// A link that hasn't ended also has its folder, which isn't excluded. Any other has no sights.
+// A link that hasn't ended also has its folder, which isn't excluded. Any other has no sights, or
+// they're waiting to be swept.
 pub spec fn State.is_valid_link(self, owner: Str, link: Str) -> Bool {
   if @links.row((owner, link)) is some(found) and found.ending is none {
     @is_in_step(owner, link)
       and @tree.parent_of(owner, found.terms.folder) is not none
       and @sight(owner, link, found.terms.folder) != :excluded
   } else {
-    every item: Text { @sight(owner, link, item) is none }
+    @sights.is_dropped(owner, link)
   }
 }
 
@@ -69,8 +78,14 @@ pub spec fn State.is_valid(self) -> Bool {
 }
 
 pub spec fn State.has_same_link(self, before: State, owner: Str, link: Str) -> Bool {
-  @links.row((owner, link)) == before.links.row((owner, link))
+  @has_same_record(before, owner, link)
     and every item: Text { @sight(owner, link, item) == before.sight(owner, link, item) }
+}
+
+// The link is as it was, and so is its place among the leftovers.
+pub spec fn State.has_same_record(self, before: State, owner: Str, link: Str) -> Bool {
+  @links.row((owner, link)) == before.links.row((owner, link))
+    and @sights.leftovers.row((owner, link)) == before.sights.leftovers.row((owner, link))
 }
 
 pub proof fn new_state_is_valid() { claim State {}.is_valid() }
@@ -96,6 +111,43 @@ fn State.has_set_expiry(self, before: State, owner: Str, id: Str, expires_at: Mo
     and before.expiry_changes.get(owner) != latest
 }
 
+// Removes up to `limit` of the sights that a link has left behind.
+pub fn State.sweep(edit self, owner: Str, link: Str, limit: Size) {
+  claim @only_sweeps(old self)
+  claim if (old self).is_valid() { @is_valid() } by { @the_rest_stays_valid(old self) }
+
+  if @links.get((owner, link)) is some(found) and found.ending is none {
+    panic("only a link that has ended is swept")
+  }
+
+  @sights.sweep(owner, link, limit)
+}
+
+// Leftovers don't count toward the quota, so they give way to new sights. Otherwise a member could
+// store any number, by making and ending links faster than they're swept.
+fn State.make_room(edit self, owner: Str) {
+  claim @only_sweeps(old self)
+  claim if (old self).is_valid() { @is_valid() }
+
+  if @sights.rows.count_under(owner) <= max_sights { return }
+  for (_, link) in @sights.leftovers.keys_in(:under(owner)) {
+    invariant @only_sweeps(old self)
+    invariant if (old self).is_valid() { @is_valid() }
+
+    excess = @sights.rows.count_under(owner) - max_sights
+    if excess <= 0 { return }
+    @sweep(owner, link, excess)
+  }
+}
+
+// No sight has changed, apart from removing those of links that have ended or been deleted.
+pub spec fn State.only_sweeps(self, before: State) -> Bool {
+  every owner: Text, link: Text, item: Text {
+    @sight(owner, link, item) == before.sight(owner, link, item)
+      or (@sight(owner, link, item) is none and not before.has_list(owner, link))
+  }
+}
+
 // Deletes a removed member's rows. The library calls it as that member.
 pub fn State.remove_member(edit self, edit tx: Tx, _member_id: Str) {
   claim if (old self).is_valid() { @is_valid() } by { @the_rest_stays_valid(old self) }
@@ -114,6 +166,8 @@ pub fn State.remove_member(edit self, edit tx: Tx, _member_id: Str) {
 
 pub State is saved_state.Stored {
   keeps_members = true
+
+  fn add_to_change(_before: State, edit after: State, edit tx: Tx) { after.make_room(tx.user_id) }
 
   // This runs after every change, whichever route or job made it. If a rule is broken, nothing is
   // saved. state.tests breaks each one on purpose.

@@ -202,6 +202,27 @@ test "a member's links cover at most 100,000 items" {
     == "Your links cover too many items."
 }
 
+test "just enough of a member's leftovers give way to new sights" {
+  set_time_limit(120s)
+  var state = sample()
+  for (owner, link) in [("ann", "ended"), ("ann", "deleted"), ("bo", "deleted")] {
+    state.sights.start_link(owner, link, List.filled_by(100, i => "{i}"))
+    state.sweep(owner, link, 1)
+  }
+
+  show_more(edit state, 99_950)
+  state.make_room("ann")
+  expect state.sights.rows.count_under("ann") == 100_000
+  expect state.sights.rows.count_under(("ann", "first")) == 99_952
+  expect state.sights.leftovers.all().keys() == [("ann", "ended"), ("bo", "deleted")]
+
+  // A live link's never do.
+  state.sights.start_link("ann", "first", List.filled_by(49, i => "more {i}"))
+  state.make_room("ann")
+  expect state.sights.rows.count_under("ann") == 100_001
+  expect state.sights.rows.count_under("bo") == 99
+}
+
 test "a removed member's rows are deleted, and nobody else's are" {
   var state = sample(), tx = saved_state.fake_tx("bo", start)
   add_folder(edit state, "bo", "docs")

@@ -7,6 +7,7 @@ pub spec fn is_untouched(before: State, after: State, owner: Str, link: Str) -> 
   now?.terms.folder == was?.terms.folder
     and now?.terms.depth == was?.terms.depth
     and now?.ending == was?.ending
+    and after.sights.leftovers.row((owner, link)) == before.sights.leftovers.row((owner, link))
     and after.tree.has_same_shape(before.tree, owner)
     and every item: Text {
       after.sight(owner, link, item) == before.sight(owner, link, item)
