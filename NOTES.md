@@ -16,12 +16,14 @@
 10. A link's `shows` counts exactly what its visitor would see of that item and what's inside it.
 11. Only I can change when my link expires, and only by asking for that.
 12. Changing when a link expires changes nothing else: no other term, no count, no exclusion and no other link.
+13. However full other members make the server's memory, I can end my link, and it then never opens again.
 
 ## Other rules
 - Each member has their own tree, so an item's owner and its links' owner are the same person.
 - A new link shows what's in its folder at that time, apart from its `exclude`, without asking. The root can't be shared, and of a link's terms only `expires_at` can be edited.
 - I may set a live link's expiry to any time in the future, as often as I like, even while its folder is in the trash. The old time then no longer matters. The refusals come in this order: 400, 404, and then `link_ended`.
 - A write that's repeated under its idempotency key isn't done again, and gets its first reply, with the `expires_at` that the link had then.
+- A full server may withdraw a link, delete it or move its expiry earlier without keeping the request's idempotency key. A repeat is then done again, so it may get 404 for a deleted link, or set that expiry again.
 - Links are listed oldest first, by the machine's clock.
 - A link stops at the instant of `expires_at`. It keeps its first ending, so withdrawing an expired link leaves it expired.
 - An expiry is final once it's saved, which a job does within about two seconds, and a visit, or a move or restore that goes ahead, does at once. Until then, setting the machine's clock back undoes it.
@@ -42,4 +44,4 @@
 - A listing is sent whole, so one client's unread replies may crowd out other large listings. Those get 503, which uses no opening.
 - No reply says that a link hides something, but how long an opening takes may.
 - `/open` ignores idempotency keys, so each listing uses an opening. One address may call it 120 times a minute.
-- A member may have 10,000 items, counting the trash, and 1,000 links, counting ended ones until they're deleted. Their live links may show or exclude 100,000 items in all, counted once for each link, and one change may ask about that many. Every exclusion counts, even of an item that's out of reach. Past a quota, the reply is 409, but never for excluding only items that the link shows.
+- A member may have 10,000 items, counting the trash, and 1,000 links, counting ended ones until they're deleted. Their live links may show or exclude 100,000 items in all, counted once for each link, and one change may ask about that many. A link stops counting once its ending is saved. Every exclusion counts, even of an item that's out of reach. Past a quota, the reply is 409, but never for excluding only items that the link shows.

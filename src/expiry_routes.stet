@@ -1,7 +1,9 @@
 // The one route by which a member changes when a link expires.
 import json { Json }
 import server/http { Request, Response, SignedIn }
+import server/saved_state { Tx }
 import server/verbs { Verbs }
+import ./full_server
 import ./links { Link, Terms }
 import ./sharing
 import ./state { State, database }
@@ -12,9 +14,17 @@ pub fn add_routes(edit router: http.Router<Text>) { router.write("PATCH /links/:
 data NewExpiry is Json { expires_at: Moment }
 
 fn patch(caller: SignedIn<Text>, request: Request, id: Str, body: NewExpiry) -> Response {
-  database.write(request, caller, (state, tx) => {
-    http.json_of(200, change_expiry(edit state, tx.user_id, id, body.expires_at, tx.now))
-  })
+  current = database.state().links.get((caller.id, id))
+  if current is some(link) and body.expires_at <= link.terms.expires_at {
+    full_server.write(request, caller, (state, tx) => reply(edit state, tx, id, body))
+  } else {
+    // An extension isn't harmless to repeat, so it's never saved without its idempotency key.
+    database.write(request, caller, (state, tx) => reply(edit state, tx, id, body))
+  }
+}
+
+fn reply(edit state: State, tx: Tx, id: Str, body: NewExpiry) -> Response {
+  http.json_of(200, change_expiry(edit state, tx.user_id, id, body.expires_at, tx.now))
 }
 
 fn change_expiry(

@@ -1,7 +1,7 @@
 // What has to work on a full server. Here the store refuses additions, but no task runs out of
 // memory, so test/full.stet tries the largest links on the built server.
 import runtime
-import server/scenarios { kill, move_clock, start, wait }
+import server/scenarios { kill, move_clock, start, stored_rows, wait }
 import ./helpers {
   add_file, add_folder, open_link, patch_expiry, post_folder, refusal, share, sign_up, time_at,
 }
@@ -69,5 +69,26 @@ test "a full server saves every ending of every link" {
       :deleted => "404 not_found"
       :shortened | :expired | :expired_and_visited => "410 expired"
     }
+  })
+}
+
+test "a full server keeps no idempotency key for an ending, but honors one that it has" {
+  scenarios.run(main.main, () => {
+    ann = sign_up("ann")
+    link = share(ann, add_folder(ann, "root", "docs"))
+    first = ann.with_header("idempotency-key", "first")
+    expect patch_expiry(first, link, time_at(3h)).status() == 200
+    expect patch_expiry(ann, link, time_at(9h)).status() == 200
+
+    runtime.simulate_memory_shortage(true)
+    expect patch_expiry(first, link, time_at(3h)).status() == 200
+    expect ann.get("/links/{link.id}").text_at("link.expires_at") == time_at(9h)
+    for i in 0..5 {
+      keyed = ann.with_header("idempotency-key", "{i}")
+      expect patch_expiry(keyed, link, time_at(10h)).status() == 507
+      expect patch_expiry(keyed, link, time_at(8h - 1h * i)).status() == 200
+    }
+
+    expect stored_rows("kit_keys_used").size == 1
   })
 }

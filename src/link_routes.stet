@@ -10,6 +10,7 @@ import server/jobs
 import server/saved_state { Tx }
 import server/verbs { Verbs }
 import ./exclusions
+import ./full_server
 import ./links { Link, Positive, Recipient, Terms }
 import ./sharing
 import ./state { State, batch_size, database }
@@ -171,16 +172,14 @@ fn create(caller: SignedIn<Text>, request: Request, new: NewLink) -> Response {
 }
 
 fn withdraw(caller: SignedIn<Text>, request: Request, id: Str) -> Response {
-  database.write(request, caller, (state, tx) => {
-    tx.allow_when_full()
+  full_server.write(request, caller, (state, tx) => {
     sharing.end(edit state, tx.user_id, id, :withdrawn, tx.now)
     http.json_of(200, views.link(id, sharing.link(state, tx.user_id, id), tx.now))
   })
 }
 
 fn delete(caller: SignedIn<Text>, request: Request, id: Str) -> Response {
-  database.write(request, caller, (state, tx) => {
-    tx.allow_when_full()
+  full_server.write(request, caller, (state, tx) => {
     sharing.delete(edit state, tx.user_id, id)
     http.empty(204)
   })
@@ -188,6 +187,7 @@ fn delete(caller: SignedIn<Text>, request: Request, id: Str) -> Response {
 
 // Each use of a link checks its expiry. Saving it too makes it final, and frees the link's quota.
 fn expire(edit state: State, edit tx: Tx, key: (Text, Text)) {
+  tx.allow_when_full()
   sharing.end(edit state, key.0, key.1, :expired, tx.now)
 }
 

@@ -22,13 +22,14 @@ pub type State {
   pub links: Links = store.Table(),
   pub sights: Sights = Sights.empty(),
 
-  // Each owner's latest change of an expiry. It's only here so that `State.rules` can tell one that
-  // they asked for from one that's made by mistake.
-  pub readonly expiry_changes: store.Table<Text, ExpiryChange, store.Unsaved> = store.Table(),
+  // The latest change of an expiry. It's only here so that `State.rules` can tell one that its
+  // owner asked for from one that's made by mistake. It isn't a row, which a full store would
+  // refuse.
+  pub readonly expiry_change: ExpiryChange? = none,
 }
 
 // `count` tells it from an earlier change to the same time.
-pub data ExpiryChange { link: Text, expires_at: Moment, count: Int }
+pub data ExpiryChange { owner: Text, link: Text, expires_at: Moment, count: Int }
 
 pub State is store.Tables
 
@@ -99,16 +100,17 @@ pub fn State.rename(edit self, owner: Str, id: Str, name: Name) {
 pub fn State.set_expiry(edit self, owner: Str, id: Str, expires_at: Moment) {
   link = @links.get((owner, id)) else panic("the caller has found the link")
   @links.put((owner, id), Link { ..link, terms: Terms { ..link.terms, expires_at } })
-  count = (@expiry_changes.get(owner)?.count else 0) + 1
-  @expiry_changes.put(owner, ExpiryChange { link: id, expires_at, count })
+  count = (@expiry_change?.count else 0) + 1
+  @expiry_change = ExpiryChange { owner, link: id, expires_at, count }
 }
 
 // Whether this is the expiry that the link's owner has set since `before`.
 fn State.has_set_expiry(self, before: State, owner: Str, id: Str, expires_at: Moment) -> Bool {
-  latest = @expiry_changes.get(owner) else return false
-  latest.link == id
+  latest = @expiry_change else return false
+  latest.owner == owner
+    and latest.link == id
     and latest.expires_at == expires_at
-    and before.expiry_changes.get(owner) != latest
+    and before.expiry_change != latest
 }
 
 // Removes up to `limit` of the sights that a link has left behind.
@@ -153,11 +155,11 @@ pub fn State.remove_member(edit self, edit tx: Tx, _member_id: Str) {
   claim if (old self).is_valid() { @is_valid() } by { @the_rest_stays_valid(old self) }
 
   // A new table won't compile until it's listed here.
-  State { tree: _, links: _, sights: _, expiry_changes: _ } = self
+  State { tree: _, links: _, sights: _, expiry_change: _ } = self
   @tree.remove_owner(tx.user_id)
   _ = @links.remove_range(:under(tx.user_id))
   @sights.remove_owner(tx.user_id)
-  @expiry_changes.remove(tx.user_id)
+  if @expiry_change?.owner == tx.user_id { @expiry_change = none }
   prove every link: Text { @links.row((tx.user_id, link)) is none }
   prove every owner: Text, link: Text {
     owner == tx.user_id or is_untouched(old self, self, owner, link)
@@ -173,7 +175,7 @@ pub State is saved_state.Stored {
   // saved. state.tests breaks each one on purpose.
   fn rules(before: State, after: State, edit tx: Tx) {
     // A new table won't compile until it's listed here.
-    State { tree: _, links, sights: _, expiry_changes: _ } = after
+    State { tree: _, links, sights: _, expiry_change: _ } = after
     items = after.tree.items
     sights = after.sights.rows
 

@@ -231,7 +231,7 @@ test "a removed member's rows are deleted, and nobody else's are" {
   state.sights.lift("bo", "first", "diary")
   state.set_expiry("bo", "first", start + 2h)
   state.remove_member(edit tx, "bo")
-  expect state.sights.lifts.size() == 0 and state.expiry_changes.size() == 0
+  expect state.sights.lifts.size() == 0 and state.expiry_change is none
   expect state.tree.items.all().keys() == [("ann", "diary"), ("ann", "docs")]
   expect state.links.all().keys() == [("ann", "ended"), ("ann", "first")]
   expect state.sights.rows.all().keys() == [("ann", "first", "diary"), ("ann", "first", "docs")]

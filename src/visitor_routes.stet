@@ -40,8 +40,11 @@ fn open(_: Anyone<Openings>, token: Str) -> Attempt<Response> {
     // An owner who has left keeps their rows for a while.
     if tx.members.get(owner) is none { fail error.not_found() }
 
+    visited = visit(edit state, owner, id, tx.now)
+    if sharing.link(state, owner, id).ending is not none { tx.allow_when_full() }
+
     // A large listing may not fit in memory. If it's encoded in the change, that uses no opening.
-    match visit(edit state, owner, id, tx.now) {
+    match take visited {
       :passed(listed) => Attempt.passed(http.json_of(200, listed))
       :refused(refusal) => :refused(refusal)
     }

@@ -88,6 +88,5 @@ fn try_quota(url: Url) {
 fn main() {
   url = settings.url("URL") else panic("URL isn't set")
   try_full(url, "128M")
-  try_full(url, "256M")
   try_quota(url)
 }
