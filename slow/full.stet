@@ -2,4 +2,6 @@
 import settings
 import ../test/full
 
-fn main() { full.try_full(settings.url("URL") else panic("URL isn't set"), "256M") }
+fn main() {
+  full.try_full(settings.url("URL") else panic("URL isn't set"), "256M")
+}

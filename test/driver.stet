@@ -16,11 +16,11 @@ pub const max_items = 10_000
 pub const max_links = 1_000
 
 // Starts the server, and waits until it says that it's ready.
-pub fn start(memory: Setting = "1G") -> exec.Child {
+pub fn start(memory: Setting = "1G", log: exec.Stdio = :inherit) -> exec.Child {
   program = settings.program("PROGRAM") else panic("PROGRAM isn't set")
   options = exec.Start {
     output: :pipe,
-    error: :inherit,
+    error: log,
     settings: [exec.EnvVar { name: "STET_MEMORY", value: memory }],
     overrides: exec.any_environment(),
   }

@@ -1,0 +1,96 @@
+// Deletes large accounts on the built server while its memory is short, and reads what's left.
+import exec
+import io
+import settings
+import tasks
+import web
+import server/saved_state
+import ../src/state { database }
+import ./driver {
+  Link, add_folder, add_largest_file, add_photos, call, check_listing, check_refused, fills_server,
+  join, max_items, max_links, share, start,
+}
+
+const log_file: Path = "server.log"
+
+fn start_logging(memory: Setting) -> exec.Child { start(memory, :file(log_file, :append)) }
+
+fn data_size() -> Int { io.walk("data", _ => true).sum(entry => entry.stat.size) }
+
+// Waits until the server has stopped saving, or for the minute that a removal may take.
+fn wait_for_removals() {
+  var size = -1
+  for _ in 0..15 {
+    earlier = replace(edit size, data_size())
+    if size == earlier { return }
+    _ = tasks.sleep(4s)
+  }
+}
+
+// Stops the server, checks how many items, links and sights it has saved, and removes its files.
+fn check_stored(server: exec.Child, expected: (Int, Int, Int)) {
+  _ = exec.stop(server, :kill, 0s)
+  if io.read_text(log_file).contains("stuck") { panic("a job was stuck") }
+  with saved_state.Store = database.open_in("data") {
+    saved = database.state()
+    stored = (saved.tree.items.size(), saved.links.size(), saved.sights.rows.size())
+    if stored != expected { panic("{stored} rows are stored, and not {expected}") }
+    database.close()
+  }
+
+  io.remove_tree("data")
+  io.remove(log_file)
+}
+
+// Makes every link that a member may have, and returns one of them.
+fn share_most(api: web.Client) -> Link {
+  folder = add_folder(api, "root")
+  _ = add_photos(api, folder, 99)
+  tasks.map_index(max_links, max_tasks: 16, _ => share(api, folder))[0]
+}
+
+fn try_full(url: Url, has_crash: Bool) {
+  var server = start_logging("64M")
+  bo = join(url, "bo")
+  leavers = List.filled_by(3, i => join(url, "leaver{i}"))
+  folder = add_folder(bo, "root")
+  _ = add_photos(bo, folder, 1)
+  kept = share(bo, folder)
+
+  var links = List<Link>(), is_full = false
+  for leaver in leavers {
+    links.push(share_most(leaver))
+    is_full = fills_server(leaver)
+  }
+
+  if not is_full { panic("the server never filled") }
+  for leaver in leavers { _ = call(leaver, 204, "DELETE", "/me") }
+  if has_crash {
+    _ = exec.stop(server, :kill, 0s)
+    server = start_logging("64M")
+  }
+
+  for link in links { check_refused(bo, link, 404, "not_found") }
+  wait_for_removals()
+  _ = add_folder(bo, "root")
+  _ = join(url, "newcomer")
+  check_listing(bo, kept, 1)
+  check_stored(server, (3, 1, 2))
+}
+
+fn try_largest(url: Url) {
+  server = start_logging("128M")
+  ann = join(url, "ann")
+  folder = add_folder(ann, "root")
+  _ = tasks.map_index(max_items - 1, max_tasks: 16, _ => add_largest_file(ann, folder))
+  for _ in 0..10 { _ = share(ann, folder) }
+  _ = call(ann, 204, "DELETE", "/me")
+  wait_for_removals()
+  check_stored(server, (0, 0, 0))
+}
+
+fn main() {
+  url = settings.url("URL") else panic("URL isn't set")
+  try_largest(url)
+  for has_crash in [false, true] { try_full(url, has_crash) }
+}
