@@ -174,6 +174,10 @@ pub fn Sights.remove_owner(edit self, owner: Str) {
     @rows.row(key) == if key.0 == owner { none } else { (old self).rows.row(key) }
   }
 
+  claim every key: (Text, Text) {
+    key.0 == owner or @leftovers.row(key) == (old self).leftovers.row(key)
+  }
+
   _ = @rows.remove_range(:under(owner))
   _ = @leftovers.remove_range(:under(owner))
   @lifts.remove(owner)

@@ -150,8 +150,20 @@ pub spec fn State.only_sweeps(self, before: State) -> Bool {
   }
 }
 
+spec fn State.row_count(self) -> Int { @tree.items.size() + @links.size() + @sights.rows.size() }
+
+spec fn State.has_same_rows(self, before: State, owner: Str) -> Bool {
+  every id: Text {
+    @tree.items.row((owner, id)) == before.tree.items.row((owner, id))
+      and @has_same_link(before, owner, id)
+  }
+}
+
 // Deletes a removed member's rows. The library calls it as that member.
 pub fn State.remove_member(edit self, edit tx: Tx, _member_id: Str) {
+  // A call is small enough for a full server, and touches nobody else's rows.
+  claim @row_count() >= (old self).row_count() - 51
+  claim every owner: Text { owner == old tx.user_id or @has_same_rows(old self, owner) }
   claim if (old self).is_valid() { @is_valid() } by { @the_rest_stays_valid(old self) }
 
   // A new table won't compile until it's listed here.
