@@ -17,6 +17,7 @@
 11. Only I can change when my link expires, and only by asking for that.
 12. Changing when a link expires changes nothing else: no other term, no count, no exclusion and no other link.
 13. However full other members make the server's memory, I can end my link, and it then never opens again.
+14. Once I delete my account, all of my data goes, and nobody else's. That takes under a minute, even on a full server.
 
 ## Other rules
 - Each member has their own tree, so an item's owner and its links' owner are the same person.

@@ -1,7 +1,7 @@
 // What has to work on a full server. Here the store refuses additions, but no task runs out of
 // memory, so test/full.stet tries the largest links on the built server.
 import runtime
-import server/scenarios { kill, move_clock, start, stored_rows, wait }
+import server/scenarios { kill, move_clock, power_loss, set_disk_fault, start, stored_rows, wait }
 import ./helpers {
   add_file, add_folder, open_link, patch_expiry, post_folder, refusal, share, sign_up, time_at,
 }
@@ -90,5 +90,35 @@ test "a full server keeps no idempotency key for an ending, but honors one that 
     }
 
     expect stored_rows("kit_keys_used").size == 1
+  })
+}
+
+test "a deleted account's rows go within a minute on a full server, whenever it's killed" {
+  set_time_limit(5m)
+  delay = each(0ms, 250ms, 500ms)
+  scenarios.run(main.main, () => {
+    bo = sign_up("bo")
+    kept = share(bo, add_folder(bo, "root", "photos"))
+    tables = ["tree.items", "links", "sights.rows", "sights.leftovers"]
+    before = tables.map(name => stored_rows(name))
+
+    ann = sign_up("ann")
+    docs = add_folder(ann, "root", "docs")
+    for _ in 0..600 { _ = add_file(ann, docs, "plan") }
+    links = List.filled_by(3, _ => share(ann, docs))
+
+    runtime.simulate_memory_shortage(true)
+    set_disk_fault(:slow(100ms))
+    expect ann.post("/links/{links[0].id}/withdraw", "").status() == 200
+    expect ann.delete("/me").status() == 204
+    wait(delay)
+    power_loss()
+    expect stored_rows("tree.items").size > 1
+
+    start([])
+    for link in links { expect open_link(link).status() == 404 }
+    wait(1m)
+    expect tables.map(name => stored_rows(name)) == before
+    expect open_link(kept).status() == 200
   })
 }

@@ -169,16 +169,4 @@ pub spec fn Sights.is_dropped(self, owner: Str, link: Str) -> Bool {
     or every item: Text { @rows.row((owner, link, item)) is none }
 }
 
-pub fn Sights.remove_owner(edit self, owner: Str) {
-  claim every key: SightKey {
-    @rows.row(key) == if key.0 == owner { none } else { (old self).rows.row(key) }
-  }
-
-  claim every key: (Text, Text) {
-    key.0 == owner or @leftovers.row(key) == (old self).leftovers.row(key)
-  }
-
-  _ = @rows.remove_range(:under(owner))
-  _ = @leftovers.remove_range(:under(owner))
-  @lifts.remove(owner)
-}
+pub fn Sights.forget_lifts(edit self, owner: Str) { @lifts.remove(owner) }

@@ -14,7 +14,7 @@ const max_items = 10_000
 const max_links = 1_000
 pub const max_sights = 100_000
 
-// How many rows a change may remove, if it has to work however little memory is left.
+// How many rows to remove at a time, in a change that has to work however little memory is left.
 pub const batch_size = 50
 
 pub type State {
@@ -159,23 +159,65 @@ spec fn State.has_same_rows(self, before: State, owner: Str) -> Bool {
   }
 }
 
-// Deletes a removed member's rows. The library calls it as that member.
-pub fn State.remove_member(edit self, edit tx: Tx, _member_id: Str) {
+spec fn State.has_no_rows(self, owner: Str) -> Bool {
+  every id: Text, item: Text {
+    @tree.items.row((owner, id)) is none
+      and @links.row((owner, id)) is none
+      and @sights.leftovers.row((owner, id)) is none
+      and @sight(owner, id, item) is none
+  }
+}
+
+// Deletes some of a removed member's rows, and returns whether there may be more. The library calls
+// it as that member, until it returns false.
+pub fn State.remove_member(edit self, edit tx: Tx, _member_id: Str) -> Bool {
   // A call is small enough for a full server, and touches nobody else's rows.
-  claim @row_count() >= (old self).row_count() - 51
+  claim @row_count() >= (old self).row_count() - 255
   claim every owner: Text { owner == old tx.user_id or @has_same_rows(old self, owner) }
+  claim if (old self).is_valid() and not result { @has_no_rows(old tx.user_id) }
+  claim if (old self).is_valid() { @is_valid() }
+
+  tx.allow_when_full()
+
+  // Each call waits for the disk, so with one batch the largest account could take over a minute.
+  for done in 0..5 {
+    invariant @row_count() >= (old self).row_count() - 51 * done
+    invariant every owner: Text { owner == tx.user_id or @has_same_rows(old self, owner) }
+    invariant if (old self).is_valid() { @is_valid() }
+
+    if not @remove_batch(tx.user_id) { return false }
+  }
+
+  true
+}
+
+fn State.remove_batch(edit self, owner: Str) -> Bool {
+  claim @row_count() >= (old self).row_count() - 51
+  claim every other: Text { other == owner or @has_same_rows(old self, other) }
+  claim if (old self).is_valid() and not result { @has_no_rows(owner) }
   claim if (old self).is_valid() { @is_valid() } by { @the_rest_stays_valid(old self) }
 
   // A new table won't compile until it's listed here.
   State { tree: _, links: _, sights: _, expiry_change: _ } = self
-  @tree.remove_owner(tx.user_id)
-  _ = @links.remove_range(:under(tx.user_id))
-  @sights.remove_owner(tx.user_id)
-  if @expiry_change?.owner == tx.user_id { @expiry_change = none }
-  prove every link: Text { @links.row((tx.user_id, link)) is none }
-  prove every owner: Text, link: Text {
-    owner == tx.user_id or is_untouched(old self, self, owner, link)
+
+  // The links go before the items that they show.
+  if @links.count_under(owner) > 0 {
+    (_, link) = @links.all().under(owner).limit(1).keys()[0]
+    @links.remove((owner, link))
+    @sights.sweep(owner, link, batch_size)
+    return true
   }
+
+  if @sights.leftovers.count_under(owner) > 0 {
+    (_, link) = @sights.leftovers.all().under(owner).limit(1).keys()[0]
+    @sights.sweep(owner, link, batch_size)
+    return true
+  }
+
+  @sights.forget_lifts(owner)
+  if @expiry_change?.owner == owner { @expiry_change = none }
+  @tree.remove_some(owner, batch_size)
+  @tree.items.count_under(owner) > 0
 }
 
 pub State is saved_state.Stored {

@@ -62,7 +62,7 @@ test "only its owner can change an item" {
   rule = "only its owner can change an item"
   expect broken_by("ann", state => add_folder(edit state, "ann", "new")) is none
   expect broken_by("bo", state => add_folder(edit state, "ann", "new")) == rule
-  expect broken_by("", state => state.tree.remove_owner("ann")) == rule
+  expect broken_by("", state => state.tree.remove_some("ann", 1)) == rule
 }
 
 test "only its owner can make, withdraw or delete a link" {
@@ -230,7 +230,7 @@ test "a removed member's rows are deleted, and nobody else's are" {
   state.sights.start_link("bo", "first", ["docs"])
   state.sights.lift("bo", "first", "diary")
   state.set_expiry("bo", "first", start + 2h)
-  state.remove_member(edit tx, "bo")
+  while state.remove_member(edit tx, "bo") {}
   expect state.sights.lifts.size() == 0 and state.expiry_change is none
   expect state.tree.items.all().keys() == [("ann", "diary"), ("ann", "docs")]
   expect state.links.all().keys() == [("ann", "ended"), ("ann", "first")]

@@ -320,10 +320,18 @@ pub fn Tree.remove(edit self, owner: Str, ids: [Text]) {
   for id in ids { @items.remove((owner, id)) }
 }
 
-pub fn Tree.remove_owner(edit self, owner: Str) {
+// Removes up to `limit` of a member's items, wherever they are.
+pub fn Tree.remove_some(edit self, owner: Str, limit: Size) {
   claim every key: (Text, Text) {
-    @items.row(key) == if key.0 == owner { none } else { (old self).items.row(key) }
+    @items.row(key) == (old self).items.row(key) or (key.0 == owner and @items.row(key) is none)
   }
 
-  _ = @items.remove_range(:under(owner))
+  claim @items.size() >= (old self).items.size() - limit
+
+  keys = @items.all().under(owner).limit(limit).keys()
+  for at, key in keys {
+    invariant @items.size() >= (old self).items.size() - at
+
+    @items.remove(key)
+  }
 }

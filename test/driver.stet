@@ -85,7 +85,7 @@ pub fn add_photos(api: web.Client, parent: Str, count: Size) -> List<Text> {
 
 // Adds the largest files until one is refused. Returns true if that's for lack of memory, and false
 // if it's for the member's quota.
-pub fn fills_server(api: web.Client) -> Bool {
+fn fills_server(api: web.Client) -> Bool {
   refusals = tasks.map_index(16, _ => {
     loop {
       status = send(api, "POST", "/items", largest_file_in("root")).status
@@ -95,6 +95,14 @@ pub fn fills_server(api: web.Client) -> Bool {
   })
 
   refusals.has(507)
+}
+
+pub fn fill(members: [web.Client]) {
+  for member in members {
+    if fills_server(member) { return }
+  }
+
+  panic("the server never filled")
 }
 
 pub fn link_to(folder: Str, depth: Int = max_items, exclude: [Text] = []) -> Text {

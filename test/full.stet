@@ -6,21 +6,13 @@ import settings
 import tasks
 import web
 import ./driver {
-  Entry, Link, add_folder, add_photos, call, check_refused, fills_server, join, link_to, max_items,
-  share, start,
+  Entry, Link, add_folder, add_photos, call, check_refused, fill, join, link_to, max_items, share,
+  start,
 }
 
 data Status is Json { status: Text }
 data Statuses is Json { links: List<Status> }
 data Detail is Json { link: Status, items: List<Entry>, excluded: List<Entry> }
-
-fn fill(others: [web.Client]) {
-  for other in others {
-    if fills_server(other) { return }
-  }
-
-  panic("the server never filled")
-}
 
 fn withdraw(api: web.Client, link: Link) { _ = call(api, 200, "POST", "/links/{link.id}/withdraw") }
 

@@ -7,8 +7,8 @@ import web
 import server/saved_state
 import ../src/state { database }
 import ./driver {
-  Link, add_folder, add_largest_file, add_photos, call, check_listing, check_refused, fills_server,
-  join, max_items, max_links, share, start,
+  Link, add_folder, add_largest_file, add_photos, call, check_listing, check_refused, fill, join,
+  max_items, share, start,
 }
 
 const log_file: Path = "server.log"
@@ -42,32 +42,27 @@ fn check_stored(server: exec.Child, expected: (Int, Int, Int)) {
   io.remove(log_file)
 }
 
-// Makes every link that a member may have, and returns one of them.
-fn share_most(api: web.Client) -> Link {
+// Makes that many links to a folder of 99 files, and returns one of them.
+fn share_many(api: web.Client, count: Size) -> Link {
   folder = add_folder(api, "root")
   _ = add_photos(api, folder, 99)
-  tasks.map_index(max_links, max_tasks: 16, _ => share(api, folder))[0]
+  tasks.map_index(count, max_tasks: 16, _ => share(api, folder))[0]
 }
 
-fn try_full(url: Url, has_crash: Bool) {
-  var server = start_logging("64M")
+pub fn try_full(url: Url, memory: Setting, links_each: Size, has_crash: Bool) {
+  var server = start_logging(memory)
   bo = join(url, "bo")
   leavers = List.filled_by(3, i => join(url, "leaver{i}"))
   folder = add_folder(bo, "root")
   _ = add_photos(bo, folder, 1)
   kept = share(bo, folder)
 
-  var links = List<Link>(), is_full = false
-  for leaver in leavers {
-    links.push(share_most(leaver))
-    is_full = fills_server(leaver)
-  }
-
-  if not is_full { panic("the server never filled") }
+  links = leavers.map(leaver => share_many(leaver, links_each))
+  fill(leavers)
   for leaver in leavers { _ = call(leaver, 204, "DELETE", "/me") }
   if has_crash {
     _ = exec.stop(server, :kill, 0s)
-    server = start_logging("64M")
+    server = start_logging(memory)
   }
 
   for link in links { check_refused(bo, link, 404, "not_found") }
@@ -92,5 +87,5 @@ fn try_largest(url: Url) {
 fn main() {
   url = settings.url("URL") else panic("URL isn't set")
   try_largest(url)
-  for has_crash in [false, true] { try_full(url, has_crash) }
+  try_full(url, "48M", links_each: 100, has_crash: true)
 }
