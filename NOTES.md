@@ -18,6 +18,7 @@
 12. Changing when a link expires changes nothing else: no other term, no count, no exclusion and no other link.
 13. However full other members make the server's memory, I can end my link, and it then never opens again.
 14. Once I delete my account, all of my data goes, and nobody else's. That takes under a minute, even on a full server.
+15. The log never holds a link's token.
 
 ## Other rules
 - Each member has their own tree, so an item's owner and its links' owner are the same person.
@@ -43,6 +44,7 @@
 - An opening is one request that gets a link's whole listing. A visitor whose reply is lost on its way, or whose opening is saved just before a crash, has still used one.
 - A listing gives the visitor each file's reference. Ending the link or excluding the file can't take that back, so whatever stores the contents has to limit its use.
 - A listing is sent whole, so one client's unread replies may crowd out other large listings. Those get 503, which uses no opening.
+- Before a write to one of my items or links, the log gets an `audit: target` line with its id. Any other id that I send is left out.
 - No reply says that a link hides something, but how long an opening takes may.
 - `/open` ignores idempotency keys, so each listing uses an opening. One address may call it 120 times a minute.
 - A member may have 10,000 items, counting the trash, and 1,000 links, counting ended ones until they're deleted. Their live links may show or exclude 100,000 items in all, counted once for each link, and one change may ask about that many. A link stops counting once its ending is saved. Every exclusion counts, even of an item that's out of reach. Past a quota, the reply is 409, but never for excluding only items that the link shows.

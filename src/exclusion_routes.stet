@@ -2,6 +2,7 @@
 import json { Json }
 import server/http { Request, Response, SignedIn }
 import server/verbs { Verbs }
+import ./audit
 import ./exclusions
 import ./lifting
 import ./previews { Preview, ask, preview }
@@ -22,6 +23,7 @@ pub fn add_routes(edit router: http.Router<Text>) {
 data Excluding is Json { items: List<Text> }
 
 fn exclude(caller: SignedIn<Text>, request: Request, id: Str, body: Excluding) -> Response {
+  audit.log_target(request, caller, id)
   items = Set.of(body.items)
   database.write(request, caller, (state, tx) => {
     exclusions.exclude(edit state, tx.user_id, id, items, tx.now)
@@ -41,6 +43,7 @@ fn preview_lift(caller: SignedIn<Text>, request: Request, id: Str, query: LiftQu
 data Lifting is Json { item: Text, confirm: Choices = Map(), exclude: Choices = Map() }
 
 fn lift(caller: SignedIn<Text>, request: Request, id: Str, body: Lifting) -> Response {
+  audit.log_target(request, caller, id)
   answers = Answers { confirm: body.confirm, exclude: body.exclude }
   database.write(request, caller, (state, tx) => {
     match lifting.lift(edit state, tx.user_id, id, body.item, answers, tx.now) {

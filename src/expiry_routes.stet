@@ -3,6 +3,7 @@ import json { Json }
 import server/http { Request, Response, SignedIn }
 import server/saved_state { Tx }
 import server/verbs { Verbs }
+import ./audit
 import ./full_server
 import ./links { Link, Terms }
 import ./sharing
@@ -14,6 +15,7 @@ pub fn add_routes(edit router: http.Router<Text>) { router.write("PATCH /links/:
 data NewExpiry is Json { expires_at: Moment }
 
 fn patch(caller: SignedIn<Text>, request: Request, id: Str, body: NewExpiry) -> Response {
+  audit.log_target(request, caller, id)
   current = database.state().links.get((caller.id, id))
   if current is some(link) and body.expires_at <= link.terms.expires_at {
     full_server.write(request, caller, (state, tx) => reply(edit state, tx, id, body))

@@ -2,6 +2,7 @@
 import json { Json }
 import server/http { Request, Response, SignedIn }
 import server/verbs { Verbs }
+import ./audit
 import ./state { database }
 import ./tree { Name }
 import ./views { ItemView, Paging }
@@ -30,6 +31,7 @@ fn list_children(caller: SignedIn<Text>, request: Request, id: Str, paging: Pagi
 data Renaming is Json { name: Name }
 
 fn rename(caller: SignedIn<Text>, request: Request, id: Str, renaming: Renaming) -> Response {
+  audit.log_target(request, caller, id)
   database.write(request, caller, (state, tx) => {
     state.rename(tx.user_id, id, renaming.name)
     http.json_of(200, views.item(id, state.tree.item(tx.user_id, id)))

@@ -9,6 +9,7 @@ import server/http { Created, Reply, Request, Response, SignedIn }
 import server/jobs
 import server/saved_state { Tx }
 import server/verbs { Verbs }
+import ./audit
 import ./exclusions
 import ./full_server
 import ./links { Link, Positive, Recipient, Terms }
@@ -172,6 +173,7 @@ fn create(caller: SignedIn<Text>, request: Request, new: NewLink) -> Response {
 }
 
 fn withdraw(caller: SignedIn<Text>, request: Request, id: Str) -> Response {
+  audit.log_target(request, caller, id)
   full_server.write(request, caller, (state, tx) => {
     sharing.end(edit state, tx.user_id, id, :withdrawn, tx.now)
     http.json_of(200, views.link(id, sharing.link(state, tx.user_id, id), tx.now))
@@ -179,6 +181,7 @@ fn withdraw(caller: SignedIn<Text>, request: Request, id: Str) -> Response {
 }
 
 fn delete(caller: SignedIn<Text>, request: Request, id: Str) -> Response {
+  audit.log_target(request, caller, id)
   full_server.write(request, caller, (state, tx) => {
     sharing.delete(edit state, tx.user_id, id)
     http.empty(204)

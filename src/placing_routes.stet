@@ -3,6 +3,7 @@ import error
 import json { Json }
 import server/http { Created, Reply, Request, Response, SignedIn }
 import server/verbs { Verbs }
+import ./audit
 import ./placing
 import ./previews { Preview, ask, preview }
 import ./review { Answers, Choices }
@@ -46,6 +47,7 @@ fn place(
   answers: Answers,
   placed: pure fn(Tree, Str) -> Item fails error.Error,
 ) -> Response {
+  audit.log_target(request, caller, id)
   database.write(request, caller, (state, tx) => {
     item = placed(state.tree, tx.user_id)
     match placing.place(edit state, tx.user_id, id, item, answers, tx.now) {
@@ -95,6 +97,7 @@ fn restore(caller: SignedIn<Text>, request: Request, id: Str, body: Restore) -> 
 }
 
 fn purge(caller: SignedIn<Text>, request: Request, id: Str) -> Response {
+  audit.log_target(request, caller, id)
   database.write(request, caller, (state, tx) => {
     placing.purge(edit state, tx.user_id, id, tx.now)
     http.empty(204)
