@@ -1,6 +1,7 @@
 // Steps that the scripts share. They run the built server, on real sockets and files.
 import exec
 import json { Json }
+import net
 import settings
 import tasks
 import web
@@ -10,6 +11,8 @@ data Joined is Json { token: Text }
 pub data Entry is Json { id: Text }
 pub data Listing is Json { items: List<Entry> }
 pub data Link is Json { id: Text, token: Text }
+data Count is Json { openings: Int }
+data Counts is Json { links: List<Count> }
 data Refusal is Json { error: Text }
 
 pub const max_items = 10_000
@@ -128,4 +131,21 @@ pub fn check_listing(api: web.Client, link: Link, size: Int) {
 pub fn check_refused(api: web.Client, link: Link, status: Int, code: Str) {
   refusal = json.decode<Refusal>(call(api, status, "POST", "/open/{link.token}"))
   if refusal.error != code { panic("a visitor got {refusal.error}, and not {code}") }
+}
+
+pub fn openings_of_first_link(api: web.Client) -> Int {
+  json.decode<Counts>(call(api, 200, "GET", "/links")).links[0].openings
+}
+
+// Asks for a link's listing on that many connections, and reads no reply.
+pub fn leave_unread(link: Link, count: Size, gap: Duration) -> List<net.Conn> {
+  port = settings.port("PORT") else panic("PORT isn't set")
+  List.filled_by(count, _ => {
+    connection = net.connect("127.0.0.1", port)
+    connection.add(
+      "POST /open/{link.token} HTTP/1.1\r\nhost: 127.0.0.1\r\ncontent-length: 0\r\n\r\n"
+    )
+    _ = tasks.sleep(gap)
+    connection
+  })
 }

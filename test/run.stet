@@ -7,7 +7,7 @@ import unix
 import web
 import ./driver {
   Entry, Link, add_folder, add_largest_file, call, check_listing, folder_in, join, link_to,
-  max_items, max_links, send, share, start,
+  max_items, max_links, openings_of_first_link, send, share, start,
 }
 
 data Effect is Json { id: Text, gains: List<Text> }
@@ -15,8 +15,6 @@ data Preview is Json { links: List<Effect> }
 data Detail is Json { items: List<Entry>, excluded: List<Entry> }
 data Showing is Json { shows: Int }
 data Showings is Json { links: List<Showing> }
-data Count is Json { openings: Int }
-data Counts is Json { links: List<Count> }
 data Expiry is Json { expires_at: Text }
 
 const last_expiry = Expiry { expires_at: "9999-12-31T23:59:59.999Z" }
@@ -162,7 +160,7 @@ fn try_short_of_memory(url: Url) {
 
   if listings == limits.size { panic("memory was never short") }
   server = start()
-  counted = json.decode<Counts>(call(cy, 200, "GET", "/links")).links[0].openings
+  counted = openings_of_first_link(cy)
   if counted != listings {
     panic("{counted} openings were counted for {listings} listings")
   }
