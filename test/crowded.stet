@@ -1,6 +1,7 @@
 // Opens a large link on the built server, while another client's unread listings fill its memory.
 import exec
 import json
+import net
 import settings
 import tasks
 import web
@@ -26,6 +27,26 @@ fn gets_listing(api: web.Client, link: Link) -> Bool {
   true
 }
 
+// Visitors come together while memory fills, so it runs out at a different step for each.
+fn try_crowding(ann: web.Client, link: Link, eves: Link, memory: Setting) {
+  server = start(memory)
+  before = openings_of_first_link(ann)
+  var unread = List<net.Conn>(), listings = 0, refusals = 0
+  for _ in 0..8 {
+    unread.append(leave_unread(eves, 4, 20ms))
+    got = tasks.map_index(4, _ => gets_listing(ann, link))
+    listings += got.count(it => it)
+    refusals += got.count(it => not it)
+  }
+
+  if refusals == 0 { panic("memory was never short") }
+  if openings_of_first_link(ann) != before + listings { panic("the openings aren't the listings") }
+
+  // Unread listings leave room for a small change.
+  _ = add_folder(ann, "root")
+  _ = exec.stop(server, :kill, 0s)
+}
+
 fn main() {
   url = settings.url("URL") else panic("URL isn't set")
   server = start("256M")
@@ -41,4 +62,7 @@ fn main() {
   _ = tasks.sleep(1s)
   check_listing(ann, link, files)
   _ = exec.stop(server, :kill, 0s)
+
+  limits: List<Setting> = ["128M", "192M", "320M", "512M"]
+  for memory in limits { try_crowding(ann, link, eves, memory) }
 }

@@ -154,7 +154,7 @@ fn try_short_of_memory(url: Url) {
   for limit in limits {
     server = start(limit)
     status = send(cy, "POST", "/open/{link.token}").status
-    if status == 200 { listings += 1 } else if status < 500 { panic("a visitor got {status}") }
+    if status == 200 { listings += 1 } else if status != 503 { panic("a visitor got {status}") }
     _ = exec.stop(server, :kill, 0s)
   }
 
