@@ -43,7 +43,7 @@
 - Items in one folder may share a name. A name is 1 to 255 bytes, isn't blank, `.` or `..`, and has no slash, backslash or ASCII control character. A file's reference is 1 to 1,024 bytes, and a recipient 1 to 255.
 - An opening is one request that gets a link's whole listing. A visitor whose reply is lost on its way, or whose opening is saved just before a crash, has still used one.
 - A listing gives the visitor each file's reference. Ending the link or excluding the file can't take that back, so whatever stores the contents has to limit its use.
-- A listing is sent whole, so one client's unread replies may crowd out other large listings. Those get 503, which uses no opening.
+- A listing is sent whole, so one client's unread replies may crowd out other large listings. A listing that there's no memory for gets 503, which uses no opening.
 - Before a write to one of my items or links, the log gets an `audit: target` line with its id. Any other id that I send is left out.
 - No reply says that a link hides something, but how long an opening takes may.
 - `/open` ignores idempotency keys, so each listing uses an opening. One address may call it 120 times a minute.

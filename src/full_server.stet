@@ -1,5 +1,6 @@
-// Writes that have to work however full the server is.
+// Changes that are made while the server's memory is short.
 import error
+import tasks
 import server/http { Request, Response, SignedIn }
 import server/saved_state { Edit }
 import ./state { State, database }
@@ -13,5 +14,19 @@ pub fn write(request: Request, caller: SignedIn<Text>, change: Edit<State, Respo
       tx.allow_when_full()
       change(edit state, edit tx)
     })
+  }
+}
+
+// Runs `f` in a task of its own. If that runs out of memory before it has saved anything, the
+// request goes on, and this fails with 503.
+pub fn catching_stops<T: Copy + Owned>(f: concurrent fn() -> T fails error.Error) -> T {
+  tasks.isolated(f) catch tasks.StopReport(stop) {
+    failure = error.new(500, "a change was stopped")
+    if stop.had_side_effect { fail failure.as_partly_done() }
+    if stop.reason is not :memory { fail failure }
+    fail error.with_client_message(
+      error.unavailable("a change ran out of memory"),
+      "the service is low on memory right now",
+    )
   }
 }

@@ -1,12 +1,15 @@
 // The one route that needs no account: opening a link.
 import error
 import json { Json }
+import runtime
+import serving
 import sha256
 import server/http { Anyone, Attempt, Response }
 import server/rate
 import server/rules
 import server/verbs { Verbs }
-import ./links { Link }
+import ./full_server
+import ./links { Link, TokenHash }
 import ./sharing
 import ./state { State, database }
 import ./tree
@@ -34,6 +37,13 @@ data Listing is Json {
 // the link's limit and even after it has ended.
 fn open(_: Anyone<Openings>, token: Str) -> Attempt<Response> {
   token_hash = sha256.sha256(token)
+  match full_server.catching_stops(() => save_visit(token_hash)) {
+    :passed(listed) => :passed(unshared_if_room(listed))
+    :refused(refusal) => :refused(refusal)
+  }
+}
+
+fn save_visit(token_hash: TokenHash) -> Attempt<Response> {
   database.change(rules.no_caller(), (state, tx) => {
     ((owner, id), _) = error.found(state.links.find(it => it.token, token_hash))
 
@@ -44,11 +54,23 @@ fn open(_: Anyone<Openings>, token: Str) -> Attempt<Response> {
     if sharing.link(state, owner, id).ending is not none { tx.allow_when_full() }
 
     // A large listing may not fit in memory. If it's encoded in the change, that uses no opening.
+    // It's shared, because the store copies a change's result, and if memory ran out then, the
+    // library couldn't tell whether the opening had been saved.
     match take visited {
-      :passed(listed) => Attempt.passed(http.json_of(200, listed))
+      :passed(listed) => Attempt.passed(http.json_of(200, listed).shared())
       :refused(refusal) => :refused(refusal)
     }
   })
+}
+
+// A shared body counts as stored data, so unread listings could make the server full. But the
+// opening has been used by now, so a copy is made only if there's ample room for it, for the
+// library's own, and for another visitor's listing.
+fn unshared_if_room(take listed: Response) -> Response {
+  body = listed.bytes()?.utf8() else panic("a listing is JSON")
+  limit = runtime.read(:memory_limit) else return listed
+  used = runtime.read(:memory) else return listed
+  if used + 6 * body.size < serving.Split.quick.of(limit) { http.json(200, body) } else { listed }
 }
 
 fn visit(edit state: State, owner: Str, id: Str, now: Moment) -> Attempt<Listing> {

@@ -33,7 +33,7 @@ fn try_crowding(ann: web.Client, link: Link, eves: Link, memory: Setting) {
   before = openings_of_first_link(ann)
   var unread = List<net.Conn>(), listings = 0, refusals = 0
   for _ in 0..8 {
-    unread.append(leave_unread(eves, 4, 20ms))
+    unread.append(leave_unread(eves, 5, 20ms))
     got = tasks.map_index(4, _ => gets_listing(ann, link))
     listings += got.count(it => it)
     refusals += got.count(it => not it)
