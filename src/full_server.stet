@@ -1,5 +1,6 @@
 // Changes that are made while the server's memory is short.
 import error
+import runtime
 import tasks
 import server/http { Request, Response, SignedIn }
 import server/saved_state { Edit }
@@ -24,9 +25,21 @@ pub fn catching_stops<T: Copy + Owned>(f: concurrent fn() -> T fails error.Error
     failure = error.new(500, "a change was stopped")
     if stop.had_side_effect { fail failure.as_partly_done() }
     if stop.reason is not :memory { fail failure }
-    fail error.with_client_message(
-      error.unavailable("a change ran out of memory"),
-      "the service is low on memory right now",
-    )
+    fail low_on_memory()
+  }
+}
+
+pub fn low_on_memory() -> error.Error {
+  error.with_client_message(
+    error.unavailable("memory is short"),
+    "the service is low on memory right now",
+  )
+}
+
+// How many more bytes can be used before this much of the memory limit is.
+pub fn room_below(percent: Int) -> Int {
+  match (runtime.read(:memory_limit), runtime.read(:memory)) {
+    (some(limit), some(used)) => limit / 100 * percent - used
+    else => Int.max_value()
   }
 }

@@ -3,8 +3,12 @@ import error
 import ./links { Ending, Link, Terms, TokenHash }
 import ./reach
 import ./sights { SightKey }
-import ./state { State, batch_size }
+import ./state { State }
 import ./tree
+
+// How many of a link's sights go as it ends. That's enough to make up for its row among the
+// leftovers, which a full store may otherwise refuse, and so few that it needs almost no memory.
+const first_sweep = 4
 
 pub fn share(
   edit state: State,
@@ -199,7 +203,7 @@ pub fn end(edit state: State, owner: Str, id: Str, ending: Ending, now: Moment) 
 
   ended = link(state, owner, id)
   state.links.put((owner, id), Link { ..ended, ending: ended.ending_at(now) else ending })
-  state.sights.sweep(owner, id, batch_size)
+  state.sights.sweep(owner, id, first_sweep)
 }
 
 pub fn end_expired(edit state: State, owner: Str, now: Moment) {
@@ -267,7 +271,7 @@ pub fn delete(edit state: State, owner: Str, id: Str) {
 
   _ = link(state, owner, id)
   state.links.remove((owner, id))
-  state.sights.sweep(owner, id, batch_size)
+  state.sights.sweep(owner, id, first_sweep)
 }
 
 // The link's count is one higher, and it has ended just if that was its last opening.
@@ -305,7 +309,7 @@ pub spec fn only_removes_sights(before: State, after: State) -> Bool {
 
 // A change needs memory for each row that it removes, and a full server has little to spare.
 spec fn removes_few_sights(before: State, after: State) -> Bool {
-  after.sights.rows.size() >= before.sights.rows.size() - 50
+  after.sights.rows.size() >= before.sights.rows.size() - 4
 }
 
 // The tree is as it was, and so are every other link and its list.

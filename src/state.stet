@@ -14,7 +14,7 @@ const max_items = 10_000
 const max_links = 1_000
 pub const max_sights = 100_000
 
-// How many rows to remove at a time, in a change that has to work however little memory is left.
+// How many rows to remove at a time, in a job that has to work on a full server.
 pub const batch_size = 50
 
 pub type State {

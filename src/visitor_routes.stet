@@ -1,8 +1,6 @@
 // The one route that needs no account: opening a link.
 import error
 import json { Json }
-import runtime
-import serving
 import sha256
 import server/http { Anyone, Attempt, Response }
 import server/rate
@@ -37,13 +35,20 @@ data Listing is Json {
 // the link's limit and even after it has ended.
 fn open(_: Anyone<Openings>, token: Str) -> Attempt<Response> {
   token_hash = sha256.sha256(token)
-  match full_server.catching_stops(() => save_visit(token_hash)) {
+  max_bytes = max_listing_bytes()
+  match full_server.catching_stops(() => save_visit(token_hash, max_bytes)) {
     :passed(listed) => :passed(unshared_if_room(listed))
     :refused(refusal) => :refused(refusal)
   }
 }
 
-fn save_visit(token_hash: TokenHash) -> Attempt<Response> {
+// Unread listings mustn't take the last fifth of memory, or nobody could end a link. Small ones may
+// have a little of it, and a tiny one takes less than its connection does.
+fn max_listing_bytes() -> Int {
+  max(max(full_server.room_below(80), full_server.room_below(85) / 100), 4_096)
+}
+
+fn save_visit(token_hash: TokenHash, max_bytes: Int) -> Attempt<Response> {
   database.change(rules.no_caller(), (state, tx) => {
     ((owner, id), _) = error.found(state.links.find(it => it.token, token_hash))
 
@@ -57,7 +62,11 @@ fn save_visit(token_hash: TokenHash) -> Attempt<Response> {
     // It's shared, because the store copies a change's result, and if memory ran out then, the
     // library couldn't tell whether the opening had been saved.
     match take visited {
-      :passed(listed) => Attempt.passed(http.json_of(200, listed).shared())
+      :passed(listed) => {
+        response = http.json_of(200, listed)
+        if body_of(response).size > max_bytes { fail full_server.low_on_memory() }
+        Attempt.passed(response.shared())
+      }
       :refused(refusal) => :refused(refusal)
     }
   })
@@ -67,11 +76,11 @@ fn save_visit(token_hash: TokenHash) -> Attempt<Response> {
 // opening has been used by now, so a copy is made only if there's ample room for it, for the
 // library's own, and for another visitor's listing.
 fn unshared_if_room(take listed: Response) -> Response {
-  body = listed.bytes()?.utf8() else panic("a listing is JSON")
-  limit = runtime.read(:memory_limit) else return listed
-  used = runtime.read(:memory) else return listed
-  if used + 6 * body.size < serving.Split.quick.of(limit) { http.json(200, body) } else { listed }
+  body = body_of(listed)
+  if 6 * body.size < full_server.room_below(60) { http.json(200, body) } else { listed }
 }
+
+fn body_of(listed: Response) -> Str { listed.bytes()?.utf8() else panic("a listing is JSON") }
 
 fn visit(edit state: State, owner: Str, id: Str, now: Moment) -> Attempt<Listing> {
   // The reply is made from the link and the items that it shows, so it can't tell of any other.

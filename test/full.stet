@@ -6,8 +6,8 @@ import settings
 import tasks
 import web
 import ./driver {
-  Entry, Link, add_folder, add_photos, call, check_refused, fill, join, link_to, max_items, share,
-  start,
+  Entry, Link, add_folder, add_largest_file, add_photos, leave_unread, call, check_refused, fill,
+  join, link_to, max_items, share, start,
 }
 
 data Status is Json { status: Text }
@@ -32,10 +32,18 @@ pub fn try_full(url: Url, memory: Setting) {
   links =
     List.filled_by(10, i => share(ann, photos, exclude: if i == 1 { files[10..] } else { [] }))
 
-  // Each ending frees some memory, so the others fill it again.
+  eve = others[0]
+  eves_folder = add_folder(eve, "root")
+  for _ in 0..300 { add_largest_file(eve, eves_folder) }
+  eves = share(eve, eves_folder)
+
+  // Each ending frees some memory, so the others fill it again. For the second and the third,
+  // unread listings then take what's left.
   for at, link in links[..3] {
     fill(others)
+    var unread = leave_unread(eves, if at == 0 { 0 } else { 50 }, 10ms)
     if at < 2 { withdraw(ann, link) } else { delete(ann, link) }
+    unread.clear()
   }
 
   check_first_three_ended(ann, links)
