@@ -1,7 +1,7 @@
 # Notes
 
 ## Open questions
-- **May I change the expiry of a link that has already ended?** The ticket says that the token then works until the new time, and makes no exception, but rule 4 says that an ended link never works again. Rule 4 is kept: a link that has expired, even a moment ago, or is withdrawn or used up, gets 409 `link_ended` and doesn't change. So a link has to be extended before it runs out.
+- **Must a deleted account's data also be erased from the store's files within the minute?** I took "go" to mean that its rows are deleted and their memory is freed. Their old bytes can stay in the journal until it's next rewritten, which is within a day. Erasing them sooner means rewriting everyone's data, which any stranger could then set off by joining and leaving.
 
 ## What must always hold
 1. Moving, restoring or adding an item never exposes it through an existing link unless I confirm that item for that link.
@@ -24,7 +24,8 @@
 - Each member has their own tree, so an item's owner and its links' owner are the same person.
 - A new link shows what's in its folder at that time, apart from its `exclude`, without asking. The root can't be shared, and of a link's terms only `expires_at` can be edited.
 - I may set a live link's expiry to any time in the future, as often as I like, even while its folder is in the trash. The old time then no longer matters. The refusals come in this order: 400, 404, and then `link_ended`.
-- A write that's repeated under its idempotency key isn't done again, and gets its first reply, with the `expires_at` that the link had then.
+- An ended link's expiry can't change, even if it expired a moment ago, and gets 409 `link_ended`.
+- A write that's repeated under its idempotency key isn't done again, and gets its first reply, with the `expires_at` that the link had then. But a repeated `POST /links` gets 409 `already_done`, with no token, and makes no second link.
 - A full server may withdraw a link, delete it or move its expiry earlier without keeping the request's idempotency key. A repeat is then done again, so it may get 404 for a deleted link, or set that expiry again.
 - Links are listed oldest first, by the machine's clock.
 - A link stops at the instant of `expires_at`. It keeps its first ending, so withdrawing an expired link leaves it expired.

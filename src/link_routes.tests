@@ -44,6 +44,8 @@ test "a token is shown only once" {
     with_key = ann.with_header("idempotency-key", "k")
     link = share(with_key, docs)
     expect refusal(post_link(with_key, docs)) == "409 already_done"
+    expect not post_link(with_key, docs).body.contains(`"token"`)
+    expect ann.get("/links").int_at("links.size") == 1
     expect not ann.get("/links").contains(link.token)
     expect not ann.get("/links/{link.id}").contains(link.token)
   })
