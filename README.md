@@ -66,16 +66,26 @@ The answers are `confirm` and `exclude`, each an object from a link's id to a li
 
 Excluding, lifting and changing the expiry return the link. Naming the link's folder, or one that now holds it, gives 409 `holds_link_folder`, and lifting an item that isn't itself excluded gives 409 `not_excluded`. Once a link has ended, these and the lift's preview give 409 `link_ended`, and its `items` and `excluded` are empty. So a link can only be extended before it expires.
 
+## A full server
+Once three quarters of the memory limit (`STET_MEMORY`) is in use, adding anything gets 507. Strangers can cause that, just by joining and adding files. These still work then, for any link or account within the quotas, and outlast a restart:
+- Withdrawing a link, deleting it, and moving its expiry earlier.
+- Saving an expiry, and telling a visitor that a link has ended.
+- Deleting an account. Its links give 404 at once, and its rows go within a minute.
+
+Other changes, including trashing, excluding and extending a link, may get 507 and change nothing, and a large listing may get 503. Logging in may be refused too, so keep a session. So may checking a password, which `DELETE /me` does once a session is ten minutes old.
+
 ## Limits
 - **The clock.** An expiry is final only once it's saved, which normally takes about two seconds at most. If the machine's clock is set back before that, as while the server is down or its disk is full, the link works again, even if its owner has seen it listed as `expired` or been told `link_ended`.
 - **A last-moment extension.** If the old time passes while a new one is still being saved, the owner's other reads treat the link as expired until it is. Visitors wait for the save, and get in.
-- **Unread replies.** A listing is sent whole, and is kept until it's read or a minute has passed. So a client that asks for many and reads none can fill memory, and other large listings then get 503, which uses no opening. A proxy that buffers replies should help.
+- **Unread replies.** A listing is sent whole, and is kept until it's read or a minute has passed. So a client that asks for many and reads none can fill memory, and other large listings then get 503, which uses no opening. If the data already takes about half of the limit, the server may be full meanwhile. A proxy that buffers replies should help.
+- **Floods.** Listings leave room for ending a link. But enough connections, or unread replies to a member's other reads, can take that room too, and any request may then be refused until they close.
+- **Erasing.** Deleted rows can stay in the store's files for up to a day.
 - **Reply times.** An opening takes longer for each excluded item that it passes over. So a visitor could tell a link that hides none from one that hides thousands, though no reply says so.
 
 ## What's proved, and what isn't
 A link is *live* until it expires, is used up or is withdrawn. That ending is then *saved*, which for an expiry takes a moment (see Limits).
 
-A link *ought to show* its folder and what's now in it, down to its depth, apart from each excluded item there and all inside that. It ought to show nothing while its folder is in the trash, or once its ending is saved. Each link also has a saved *list* of the items that it may show. The list is *right* if it has exactly what the link ought to show, and the rules marked † rest on that.
+A link *ought to show* its folder and what's now in it, down to its depth, apart from each excluded item there and all inside that. It ought to show nothing while its folder is in the trash, or once its ending is saved. Each link also has a saved *list* of the items that it may show. The list is *right* if it has exactly what the link ought to show, and the rules marked † rest on that. Once a link's ending is saved, or it's deleted, its list is no longer used, and is right if it's empty or is waiting for a job to *sweep* it away.
 
 **Proved of every route and job**
 - A new server's lists are right, and every change keeps them right. So an item that leaves a link's reach leaves its list, and is asked about if it comes back.
@@ -101,7 +111,8 @@ A link *ought to show* its folder and what's now in it, down to its depth, apart
 - An opening succeeds exactly when the link hasn't ended or expired, has an opening left, and its folder isn't in the trash.† Each listing adds one to the count, and only the last one ends the link. A refused visit uses no opening, and ends no live link.
 - A visit to a link that has expired saves its ending, so setting the clock back afterward can't revive it.
 - A visitor's reply is made from the link and the listed items alone, and a refusal from the link's ending alone.†
-- Withdrawing a link saves an ending, keeping any earlier one, and empties its list. Deleting one removes both. Making, opening, withdrawing or deleting a link changes no item, and no other link or list.
+- Withdrawing a link saves an ending, keeping any earlier one, and leaves its list empty or waiting to be swept. Deleting one removes its record, and does the same. However large the link is, ending or deleting it removes at most four items from its list in that change. Making, opening, withdrawing or deleting a link changes no item, and no other link or list.
+- Each step of removing a deleted account removes at most 255 items, links and entries in lists, and none of anyone else's. It reports that it's done only when none of the account's is left.†
 - `GET /links` lists only the caller's links. Their `GET /links/:id` doesn't depend on any other member's link records, and withdrawing or deleting someone else's link gets the same 404 as no link at all.
 
 **Where the proofs stop**
@@ -114,6 +125,7 @@ A link *ought to show* its folder and what's now in it, down to its depth, apart
 - A link's count stays within its limit.
 - No folder is put inside itself. That's checked whenever an item is placed.
 - The quotas in NOTES.md.
+- No list is swept unless its link's ending is saved, or the link is deleted.
 
 **Only tested**
 - Which moves and restores are possible, and where a restore goes without `to`. Random histories are compared with a plain model.
@@ -122,6 +134,8 @@ A link *ought to show* its folder and what's now in it, down to its depth, apart
 - That a new expiry outlasts a restart, that the job goes by it, and that each reply gives it. Which refusal a bad request for one gets.
 - That no reply at all, by its ids, order or refusal, tells a visitor of an item that's excluded or too deep, or tells one member of another's items or links. Scenes are played with and without the secret, and compared.
 - That the limit on openings holds with visitors at once, crashes and disk failures, and that a move or a lift is saved together with its answers.
-- That the built server works at each quota, and that a listing which it has no memory for uses no opening.
+- That the built server works at each quota, and that a listing which it has no memory for gets 503 and uses no opening.
+- All that works on a full server. That sweeping and removing an account come to an end, even across a crash, and that an ended link frees its quota at once. The largest cases are the scripts in slow/, which the gate doesn't run.
+- That no route logs a token, and that each write to a link or an item logs its id.
 
 Start reading at src/placing.stet, which changes the tree, src/review.stet, which previews, src/exclusions.stet and src/lifting.stet, which change what a link hides, and src/state.stet, which has the rules on every change. src/reach.stet says what a link ought to show, and the lemmas are in src/proofs/.
