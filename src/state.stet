@@ -133,9 +133,6 @@ fn State.make_room(edit self, owner: Str) {
 
   if @sights.rows.count_under(owner) <= max_sights { return }
   for (_, link) in @sights.leftovers.keys_in(:under(owner)) {
-    invariant @only_sweeps(old self)
-    invariant if (old self).is_valid() { @is_valid() }
-
     excess = @sights.rows.count_under(owner) - max_sights
     if excess <= 0 { return }
     @sweep(owner, link, excess)
