@@ -1,5 +1,8 @@
 # Notes
 
+## Open questions
+- **Are the links in the tidying ticket's case 2 meant to be at depth 2?** The ticket has them at depth 1, and expects `too_much_to_review`. But at depth 1 each link would gain only Trip, so the first move gets 200, as it did before the tidying. At depth 2, every answer is as the case says. I kept the behavior, and both depths are tested.
+
 ## What must always hold
 1. Moving, restoring or adding an item, or lifting an exclusion, never exposes an item through an existing link unless I confirm it for that link in that request.
 2. What I've excluded from a link never shows through it until I lift that very exclusion. Nothing else lifts one.

@@ -3,8 +3,8 @@ import server/scenarios {
   TestClient, anonymous, kill, move_clock, power_loss, set_disk_fault, start, stored_rows, wait,
 }
 import ./helpers {
-  Shared, add_file, add_folder, effect_on, excluded, names, open_link, patch_expiry, post_file,
-  refusal, scene_start, share, shown, sign_up, time_at,
+  Shared, add_file, add_folder, effect_on, excluded, lift_from, names, open_link, patch_expiry,
+  post_file, refusal, scene_start, share, shown, sign_up, time_at,
 }
 import ./links { Ending }
 import ./main
@@ -13,7 +13,7 @@ with scenarios
 
 // Photos holds beach and passport. Link B shares it without passport, and the later link C shares
 // all of it. Each allows 5 openings, and expires at 24 hours.
-data Photos { ann: TestClient, photos: Text, beach: Text, b: Shared, c: Shared }
+data Photos { ann: TestClient, photos: Text, beach: Text, passport: Text, b: Shared, c: Shared }
 
 fn with_photos(scene: fn(Photos)) {
   scenarios.run(main.main, () => {
@@ -21,7 +21,7 @@ fn with_photos(scene: fn(Photos)) {
     photos = add_folder(ann, "root", "Photos")
     (beach, passport) = (add_file(ann, photos, "beach"), add_file(ann, photos, "passport"))
     b = share(ann, photos, depth: 1, exclude: [passport])
-    scene(Photos { ann, photos, beach, b, c: share(ann, photos, depth: 1) })
+    scene(Photos { ann, photos, beach, passport, b, c: share(ann, photos, depth: 1) })
   })
 }
 
@@ -235,5 +235,24 @@ test "a retry under an idempotency key doesn't undo a later change of the expiry
     start([])
     set_expiry(with_key, b, 72h)
     expect open_link(b).text_at("expires_at") == time_at(1h)
+  })
+}
+
+test "after a kill, an expiry can be changed again and an exclusion lifted" {
+  with_photos(scene => {
+    Photos { ann, passport, b, c, .. } = scene
+    expect open_link(b).status() == 200
+    expect patch_expiry(ann, b, "2098-01-01T00:00:00Z").status() == 200
+    expect ann.post("/links/{c.id}/withdraw", "").status() == 200
+    kill()
+    start([])
+
+    listing = open_link(b)
+    expect names(listing) == "beach" and listing.int_at("openings_left") == 3
+    expect listing.text_at("expires_at") == "2098-01-01T00:00:00.000Z"
+    expect refusal(open_link(c)) == "410 withdrawn"
+    expect patch_expiry(ann, b, "2099-01-01T00:00:00Z").status() == 200
+    expect lift_from(ann, b, passport, confirm: [passport]).status() == 200
+    expect names(open_link(b)) == "beach passport"
   })
 }

@@ -140,6 +140,11 @@ pub fn effect_on(link: Shared, preview: Reply) -> Text {
   (change.gains.map(id => "+{name[id]}") + change.loses.map(id => "-{name[id]}")).join(" ")
 }
 
+// How many items each link in a preview would gain.
+pub fn gain_counts(preview: Reply) -> List<Int> {
+  json.decode<Changes>(preview.body).links.map(change => change.gains.size)
+}
+
 pub fn exclude_from(owner: TestClient, link: Shared, items: [Text]) -> Reply {
   owner.post("/links/{link.id}/exclude", json.object().put("items", items).finish())
 }

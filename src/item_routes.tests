@@ -1,3 +1,4 @@
+import json
 import server/scenarios
 import ./helpers { add_file, add_folder, names, post_folder, refusal, sign_up }
 import ./main
@@ -51,5 +52,15 @@ test "renaming changes only the name" {
     shown = ann.get("/items/{plan}")
     expect shown.text_at("name") == "final" and shown.text_at("content") == "blob:plan"
     expect ann.patch("/items/root", `{"name":"top"}`).status() == 404
+  })
+}
+
+test "a file's reference is 1 to 1,024 bytes" {
+  scenarios.run(main.main, () => {
+    ann = sign_up("ann")
+    for (size, status) in [(1_024, 201), (0, 400), (1_025, 400)] {
+      file = json.object().put("parent", "root").put("name", "plan").put("kind", "file")
+      expect ann.post("/items", file.put("content", "c".repeat(size)).finish()).status() == status
+    }
   })
 }

@@ -175,3 +175,34 @@ test "an item's links come in full pages, past those that don't show it" {
     expect last.body == `{"links":[` + described + `,"shows":2}]}`
   })
 }
+
+test "an ended link counts toward the 1,000 until it's deleted" {
+  set_time_limit(120s)
+  scenarios.run(main.main, () => {
+    ann = sign_up("ann")
+    docs = add_folder(ann, "root", "docs")
+    links = List.filled_by(1_000, _ => share(ann, docs))
+    expect refusal(post_link(ann, docs)) == "409 conflict"
+    expect ann.post("/links/{links[0].id}/withdraw", "").status() == 200
+    expect refusal(post_link(ann, docs)) == "409 conflict"
+    expect ann.delete("/links/{links[0].id}").status() == 204
+    expect post_link(ann, docs).status() == 201
+  })
+}
+
+test "a recipient and a page have limits, and an expiry comes back in UTC" {
+  scenarios.run(main.main, () => {
+    ann = sign_up("ann")
+    docs = add_folder(ann, "root", "docs")
+    for (recipient, status) in [("r".repeat(255), 201), ("r".repeat(256), 400), (" ", 400)] {
+      expect post_link(ann, docs, recipient: recipient).status() == status
+    }
+
+    for (limit, status) in [(1_000, 200), (0, 400), (1_001, 400)] {
+      expect ann.get("/links?limit={limit}").status() == status
+    }
+
+    made = post_link(ann, docs, expires_at: "2099-01-01T00:00:00+02:00")
+    expect made.text_at("expires_at") == "2098-12-31T22:00:00.000Z"
+  })
+}

@@ -2,8 +2,8 @@ import json
 import tasks
 import server/scenarios { TestClient, day, move_clock, wait }
 import ./helpers {
-  Shared, add_answering, add_file, add_folder, choices, effect_on, names, open_link, post_folder,
-  post_link, refusal, relocate, share, shown, sign_up,
+  Shared, add_answering, add_file, add_folder, choices, effect_on, exclude_from, gain_counts, names,
+  open_link, post_folder, post_link, refusal, relocate, share, shown, sign_up,
 }
 import ./main
 
@@ -321,5 +321,64 @@ test "an addition can't answer for any item but itself, or for another member's 
     asked = ann.post("/items", body.finish())
     expect refusal(asked) == "409 needs_confirmation" and not asked.contains(his.id)
     expect shown(ann, link) == "docs" and shown(bo, his) == "photos"
+  })
+}
+
+// Returns a new folder in the root, and the ids of it and its 199 files.
+fn add_folder_of_199(owner: TestClient, name: Str) -> (Text, List<Text>) {
+  folder = add_folder(owner, "root", name)
+  (folder, List.filled_by(199, _ => add_file(owner, folder, "photo")) + [folder])
+}
+
+test "a restore that was previewed is refused for the quota, until a link makes way" {
+  set_time_limit(5m)
+  scenarios.run(main.main, () => {
+    ann = sign_up("ann")
+    (old_folder, ids) = add_folder_of_199(ann, "Old")
+    old_links = List.filled_by(300, _ => share(ann, old_folder, depth: 1))
+    expect ann.post("/items/{old_folder}/trash", "").status() == 200
+    (new_folder, _) = add_folder_of_199(ann, "New")
+    new_links = List.filled_by(201, _ => share(ann, new_folder, depth: 1))
+
+    preview = ann.get("/items/{old_folder}/restore-preview")
+    expect preview.status() == 200 and gain_counts(preview) == List<Int>.filled(300, 200)
+    gains = old_links.flat_map(link => ids.map(id => (link, id)))
+    expect refusal(relocate(ann, "restore", old_folder, "root", confirm: gains)) == "409 conflict"
+    expect refusal(open_link(old_links[0])) == "410 unavailable"
+
+    expect ann.post("/links/{new_links[0].id}/withdraw", "").status() == 200
+    expect relocate(ann, "restore", old_folder, "root", confirm: gains).status() == 200
+    expect open_link(old_links[0]).int_at("items.size") == 199
+  })
+}
+
+test "a move can be too much to review whatever its answers exclude, unless that's done first" {
+  set_time_limit(5m)
+  scenarios.run(main.main, () => {
+    ann = sign_up("ann")
+    photos = add_folder(ann, "root", "Photos")
+    links = List.filled_by(501, _ => share(ann, photos, depth: 2))
+    (trip, _) = add_folder_of_199(ann, "Trip")
+    from_all = links.map(link => (link, trip))
+    expect refusal(relocate(ann, "move", trip, photos, exclude: from_all))
+      == "409 too_much_to_review"
+    expect ann.get("/items/{trip}").text_at("parent") == "root"
+
+    expect exclude_from(ann, links[0], [trip]).status() == 200
+    expect relocate(ann, "move", trip, photos, exclude: from_all[1..]).status() == 200
+    expect names(open_link(links[0])) == "" and names(open_link(links[500])) == ""
+  })
+}
+
+test "what's too deep for a link to show doesn't make a move too much to review" {
+  set_time_limit(5m)
+  scenarios.run(main.main, () => {
+    ann = sign_up("ann")
+    photos = add_folder(ann, "root", "Photos")
+    links = List.filled_by(501, _ => share(ann, photos, depth: 1))
+    (trip, _) = add_folder_of_199(ann, "Trip")
+    from_all = links.map(link => (link, trip))
+    expect relocate(ann, "move", trip, photos, exclude: from_all).status() == 200
+    expect names(open_link(links[0])) == "" and names(open_link(links[500])) == ""
   })
 }

@@ -113,3 +113,29 @@ test "a member's links stop as soon as they leave" {
     })
   })
 }
+
+test "whoever joins under a name that has just left gets nothing of theirs" {
+  scenarios.run(main.main, () => {
+    ann = sign_up("ann")
+    photos = add_folder(ann, "root", "Photos")
+    link = share(ann, photos)
+    expect ann.delete("/me").status() == 204
+
+    newcomer = sign_up("ann")
+    expect names(newcomer.get("/items/root/children")) == ""
+    expect newcomer.get("/links").int_at("links.size") == 0
+    expect newcomer.get("/items/{photos}").status() == 404
+    expect open_link(link).status() == 404 and ann.get("/links").status() == 401
+  })
+}
+
+test "one address gets 120 openings at once, and a call past that uses none" {
+  scenarios.run(main.main, () => {
+    ann = sign_up("ann")
+    link = share(ann, add_folder(ann, "root", "docs"), max_openings: 999)
+    statuses = List.filled_by(130, _ => open_link(link).status())
+    expect statuses[..120].all(status => status == 200) and statuses[120..].has(429)
+    expect ann.get("/links/{link.id}").int_at("link.openings")
+      == statuses.count(status => status == 200)
+  })
+}
