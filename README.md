@@ -91,7 +91,7 @@ A link *ought to show* its folder and what's now in it, down to its depth, apart
 - A new server's lists are right, and every change keeps them right. So an item that leaves a link's reach leaves its list, and is asked about if it comes back.
 - An exclusion lasts until its owner lifts that very one, its item is deleted for good, or its link ends or is deleted. The compiler lets only src/exclusion_routes.stet start a lift. Only a live link's list grows.
 - Nothing changes a link's token or any term but its expiry, lowers its count or undoes a saved ending (expired, used up or withdrawn). So a restore can't revive one.
-- A link's expiry changes only while it's live, and only to the time that its owner sets for it in that change. The compiler lets no module set one but src/expiry_routes.stet, which has just `PATCH /links/:id`, and src/state.stet, which has the rules.
+- A link's expiry changes only while it's live, and only to the time that its owner sets for it in that change. The compiler lets no module set one but src/expiry_routes.stet, which has just `PATCH /links/:id`, and the State's own module, which has the rules.
 - Only its owner can change an item, make, withdraw or delete a link, or add to a link's list.
 - No visitor's opening is counted once the link's owner has deleted their account.
 
@@ -138,4 +138,4 @@ A link *ought to show* its folder and what's now in it, down to its depth, apart
 - All that works on a full server. That sweeping and removing an account come to an end, even across a crash, and that an ended link frees its quota at once. The largest cases are the scripts in slow/, which the gate doesn't run.
 - That no route logs a token, and that each write to a link or an item logs its id.
 
-Start reading at src/placing.stet, which changes the tree, src/review.stet, which previews, src/exclusions.stet and src/lifting.stet, which change what a link hides, and src/state.stet, which has the rules on every change. src/reach.stet says what a link ought to show, and the lemmas are in src/proofs/.
+Start reading at src/placing.stet, which changes the tree, src/review.stet, which previews, src/exclusions.stet and src/lifting.stet, which change what a link hides, and src/rules.stet, which has the rules on every change. src/reach.stet says what a link ought to show, and the lemmas are in src/proofs/.

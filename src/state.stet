@@ -1,6 +1,6 @@
-// The stored data, and the rules that every change has to follow. Each key begins with the id of
-// the member who owns the row, so a lookup for one member can't find another's.
-part proofs/state
+// The stored data. Each key begins with the id of the member who owns the row, so a lookup for one
+// member can't find another's.
+part rules, validity, proofs/state
 
 import server/saved_state { Tx }
 import server/store
@@ -8,11 +8,6 @@ import ./links { Link, Links, Terms }
 import ./reach { Reach }
 import ./sights { Sight, Sights }
 import ./tree { Name, Tree }
-
-// Each member's quotas.
-const max_items = 10_000
-const max_links = 1_000
-pub const max_sights = 100_000
 
 // How many rows to remove at a time, in a job that has to work on a full server.
 pub const batch_size = 50
@@ -34,62 +29,6 @@ pub data ExpiryChange { owner: Text, link: Text, expires_at: Moment, count: Int 
 pub State is store.Tables
 
 pub const database = saved_state.Database<State>.new()
-
-pub spec fn State.sight(self, owner: Str, link: Str, item: Str) -> Sight? {
-  @sights.rows.row((owner, link, item))
-}
-
-pub spec fn State.is_live(self, owner: Str, link: Str, now: Moment) -> Bool {
-  @links.row((owner, link)) is some(found) and found.is_live(now)
-}
-
-// Whether the link exists, and has no saved ending.
-pub spec fn State.has_list(self, owner: Str, link: Str) -> Bool {
-  @links.row((owner, link)) is some(found) and found.ending is none
-}
-
-pub spec fn State.reach(self, owner: Str, link: Str) -> Reach {
-  Reach { tree: @tree, sights: @sights, owner, link }
-}
-
-// Whether the link's list has just what it ought to show.
-pub spec fn State.is_in_step(self, owner: Str, link: Str) -> Bool {
-  every item: Text {
-    (@sight(owner, link, item) == :shown) == @reach(owner, link).should_show(@links, item)
-  }
-}
-
-// A link that hasn't ended also has its folder, which isn't excluded. Any other has no sights, or
-// they're waiting to be swept.
-pub spec fn State.is_valid_link(self, owner: Str, link: Str) -> Bool {
-  if @links.row((owner, link)) is some(found) and found.ending is none {
-    @is_in_step(owner, link)
-      and @tree.parent_of(owner, found.terms.folder) is not none
-      and @sight(owner, link, found.terms.folder) != :excluded
-  } else {
-    @sights.is_dropped(owner, link)
-  }
-}
-
-// Every link's list is right, and the trash isn't inside anything.
-pub spec fn State.is_valid(self) -> Bool {
-  opaque
-  (every owner: Text, link: Text { @is_valid_link(owner, link) })
-    and every owner: Text { @tree.parent_of(owner, tree.trash) is none }
-}
-
-pub spec fn State.has_same_link(self, before: State, owner: Str, link: Str) -> Bool {
-  @has_same_record(before, owner, link)
-    and every item: Text { @sight(owner, link, item) == before.sight(owner, link, item) }
-}
-
-// The link is as it was, and so is its place among the leftovers.
-pub spec fn State.has_same_record(self, before: State, owner: Str, link: Str) -> Bool {
-  @links.row((owner, link)) == before.links.row((owner, link))
-    and @sights.leftovers.row((owner, link)) == before.sights.leftovers.row((owner, link))
-}
-
-pub proof fn new_state_is_valid() { claim State {}.is_valid() }
 
 pub fn State.rename(edit self, owner: Str, id: Str, name: Name) {
   claim if (old self).is_valid() { @is_valid() } by { @the_rest_stays_valid(old self) }
@@ -223,123 +162,14 @@ pub State is saved_state.Stored {
   fn add_to_change(_before: State, edit after: State, edit tx: Tx) { after.make_room(tx.user_id) }
 
   // This runs after every change, whichever route or job made it. If a rule is broken, nothing is
-  // saved. state.tests breaks each one on purpose.
+  // saved.
   fn rules(before: State, after: State, edit tx: Tx) {
     // A new table won't compile until it's listed here.
-    State { tree: _, links, sights: _, expiry_change: _ } = after
-    items = after.tree.items
-    sights = after.sights.rows
-
-    only_own_items = items.all_changes(before.tree.items, ((owner, _), _, _) => owner == tx.user_id)
-    kept_own_items = tx.keeps_rule("only its owner can change an item", only_own_items)
-    proved require kept_own_items
-
-    // A visitor or a job may count an opening or save another ending. `visit` claims when it does.
-    only_own_links = links.all_changes(before.links, ((owner, _), was, link) => {
-      owner == tx.user_id
-        or (was is some(earlier)
-          and link is some(later)
-          and (later.ending != :withdrawn or earlier.ending == :withdrawn))
-    })
-
-    kept_own_links =
-      tx.keeps_rule("only its owner can make, withdraw or delete a link", only_own_links)
-    proved require kept_own_links
-
-    // A member's rows outlast their account, until `remove_member` gets to them.
-    only_members = links.all_changes(before.links, ((owner, _), was, link) => match (was, link) {
-      (some(earlier), some(later)) => later.openings == earlier.openings
-        or owner == tx.user_id
-        or tx.members.get(owner) is not none
-      else => true
-    })
-
-    kept_members = tx.keeps_rule("a link opens only while its owner has an account", only_members)
-    proved require kept_members
-
-    // Every term but the expiry is fixed. Link's own `where` keeps the count within the limit.
-    only_runs_down = links.all_changes(before.links, (_, was, link) => match (was, link) {
-      (some(earlier), some(later)) => later.token_hash == earlier.token_hash
-        and later.terms == Terms { ..earlier.terms, expires_at: later.terms.expires_at }
-        and later.openings >= earlier.openings
-      else => true
-    })
-
-    kept_runs_down =
-      tx.keeps_rule("a link keeps its fixed terms, and never gets an opening back", only_runs_down)
-    proved require kept_runs_down
-
-    only_as_asked = links.all_changes(before.links, ((owner, id), was, link) => match (was, link) {
-      (some(earlier), some(later)) => later.terms.expires_at == earlier.terms.expires_at
-        or (owner == tx.user_id and after.has_set_expiry(before, owner, id, later.terms.expires_at))
-      else => true
-    })
-
-    kept_as_asked = tx.keeps_rule("an expiry changes only as its owner asks", only_as_asked)
-    proved require kept_as_asked
-
-    // The next rule is about saved endings, so it doesn't cover a link that has only just expired.
-    only_in_time = links.all_changes(before.links, (_, was, link) => match (was, link) {
-      (some(earlier), some(later)) =>
-        later.terms.expires_at == earlier.terms.expires_at or earlier.is_live(tx.now)
-      else => true
-    })
-
-    kept_in_time = tx.keeps_rule("only a live link's expiry can change", only_in_time)
-    proved require kept_in_time
-
-    stays_ended = links.all_changes(before.links, (_, was, link) => match (was, link) {
-      (some(earlier), some(later)) => earlier.ending is none or later.ending == earlier.ending
-      else => true
-    })
-
-    kept_ended = tx.keeps_rule("a link that has ended stays ended", stays_ended)
-    proved require kept_ended
-
-    only_own_sights = sights.all_changes(before.sights.rows, ((owner, _, _), _, sight) => {
-      owner == tx.user_id or sight is none
-    })
-
-    kept_own_sights = tx.keeps_rule("only its owner can make a link show more", only_own_sights)
-    proved require kept_own_sights
-
-    only_live = sights.all_changes(before.sights.rows, ((owner, id, _), was, sight) => {
-      sight != :shown
-        or was == :shown
-        or (links.get((owner, id)) is some(link) and link.is_live(tx.now))
-    })
-
-    kept_live = tx.keeps_rule("only a live link can come to show more", only_live)
-    proved require kept_live
-
-    stays_excluded = sights.all_changes(before.sights.rows, ((owner, id, item), was, sight) => {
-      is_moot = not items.has((owner, item))
-        or not (links.get((owner, id)) is some(link) and link.ending is none)
-      was != :excluded
-        or sight == :excluded
-        or (sight is none and is_moot)
-        or (owner == tx.user_id and after.sights.has_lifted(before.sights, owner, id, item))
-    })
-
-    kept_excluded = tx.keeps_rule("an exclusion lasts until its owner lifts it", stays_excluded)
-    proved require kept_excluded
-
-    // A request may go over a quota, and then gets 409 with the message.
-    tx.guard_rule(
-      "the quota of items",
-      items.count_under(tx.user_id) <= max_items,
-      message: "You have too many items.",
-    )
-    tx.guard_rule(
-      "the quota of links",
-      links.count_under(tx.user_id) <= max_links,
-      message: "You have too many links.",
-    )
-    tx.guard_rule(
-      "the quota of sights",
-      sights.count_under(tx.user_id) <= max_sights,
-      message: "Your links cover too many items.",
-    )
+    State { tree: _, links: _, sights: _, expiry_change: _ } = after
+    check_items(before, after, edit tx)
+    check_links(before, after, edit tx)
+    check_sights(before, after, edit tx)
+    check_quotas(after, edit tx)
 
     // No route or job leaves a list wrong. This is only proved, and never runs.
     if not tx.skips_proof {
