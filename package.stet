@@ -16,5 +16,8 @@ limits src/main.stet
   only src/sharing may use src/sights.Sights.start_link
   nobody may use saved_state.Tx.skip_proof
 
+  // Sweeping always checks first that the link has ended.
+  only src/sweeping may use src/sights.Sights.sweep
+
   // An expiry changes only by the route that's for that.
   only src/expiry_routes may use src/state.State.set_expiry

@@ -3,7 +3,8 @@ import server/account
 import server/http { Anyone, NoLimit, Request, Response, SignedIn }
 import server/members
 import server/verbs { Verbs }
-import ./state { database, State }
+import ./removal
+import ./state { database }
 
 pub fn add_routes(edit router: http.Router<Text>) {
   router.write("POST /logout", log_out)
@@ -16,7 +17,7 @@ pub fn add_routes(edit router: http.Router<Text>) {
   })
 
   database.background(edit router, operator => {
-    members.clean_up_removed(operator, database, State.remove_member)
+    members.clean_up_removed(operator, database, removal.remove_member)
   })
 }
 

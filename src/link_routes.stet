@@ -14,7 +14,7 @@ import ./exclusions
 import ./full_server
 import ./links { Link, Positive, Recipient, Terms }
 import ./sharing
-import ./state { State, batch_size, database }
+import ./state { State, database }
 import ./views { ItemView, LinkView, Paging }
 
 pub fn add_routes(edit router: http.Router<Text>) {
@@ -23,9 +23,6 @@ pub fn add_routes(edit router: http.Router<Text>) {
   router.write("POST /links/:id/withdraw", withdraw)
   router.write("DELETE /links/:id", delete)
   router.background(() => jobs.when_due(database, s => s.links.times(it => it.expires), expire))
-  router.background(() => {
-    jobs.when_due(database, s => s.sights.leftovers.times(it => it.turn), sweep)
-  })
 
   // This may look at every item that a member's links show.
   router.with(http.Options { cpu: 5s }, group => group.read("GET /items/:id/links", list_showing))
@@ -192,9 +189,4 @@ fn delete(caller: SignedIn<Text>, request: Request, id: Str) -> Response {
 fn expire(edit state: State, edit tx: Tx, key: (Text, Text)) {
   tx.allow_when_full()
   sharing.end(edit state, key.0, key.1, :expired, tx.now)
-}
-
-fn sweep(edit state: State, edit tx: Tx, key: (Text, Text)) {
-  tx.allow_when_full()
-  state.sweep(key.0, key.1, batch_size)
 }

@@ -16,6 +16,7 @@ import ./item_routes
 import ./link_routes
 import ./placing_routes
 import ./state { database }
+import ./sweeping
 import ./visitor_routes
 
 fn add_routes(edit router: http.Router<Text>) {
@@ -26,6 +27,7 @@ fn add_routes(edit router: http.Router<Text>) {
   exclusion_routes.add_routes(edit router)
   expiry_routes.add_routes(edit router)
   visitor_routes.add_routes(edit router)
+  sweeping.add_job(edit router)
   router.health("/healthz", () => true)
 }
 

@@ -183,6 +183,9 @@ fn exclude_all(edit state: State, owner: Str, choices: Choices, now: Moment) {
 
     // A restore may exclude a link's own folder, which leaves it nothing to show, ever.
     if state.links.get((owner, link)) is some(found) and items.has(found.terms.folder) {
+      // Only here can a link end in the change that gives it gains, and an ended link may gain
+      // nothing. Removing all of its sights makes that so even if the plan was wrong, which
+      // sweeping a few wouldn't. A restore needn't work on a full server, so it can afford to.
       state.sights.remove_link(owner, link)
       sharing.end(edit state, owner, link, :withdrawn, now)
     }

@@ -4,11 +4,8 @@ import ./links { Ending, Link, Terms, TokenHash }
 import ./reach
 import ./sights { SightKey }
 import ./state { State }
+import ./sweeping
 import ./tree
-
-// How many of a link's sights go as it ends. That's enough to make up for its row among the
-// leftovers, which a full store may otherwise refuse, and so few that it needs almost no memory.
-const first_sweep = 4
 
 pub fn share(
   edit state: State,
@@ -182,7 +179,7 @@ pub fn gone(ending: Ending?) -> error.Error {
   }
 }
 
-// A link keeps its first ending. It also starts to forget its items, and a job does the rest.
+// A link keeps its first ending.
 pub fn end(edit state: State, owner: Str, id: Str, ending: Ending, now: Moment) {
   claim if (old state).links.row((owner, id)) is not none {
     succeeds and is_ended(old state, state, owner, id, ending, now)
@@ -203,7 +200,7 @@ pub fn end(edit state: State, owner: Str, id: Str, ending: Ending, now: Moment) 
 
   ended = link(state, owner, id)
   state.links.put((owner, id), Link { ..ended, ending: ended.ending_at(now) else ending })
-  state.sights.sweep(owner, id, first_sweep)
+  sweeping.start(edit state, owner, id)
 }
 
 pub fn end_expired(edit state: State, owner: Str, now: Moment) {
@@ -271,7 +268,7 @@ pub fn delete(edit state: State, owner: Str, id: Str) {
 
   _ = link(state, owner, id)
   state.links.remove((owner, id))
-  state.sights.sweep(owner, id, first_sweep)
+  sweeping.start(edit state, owner, id)
 }
 
 // The link's count is one higher, and it has ended just if that was its last opening.

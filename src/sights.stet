@@ -9,6 +9,7 @@ pub type Sights {
   pub readonly rows: store.Table<(Text, Text, Text), Sight> = store.Table(),
 
   // The links that have ended or been deleted, and still have rows. By owner and link.
+  // sweeping.stet says how those rows go.
   pub readonly leftovers: Leftovers = store.Table(),
 
   // Each owner's latest lift. It's only here so that `State.rules` can tell a lift from an

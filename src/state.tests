@@ -2,6 +2,7 @@
 // would notice if a rule were weakened or removed.
 import sha256
 import ./links { Link, Terms }
+import ./removal
 import ./tree { Item }
 
 const start = Moment.epoch()
@@ -207,18 +208,18 @@ test "just enough of a member's leftovers give way to new sights" {
   var state = sample()
   for (owner, link) in [("ann", "ended"), ("ann", "deleted"), ("bo", "deleted")] {
     state.sights.start_link(owner, link, List.filled_by(100, i => "{i}"))
-    state.sweep(owner, link, 1)
+    sweeping.sweep(edit state, owner, link, 1)
   }
 
   show_more(edit state, 99_950)
-  state.make_room("ann")
+  sweeping.make_room(edit state, "ann")
   expect state.sights.rows.count_under("ann") == 100_000
   expect state.sights.rows.count_under(("ann", "first")) == 99_952
   expect state.sights.leftovers.all().keys() == [("ann", "ended"), ("bo", "deleted")]
 
   // A live link's never do.
   state.sights.start_link("ann", "first", List.filled_by(49, i => "more {i}"))
-  state.make_room("ann")
+  sweeping.make_room(edit state, "ann")
   expect state.sights.rows.count_under("ann") == 100_001
   expect state.sights.rows.count_under("bo") == 99
 }
@@ -230,7 +231,7 @@ test "a removed member's rows are deleted, and nobody else's are" {
   state.sights.start_link("bo", "first", ["docs"])
   state.sights.lift("bo", "first", "diary")
   state.set_expiry("bo", "first", start + 2h)
-  while state.remove_member(edit tx, "bo") {}
+  while removal.remove_member(edit state, edit tx, "bo") {}
   expect state.sights.lifts.size() == 0 and state.expiry_change is none
   expect state.tree.items.all().keys() == [("ann", "diary"), ("ann", "docs")]
   expect state.links.all().keys() == [("ann", "ended"), ("ann", "first")]
