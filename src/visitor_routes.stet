@@ -1,13 +1,15 @@
-// The one route that needs no account: opening a link.
+// The one route that needs no account: opening a link. listing_memory.stet says when its listing
+// gets 503.
 import error
 import json { Json }
 import sha256
 import server/http { Anyone, Attempt, Response }
 import server/rate
 import server/rules
+import server/saved_state { Tx }
 import server/verbs { Verbs }
-import ./full_server
 import ./links { Link, TokenHash }
+import ./listing_memory
 import ./sharing
 import ./state { State, database }
 import ./tree
@@ -31,56 +33,36 @@ data Listing is Json {
   items: List<ItemView>,
 }
 
-// This isn't a `database.write`, which would replay a listing for a repeated idempotency key, past
-// the link's limit and even after it has ended.
 fn open(_: Anyone<Openings>, token: Str) -> Attempt<Response> {
   token_hash = sha256.sha256(token)
-  max_bytes = max_listing_bytes()
-  match full_server.catching_stops(() => save_visit(token_hash, max_bytes)) {
-    :passed(listed) => :passed(unshared_if_room(listed))
-    :refused(refusal) => :refused(refusal)
-  }
+  listing_memory.run_visit(max_bytes => save_visit(token_hash, max_bytes))
 }
 
-// Unread listings mustn't take the last fifth of memory, or nobody could end a link. Small ones may
-// have a little of it, and a tiny one takes less than its connection does.
-fn max_listing_bytes() -> Int {
-  max(max(full_server.room_below(80), full_server.room_below(85) / 100), 4_096)
-}
-
+// This isn't a `database.write`, which would replay a listing for a repeated idempotency key, past
+// the link's limit and even after it has ended.
 fn save_visit(token_hash: TokenHash, max_bytes: Int) -> Attempt<Response> {
   database.change(rules.no_caller(), (state, tx) => {
-    ((owner, id), _) = error.found(state.links.find(it => it.token, token_hash))
-
-    // An owner who has left keeps their rows for a while.
-    if tx.members.get(owner) is none { fail error.not_found() }
-
+    (owner, id) = find_link(state, tx, token_hash)
     visited = visit(edit state, owner, id, tx.now)
+
+    // A visit that ends the link has to be saved even on a full server.
     if sharing.link(state, owner, id).ending is not none { tx.allow_when_full() }
 
-    // A large listing may not fit in memory. If it's encoded in the change, that uses no opening.
-    // It's shared, because the store copies a change's result, and if memory ran out then, the
-    // library couldn't tell whether the opening had been saved.
     match take visited {
-      :passed(listed) => {
-        response = http.json_of(200, listed)
-        if body_of(response).size > max_bytes { fail full_server.low_on_memory() }
-        Attempt.passed(response.shared())
-      }
+      :passed(listed) => Attempt.passed(listing_memory.admit(http.json_of(200, listed), max_bytes))
       :refused(refusal) => :refused(refusal)
     }
   })
 }
 
-// A shared body counts as stored data, so unread listings could make the server full. But the
-// opening has been used by now, so a copy is made only if there's ample room for it, for the
-// library's own, and for another visitor's listing.
-fn unshared_if_room(take listed: Response) -> Response {
-  body = body_of(listed)
-  if 6 * body.size < full_server.room_below(60) { http.json(200, body) } else { listed }
-}
+// Returns the owner and the id of the link that has this token.
+fn find_link(state: State, tx: Tx, token_hash: TokenHash) -> (Text, Text) {
+  ((owner, id), _) = error.found(state.links.find(it => it.token, token_hash))
 
-fn body_of(listed: Response) -> Str { listed.bytes()?.utf8() else panic("a listing is JSON") }
+  // An owner who has left keeps their rows for a while.
+  if tx.members.get(owner) is none { fail error.not_found() }
+  (owner, id)
+}
 
 fn visit(edit state: State, owner: Str, id: Str, now: Moment) -> Attempt<Listing> {
   // The reply is made from the link and the items that it shows, so it can't tell of any other.
