@@ -11,7 +11,7 @@ limits src/main.stet
   // exclusion.
   only src/placing may use src/tree.Tree.put, src/tree.Tree.remove
   only src/placing, src/lifting may use src/sights.Sights.show
-  only src/lifting may use src/sights.Sights.lift
+  only src/lifting may use src/state.State.lift
   only src/exclusion_routes may use src/lifting.lift
   only src/sharing may use src/sights.Sights.start_link
   nobody may use saved_state.Tx.skip_proof

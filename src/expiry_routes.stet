@@ -58,7 +58,7 @@ fn change_expiry(
   }
 
   claim sharing.changes_only_link(old state, state, owner, id)
-  claim identical(state.sights, (old state).sights)
+  claim identical(state.sights, (old state).sights) and identical(state.lifts, (old state).lifts)
   claim if succeeds and (old state).is_valid() { state.is_valid() }
 
   sharing.check_expiry(expires_at, now)

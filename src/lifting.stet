@@ -133,7 +133,7 @@ pub fn lift(
     if (old state).sights.rows.row(key) == :excluded and state.sights.rows.row(key) != :excluded {
       key == (owner, link, id)
         and not answers.excludes(link, id)
-        and state.sights.has_lifted((old state).sights, owner, link, id)
+        and state.has_lifted(old state, owner, link, id)
     }
   }
 
@@ -159,7 +159,7 @@ pub fn lift(
   to_show = review.decide(state, owner, planned, answers) else return :unanswered(planned)
 
   // The answers come last, so if they exclude the item itself, it stays excluded.
-  state.sights.lift(owner, link, id)
+  state.lift(owner, link, id)
   spec lifted = state.reach(owner, link)
   spec sights_lifted = state.sights
   for at, (_, gain) in to_show {

@@ -44,7 +44,7 @@ fn remove_batch(edit state: State, owner: Str) -> Bool {
   claim if (old state).is_valid() { state.is_valid() } by { state.the_rest_stays_valid(old state) }
 
   // A new table won't compile until it's listed here.
-  State { tree: _, links: _, sights: _, expiry_change: _ } = state
+  State { tree: _, links: _, sights: _, lifts: _, expiry_change: _ } = state
 
   // The links go before the items that they show.
   if state.links.count_under(owner) > 0 {
@@ -60,8 +60,7 @@ fn remove_batch(edit state: State, owner: Str) -> Bool {
     return true
   }
 
-  state.sights.forget_lifts(owner)
-  state.forget_expiry_change(owner)
+  state.forget_intents(owner)
   state.tree.remove_some(owner, batch_size)
   state.tree.items.count_under(owner) > 0
 }

@@ -110,7 +110,7 @@ inline fn check_sights(before: State, after: State, edit tx: Tx) {
     was != :excluded
       or sight == :excluded
       or (sight is none and is_moot)
-      or (owner == tx.user_id and after.sights.has_lifted(before.sights, owner, id, item))
+      or (owner == tx.user_id and after.has_lifted(before, owner, id, item))
   })
 
   kept_excluded = tx.keeps_rule("an exclusion lasts until its owner lifts it", stays_excluded)

@@ -11,14 +11,7 @@ pub type Sights {
   // The links that have ended or been deleted, and still have rows. By owner and link.
   // sweeping.stet says how those rows go.
   pub readonly leftovers: Leftovers = store.Table(),
-
-  // Each owner's latest lift. It's only here so that `State.rules` can tell a lift from an
-  // exclusion that's lost by mistake.
-  pub readonly lifts: store.Table<Text, Lift, store.Unsaved> = store.Table(),
 }
-
-// `count` tells it from an earlier lift of the same exclusion.
-pub data Lift { link: Text, item: Text, count: Int }
 
 // Each holds its turn to be swept. That's a time in 1970, so it's due however the clock is set.
 pub type Leftovers = store.Table<(Text, Text), Moment, store.InMemory, LeftoverIndexes>
@@ -87,17 +80,6 @@ pub fn Sights.exclude(edit self, owner: Str, link: Str, items: Set<Text>) {
 
     @rows.put((owner, link, item), :excluded)
   }
-}
-
-pub fn Sights.lift(edit self, owner: Str, link: Str, item: Str) {
-  @rows.remove((owner, link, item))
-  @lifts.put(owner, Lift { link, item, count: (@lifts.get(owner)?.count else 0) + 1 })
-}
-
-// Whether this is the exclusion that its owner has lifted since `before`.
-pub fn Sights.has_lifted(self, before: Sights, owner: Str, link: Str, item: Str) -> Bool {
-  latest = @lifts.get(owner) else return false
-  latest.link == link and latest.item == item and before.lifts.get(owner) != latest
 }
 
 // Gives a new link what's in its folder, which its owner agrees to by making it.
@@ -169,5 +151,3 @@ pub spec fn Sights.is_dropped(self, owner: Str, link: Str) -> Bool {
   @leftovers.row((owner, link)) is not none
     or every item: Text { @rows.row((owner, link, item)) is none }
 }
-
-pub fn Sights.forget_lifts(edit self, owner: Str) { @lifts.remove(owner) }

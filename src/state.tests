@@ -163,11 +163,11 @@ test "an exclusion that isn't lifted lasts as long as its link and its item" {
 }
 
 test "only its owner's lift of that very exclusion ends it" {
-  expect broken_by("ann", state => state.sights.lift("ann", "first", "diary")) is none
-  expect broken_by("", state => state.sights.lift("ann", "first", "diary")) == exclusion_rule
+  expect broken_by("ann", state => state.lift("ann", "first", "diary")) is none
+  expect broken_by("", state => state.lift("ann", "first", "diary")) == exclusion_rule
   for (link, item) in [("first", "taxes"), ("ended", "diary")] {
     expect broken_by("ann", state => {
-      state.sights.lift("ann", link, item)
+      state.lift("ann", link, item)
       state.sights.forget("ann", "first", ["diary"])
     }) == exclusion_rule
   }
@@ -175,7 +175,7 @@ test "only its owner's lift of that very exclusion ends it" {
 
 test "an earlier change's lift doesn't end an exclusion that was made again" {
   var before = sample()
-  before.sights.lift("ann", "first", "diary")
+  before.lift("ann", "first", "diary")
   before.sights.exclude("ann", "first", Set.of(["diary"]))
   var after = copy before, tx = saved_state.fake_tx("ann", start)
   after.sights.forget("ann", "first", ["diary"])
@@ -229,10 +229,10 @@ test "a removed member's rows are deleted, and nobody else's are" {
   add_folder(edit state, "bo", "docs")
   add_link(edit state, "bo", "first")
   state.sights.start_link("bo", "first", ["docs"])
-  state.sights.lift("bo", "first", "diary")
+  state.lift("bo", "first", "diary")
   state.set_expiry("bo", "first", start + 2h)
   while removal.remove_member(edit state, edit tx, "bo") {}
-  expect state.sights.lifts.size() == 0 and state.expiry_change is none
+  expect state.lifts.size() == 0 and state.expiry_change is none
   expect state.tree.items.all().keys() == [("ann", "diary"), ("ann", "docs")]
   expect state.links.all().keys() == [("ann", "ended"), ("ann", "first")]
   expect state.sights.rows.all().keys() == [("ann", "first", "diary"), ("ann", "first", "docs")]
