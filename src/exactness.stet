@@ -9,7 +9,7 @@ pub spec fn is_preview_of(state: State, placed: Tree, owner: Str, id: Str, paren
     and placed.parent_of(owner, id) == parent
     and placed.parent_of(owner, tree.trash) is none
     and every link: Text {
-      if state.has_list(owner, link) { state.is_in_step(owner, link) }
+      if state.is_unended(owner, link) { state.is_in_step(owner, link) }
     }
 }
 

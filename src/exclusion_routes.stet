@@ -7,13 +7,14 @@ import ./exclusions
 import ./lifting
 import ./previews { Preview, ask, preview }
 import ./review { Answers, Choices }
+import ./route_options
 import ./sharing
 import ./state { database }
 import ./views
 
 pub fn add_routes(edit router: http.Router<Text>) {
   // One of these may name all of a member's items.
-  router.with(http.Options { max_body: 8 << 20, cpu: 5s }, group => {
+  router.with(route_options.many_items, group => {
     group.write("POST /links/:id/exclude", exclude)
     group.read("GET /links/:id/lift-preview", preview_lift)
     group.write("POST /links/:id/lift", lift)
@@ -27,7 +28,7 @@ fn exclude(caller: SignedIn<Text>, request: Request, id: Str, body: Excluding) -
   items = Set.of(body.items)
   database.write(request, caller, (state, tx) => {
     exclusions.exclude(edit state, tx.user_id, id, items, tx.now)
-    http.json_of(200, views.link(id, sharing.link(state, tx.user_id, id), tx.now))
+    http.json_of(200, sharing.view(state, tx.user_id, id, tx.now))
   })
 }
 
@@ -47,7 +48,7 @@ fn lift(caller: SignedIn<Text>, request: Request, id: Str, body: Lifting) -> Res
   answers = Answers { confirm: body.confirm, exclude: body.exclude }
   database.write(request, caller, (state, tx) => {
     match lifting.lift(edit state, tx.user_id, id, body.item, answers, tx.now) {
-      :lifted => http.json_of(200, views.link(id, sharing.link(state, tx.user_id, id), tx.now))
+      :lifted => http.json_of(200, sharing.view(state, tx.user_id, id, tx.now))
       :unanswered(planned) => ask(state, tx.user_id, planned)
     }
   })

@@ -66,5 +66,5 @@ fn change_expiry(
   // A link that has ended never works again, even if its expiry isn't saved yet.
   _ = sharing.live_terms(state, owner, id, now)
   state.set_expiry(owner, id, expires_at)
-  views.link(id, sharing.link(state, owner, id), now)
+  sharing.view(state, owner, id, now)
 }

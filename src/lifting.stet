@@ -73,7 +73,7 @@ fn gains_of(state: State, owner: Str, link: Str, terms: Terms, id: Str) -> List<
   claim state.tree.has_parents_first(owner, result)
   claim every item in result { item == id or state.sight(owner, link, item) is none }
   claim if state.is_valid_link(owner, link)
-      and state.has_list(owner, link)
+      and state.is_unended(owner, link)
       and state.links.row((owner, link))?.terms == terms {
     every lifted: Reach, item: Text {
       if lifts_only(state.reach(owner, link), lifted, id) {

@@ -13,6 +13,7 @@ import ./audit
 import ./exclusions
 import ./full_server
 import ./links { Link, Positive, Recipient, Terms }
+import ./route_options
 import ./sharing
 import ./state { State, database }
 import ./views { ItemView, LinkView, Paging }
@@ -28,9 +29,7 @@ pub fn add_routes(edit router: http.Router<Text>) {
   router.with(http.Options { cpu: 5s }, group => group.read("GET /items/:id/links", list_showing))
 
   // A new link may exclude nearly all of a member's items.
-  router.with(http.Options { max_body: 8 << 20, cpu: 5s }, group => {
-    group.write("POST /links", create)
-  })
+  router.with(route_options.many_items, group => { group.write("POST /links", create) })
 }
 
 data LinkPage is Json { links: List<LinkView>, next: Text? }
@@ -163,7 +162,7 @@ fn create(caller: SignedIn<Text>, request: Request, new: NewLink) -> Response {
   response = database.write(request, caller, (state, tx) => {
     sharing.share(edit state, tx.user_id, id, terms, token_hash, tx.now)
     exclusions.exclude(edit state, tx.user_id, id, excluded, tx.now)
-    Created(views.link(id, sharing.link(state, tx.user_id, id), tx.now)).respond()
+    Created(sharing.view(state, tx.user_id, id, tx.now)).respond()
   })
 
   response.with_token("token", token)
@@ -173,7 +172,7 @@ fn withdraw(caller: SignedIn<Text>, request: Request, id: Str) -> Response {
   audit.log_target(request, caller, id)
   full_server.write(request, caller, (state, tx) => {
     sharing.end(edit state, tx.user_id, id, :withdrawn, tx.now)
-    http.json_of(200, views.link(id, sharing.link(state, tx.user_id, id), tx.now))
+    http.json_of(200, sharing.view(state, tx.user_id, id, tx.now))
   })
 }
 

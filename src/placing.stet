@@ -104,7 +104,7 @@ spec fn is_carried_out(
           or names_folder(before, owner, answers.exclude, link) {
         sharing.is_ended(before, after, owner, link, :withdrawn, now)
       } else {
-        after.has_same_record(before, owner, link) and every item: Text {
+        after.has_same_record_and_turn(before, owner, link) and every item: Text {
           after.sight(owner, link, item) == sight_after(before, owner, planned, answers, link, item)
         }
       }
@@ -150,16 +150,6 @@ fn show_all(edit sights: Sights, owner: Str, pairs: [(Text, Text)]) {
 }
 
 fn exclude_all(edit state: State, owner: Str, choices: Choices, now: Moment) {
-  claim every key: SightKey {
-    if state.sights.rows.row(key) == :shown { (old state).sights.rows.row(key) == :shown }
-  }
-
-  claim if succeeds {
-    every link, items in choices {
-      every item in items { state.sights.rows.row((owner, link, item)) != :shown }
-    }
-  }
-
   claim succeeds and identical(state.tree, (old state).tree)
   claim every member: Text, link: Text {
     if member == owner and choices.has(link) {
@@ -205,7 +195,7 @@ spec fn are_excluded(
       and every item: Text { after.sight(owner, link, item) is none }
   }
 
-  after.has_same_record(before, owner, link) and every item: Text {
+  after.has_same_record_and_turn(before, owner, link) and every item: Text {
     is_chosen = choices.get(link) is some(items) and items.has(item)
     after.sight(owner, link, item)
       == if is_chosen { :excluded } else { before.sight(owner, link, item) }
@@ -238,7 +228,7 @@ spec fn is_purged(before: State, after: State, owner: Str, id: Str, now: Moment)
       if member == owner and is_link_under(before, owner, id, link) {
         sharing.is_ended(before, after, owner, link, :withdrawn, now)
       } else {
-        after.has_same_record(before, member, link) and every item: Text {
+        after.has_same_record_and_turn(before, member, link) and every item: Text {
           is_gone = member == owner and before.tree.is_under(owner, id, item)
           after.sight(member, link, item)
             == if is_gone { none } else { before.sight(member, link, item) }

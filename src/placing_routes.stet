@@ -7,6 +7,7 @@ import ./audit
 import ./placing
 import ./previews { Preview, ask, preview }
 import ./review { Answers, Choices }
+import ./route_options
 import ./state { database }
 import ./tree { Item, Kind, Name, Reference, Tree }
 import ./views { KindName }
@@ -14,7 +15,7 @@ import ./views { KindName }
 pub fn add_routes(edit router: http.Router<Text>) {
   // One of these may touch every item that a member's links cover, and its answers may name them
   // all.
-  router.with(http.Options { max_body: 8 << 20, cpu: 5s }, group => {
+  router.with(route_options.many_items, group => {
     group.read("GET /items/:id/move-preview", preview_move)
     group.read("GET /items/:id/trash-preview", preview_trash)
     group.read("GET /items/:id/restore-preview", preview_restore)

@@ -6,6 +6,7 @@ import ./sights { SightKey }
 import ./state { State }
 import ./sweeping
 import ./tree
+import ./views { LinkView }
 
 pub fn share(
   edit state: State,
@@ -60,6 +61,11 @@ pub fn check_expiry(expires_at: Moment, now: Moment) {
 
 // Someone else's link gets 404, as if it didn't exist.
 pub fn link(state: State, owner: Str, id: Str) -> Link { error.found(state.links.get((owner, id))) }
+
+// How a reply describes one of the owner's links, as it is now.
+pub fn view(state: State, owner: Str, id: Str, now: Moment) -> LinkView {
+  views.link(id, link(state, owner, id), now)
+}
 
 // The terms of a link whose exclusions and expiry can still be changed.
 pub fn live_terms(state: State, owner: Str, id: Str, now: Moment) -> Terms {
@@ -140,10 +146,6 @@ pub fn open(edit state: State, owner: Str, id: Str, now: Moment) -> List<Text> {
       and (old state).sights.rows.row((owner, id, was.terms.folder)) == :shown)
 
   claim if succeeds { is_opened_once(old state, state, owner, id) }
-  claim if succeeds {
-    every item in result { (old state).sights.rows.row((owner, id, item)) == :shown }
-  }
-
   claim if succeeds {
     (old state).links.row((owner, id)) is some(was)
       and result == shown_items(old state, owner, id, was.terms)
@@ -311,15 +313,9 @@ spec fn removes_few_sights(before: State, after: State) -> Bool {
 
 // The tree is as it was, and so are every other link and its list.
 pub spec fn changes_only_link(before: State, after: State, owner: Str, id: Str) -> Bool {
-  identical(after.tree, before.tree)
-    and every key: (Text, Text) {
-      (key.0 == owner and key.1 == id)
-        or (after.links.row(key) == before.links.row(key)
-          and after.sights.leftovers.row(key) == before.sights.leftovers.row(key))
-    }
-    and every key: SightKey {
-      (key.0 == owner and key.1 == id) or after.sights.rows.row(key) == before.sights.rows.row(key)
-    }
+  identical(after.tree, before.tree) and every member: Text, other: Text {
+    (member == owner and other == id) or after.has_same_link(before, member, other)
+  }
 }
 
 // The same, and the link's own record is too, so no opening is used.

@@ -1,5 +1,8 @@
-// Which items each link may show. A link shows nothing without a row here, wherever the item is in
-// the tree, so a mistake about the tree hides an item and doesn't expose it.
+// Which items each link may show. A sight is one row, which says that a link shows an item or
+// excludes it. README.md and the comments call all of one link's sights its list.
+//
+// A link shows nothing without a row here, wherever the item is in the tree, so a mistake about the
+// tree hides an item and doesn't expose it.
 import server/store
 
 pub type Sight = shown | excluded

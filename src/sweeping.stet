@@ -53,6 +53,7 @@ pub fn make_room(edit state: State, owner: Str) {
 // Removes up to `limit` of the sights that a link has left behind. All sweeping goes through here.
 pub fn sweep(edit state: State, owner: Str, link: Str, limit: Size) {
   claim only_sweeps(old state, state)
+  claim state.sights.rows.size() >= (old state).sights.rows.size() - limit
   claim if (old state).is_valid() { state.is_valid() } by { state.the_rest_stays_valid(old state) }
 
   if state.links.get((owner, link)) is some(found) and found.ending is none {
@@ -66,6 +67,6 @@ pub fn sweep(edit state: State, owner: Str, link: Str, limit: Size) {
 spec fn only_sweeps(before: State, after: State) -> Bool {
   every owner: Text, link: Text, item: Text {
     after.sight(owner, link, item) == before.sight(owner, link, item)
-      or (after.sight(owner, link, item) is none and not before.has_list(owner, link))
+      or (after.sight(owner, link, item) is none and not before.is_unended(owner, link))
   }
 }

@@ -9,8 +9,8 @@ pub spec fn State.is_live(self, owner: Str, link: Str, now: Moment) -> Bool {
   @links.row((owner, link)) is some(found) and found.is_live(now)
 }
 
-// Whether the link exists, and has no saved ending.
-pub spec fn State.has_list(self, owner: Str, link: Str) -> Bool {
+// Whether the link exists, and has no saved ending. Unlike a live one, it may have just expired.
+pub spec fn State.is_unended(self, owner: Str, link: Str) -> Bool {
   @links.row((owner, link)) is some(found) and found.ending is none
 }
 
@@ -44,13 +44,14 @@ pub spec fn State.is_valid(self) -> Bool {
     and every owner: Text { @tree.parent_of(owner, tree.trash) is none }
 }
 
+// Nothing about the link has changed.
 pub spec fn State.has_same_link(self, before: State, owner: Str, link: Str) -> Bool {
-  @has_same_record(before, owner, link)
+  @has_same_record_and_turn(before, owner, link)
     and every item: Text { @sight(owner, link, item) == before.sight(owner, link, item) }
 }
 
-// The link is as it was, and so is its place among the leftovers.
-pub spec fn State.has_same_record(self, before: State, owner: Str, link: Str) -> Bool {
+// The link's record is as it was, and so is its turn to be swept, if it has one.
+pub spec fn State.has_same_record_and_turn(self, before: State, owner: Str, link: Str) -> Bool {
   @links.row((owner, link)) == before.links.row((owner, link))
     and @sights.leftovers.row((owner, link)) == before.sights.leftovers.row((owner, link))
 }

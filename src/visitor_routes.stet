@@ -11,6 +11,7 @@ import server/verbs { Verbs }
 import ./links { Link, TokenHash }
 import ./listing_memory
 import ./sharing
+import ./sights { SightKey }
 import ./state { State, database }
 import ./tree
 import ./views { ItemView }
@@ -101,6 +102,12 @@ fn visit(edit state: State, owner: Str, id: Str, now: Moment) -> Attempt<Listing
       and state.links.row((owner, id)) is some(saved)
       and saved.openings == link.openings
       and every time: Moment { not saved.is_live(time) }
+  }
+
+  // No list changes, except that a link which it ends starts to be swept.
+  claim every key: SightKey {
+    state.sights.rows.row(key) == (old state).sights.rows.row(key)
+      or (state.sights.rows.row(key) is none and not state.is_unended(key.0, key.1))
   }
 
   link = sharing.link(state, owner, id)

@@ -13,7 +13,7 @@ proof fn lifting_stays_valid(
   spec link = lifted.link
 
   require before.is_valid_link(owner, link) and before.sight(owner, link, planned.id) == :excluded
-  require before.has_list(owner, link)
+  require before.is_unended(owner, link)
     and before.tree.items.row((owner, planned.id)) == planned.item
   require lifts_only(before.reach(owner, link), lifted, planned.id)
     and is_exact(planned, before, lifted)

@@ -11,7 +11,7 @@ spec fn is_placing(
 ) -> Bool {
   review.is_preview_of(before, after.tree, owner, planned.id, planned.item.parent)
     and review.are_exact(planned.effects, before, after.tree, owner, now)
-    and (every effect in planned.effects { before.has_list(owner, effect.link) })
+    and (every effect in planned.effects { before.is_unended(owner, effect.link) })
     and answers.settle(before, owner, planned)
     and is_carried_out(before, after, owner, planned, answers, now)
 }
@@ -31,7 +31,7 @@ proof fn placing_stays_valid(
     prove before.is_valid_link(member, link)
     if member != owner {
       state.untouched_stays_valid(before, after, member, link)
-    } else if before.has_list(owner, link)
+    } else if before.is_unended(owner, link)
         and not sharing.has_run_out(before, owner, link, now)
         and not names_folder(before, owner, answers.exclude, link) {
       answered_is_in_step(before, after, owner, planned, answers, link)
@@ -180,7 +180,7 @@ proof fn survivor_stays_valid(before: State, after: State, owner: Str, id: Str, 
   require before.tree.parent_of(owner, tree.trash) is none
     and before.tree.is_under(owner, tree.trash, id)
   require before.is_valid_link(owner, link)
-  require after.has_same_record(before, owner, link)
+  require after.has_same_record_and_turn(before, owner, link)
   require not is_link_under(before, owner, id, link)
   require every item: Text {
     is_gone = before.tree.is_under(owner, id, item)
