@@ -4,7 +4,8 @@ import server/scenarios {
   stored_rows, wait,
 }
 import ./helpers {
-  Album, Shared, add_folder, share, sign_up, open_link, patch_expiry, time_at, with_album,
+  Album, Shared, add_folder, open_link, patch_expiry, post_trash, share, sign_up, time_at,
+  with_album,
 }
 
 with scenarios
@@ -17,7 +18,7 @@ test "a token that's sent in place of an id gets 404, and isn't logged" {
       ann.post("/links/{link.token}/withdraw", ""),
       ann.delete("/links/{link.token}"),
       ann.get("/links/{link.token}"),
-      ann.post("/items/{link.token}/trash", ""),
+      post_trash(ann, link.token),
       patch_expiry(ann, Shared { ..link, id: link.token }, time_at(72h)),
     ]
 

@@ -2,9 +2,9 @@ import json
 import tasks
 import server/scenarios { Reply, TestClient, day, kill, move_clock, start, wait }
 import ./helpers {
-  Album, Shared, add_file, add_folder, choices, lift_from, post_folder, effect_on, exclude_from,
-  excluded, open_link, post_link, get_lift_preview, share, refusal, relocate, sign_up, sorted_names,
-  with_album,
+  Album, Shared, add_file, add_folder, choices, effect_on, exclude_from, excluded, get_lift_preview,
+  lift_from, open_link, post_folder, post_link, put_in_trash, refusal, relocate, share, sign_up,
+  sorted_names, with_album,
 }
 
 with scenarios
@@ -34,7 +34,7 @@ test "an exclusion is listed wherever its item is now, until that's deleted for 
     Album { ann, photos, trip, passport, private, tax, b, .. } = album
     expect relocate(ann, "move", private, photos, [(b, private)], [(b, tax)]).status() == 200
     album.exclude(b, [trip, passport])
-    album.trash(trip)
+    put_in_trash(ann, trip)
     expect excluded(ann, b) == "Trip passport tax"
     expect ann.delete("/items/{trip}").status() == 204
     expect ann.get("/links/{b.id}").json_at("excluded") == "[{ann.get("/items/{tax}").body}]"
@@ -53,7 +53,7 @@ test "excluding a folder hides what's inside it, which is asked about if it move
 test "an item that's outside the link, too deep or in the trash can be barred ahead of time" {
   with_album(album => {
     Album { ann, photos, beach, visa, tax, b, .. } = album
-    album.trash(beach)
+    put_in_trash(ann, beach)
     album.exclude(b, [tax, visa, beach])
     expect relocate(ann, "move", tax, photos).status() == 200
     expect relocate(ann, "restore", beach, photos).status() == 200
@@ -65,7 +65,7 @@ test "an item that's outside the link, too deep or in the trash can be barred ah
 test "an item can be excluded while the link's folder is in the trash" {
   with_album(album => {
     Album { ann, photos, trip, b, c, .. } = album
-    album.trash(photos)
+    put_in_trash(ann, photos)
     album.exclude(b, [trip])
     expect refusal(exclude_from(ann, c, [photos])) == "409 holds_link_folder"
     preview = ann.get("/items/{photos}/restore-preview")
@@ -200,7 +200,7 @@ fn Album.exclude_out_of_reach(self) -> Text {
   (item, trashed) = each((@tax, ""), (@visa, ""), (@beach, @beach), (@beach, @photos))
 
   @exclude(@b, [item])
-  if not trashed.is_empty() { @trash(trashed) }
+  if not trashed.is_empty() { put_in_trash(@ann, trashed) }
   item
 }
 

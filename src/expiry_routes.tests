@@ -4,10 +4,9 @@ import server/scenarios {
 }
 import ./helpers {
   Shared, add_file, add_folder, effect_on, excluded, lift_from, names, open_link, patch_expiry,
-  post_file, refusal, scene_start, share, shown, sign_up, time_at,
+  post_file, put_in_trash, refusal, scene_start, share, shown, sign_up, time_at, with_server,
 }
 import ./links { Ending }
-import ./main
 
 with scenarios
 
@@ -16,7 +15,7 @@ with scenarios
 data Photos { ann: TestClient, photos: Text, beach: Text, passport: Text, b: Shared, c: Shared }
 
 fn with_photos(scene: fn(Photos)) {
-  scenarios.run(main.main, () => {
+  with_server(() => {
     ann = sign_up("ann")
     photos = add_folder(ann, "root", "Photos")
     (beach, passport) = (add_file(ann, photos, "beach"), add_file(ann, photos, "passport"))
@@ -98,7 +97,7 @@ test "a link is still asked about after its old expiry" {
 test "an expiry can be changed while the link's folder is in the trash" {
   with_photos(scene => {
     Photos { ann, photos, b, .. } = scene
-    expect ann.post("/items/{photos}/trash", "").status() == 200
+    put_in_trash(ann, photos)
     set_expiry(ann, b, 72h)
     expect refusal(open_link(b)) == "410 unavailable"
     wait(48h)

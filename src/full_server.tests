@@ -3,9 +3,9 @@
 import runtime
 import server/scenarios { kill, move_clock, power_loss, set_disk_fault, start, stored_rows, wait }
 import ./helpers {
-  add_file, add_folder, open_link, patch_expiry, post_folder, refusal, share, sign_up, time_at,
+  add_file, add_folder, open_link, patch_expiry, post_folder, put_in_trash, refusal, share, sign_up,
+  time_at, with_server,
 }
-import ./main
 
 with scenarios
 
@@ -16,7 +16,7 @@ test "a full server saves every ending of every link" {
   set_time_limit(5m)
   (way, shape, has_many_keys) = (each(Way.all), each(Shape.all), each(false, true))
   if way is :used_up and shape is :trashed { return }
-  scenarios.run(main.main, () => {
+  with_server(() => {
     ann = sign_up("ann")
     docs = add_folder(ann, "root", "docs")
     if shape is :large {
@@ -24,7 +24,7 @@ test "a full server saves every ending of every link" {
     }
 
     link = share(ann, docs, max_openings: 1)
-    if shape is :trashed { expect ann.post("/items/{docs}/trash", "").status() == 200 }
+    if shape is :trashed { put_in_trash(ann, docs) }
 
     // A full store takes no new idempotency key from a member who has this many.
     if has_many_keys {
@@ -73,7 +73,7 @@ test "a full server saves every ending of every link" {
 }
 
 test "a full server keeps no idempotency key for an ending, but honors one that it has" {
-  scenarios.run(main.main, () => {
+  with_server(() => {
     ann = sign_up("ann")
     link = share(ann, add_folder(ann, "root", "docs"))
     first = ann.with_header("idempotency-key", "first")
@@ -96,7 +96,7 @@ test "a full server keeps no idempotency key for an ending, but honors one that 
 test "a deleted account's rows go within a minute on a full server, whenever it's killed" {
   set_time_limit(5m)
   delay = each(0ms, 250ms, 500ms)
-  scenarios.run(main.main, () => {
+  with_server(() => {
     bo = sign_up("bo")
     kept = share(bo, add_folder(bo, "root", "photos"))
     tables = ["tree.items", "links", "sights.rows", "sights.leftovers"]

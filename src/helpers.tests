@@ -3,6 +3,8 @@ import json
 import server/scenarios { Reply, TestClient, anonymous, as_user }
 import ./main
 
+pub fn with_server(scene: fn()) { scenarios.run(main.main, scene) }
+
 pub fn sign_up(name: Str) -> TestClient {
   as_user(name).with_login(anonymous().post("/join", "name={name}&password={name}+password", :form))
 }
@@ -25,6 +27,10 @@ pub fn add_folder(owner: TestClient, parent: Str, name: Str) -> Text {
 pub fn add_file(owner: TestClient, parent: Str, name: Str) -> Text {
   post_file(owner, parent, name).text_at("id")
 }
+
+pub fn post_trash(owner: TestClient, id: Str) -> Reply { owner.post("/items/{id}/trash", "") }
+
+pub fn put_in_trash(owner: TestClient, id: Str) { expect post_trash(owner, id).status() == 200 }
 
 // A refusal's status and code, as in "409 in_trash".
 pub fn refusal(reply: Reply) -> Text { "{reply.status()} {reply.text_at("error")}" }
@@ -187,7 +193,7 @@ pub data Album {
 }
 
 pub fn with_album(scene: fn(Album)) {
-  scenarios.run(main.main, () => {
+  with_server(() => {
     ann = sign_up("ann")
     (photos, private) = (add_folder(ann, "root", "Photos"), add_folder(ann, "root", "Private"))
     trip = add_folder(ann, photos, "Trip")
@@ -208,5 +214,3 @@ pub fn with_album(scene: fn(Album)) {
     })
   })
 }
-
-pub fn Album.trash(self, id: Str) { expect @ann.post("/items/{id}/trash", "").status() == 200 }

@@ -1,12 +1,11 @@
 import json
 import server/scenarios
-import ./helpers { add_file, add_folder, names, post_folder, refusal, sign_up }
-import ./main
+import ./helpers { add_file, add_folder, names, post_folder, refusal, sign_up, with_server }
 
 with scenarios
 
 test "an item can only be added to one of the member's own folders" {
-  scenarios.run(main.main, () => {
+  with_server(() => {
     (ann, bo) = (sign_up("ann"), sign_up("bo"))
     docs = add_folder(ann, "root", "docs")
     plan = add_file(ann, docs, "plan")
@@ -18,7 +17,7 @@ test "an item can only be added to one of the member's own folders" {
 }
 
 test "an item needs a plain name, and only a file has content" {
-  scenarios.run(main.main, () => {
+  with_server(() => {
     ann = sign_up("ann")
     for name in ["", " ", ".", "..", "a/b", "a\\b", "a\nb", "a".repeat(256)] {
       expect post_folder(ann, "root", name).status() == 400
@@ -32,7 +31,7 @@ test "an item needs a plain name, and only a file has content" {
 }
 
 test "a folder lists its own items by name, a page at a time" {
-  scenarios.run(main.main, () => {
+  with_server(() => {
     ann = sign_up("ann")
     docs = add_folder(ann, "root", "docs")
     for name in ["c", "a", "b", "a"] { _ = add_file(ann, docs, name) }
@@ -45,7 +44,7 @@ test "a folder lists its own items by name, a page at a time" {
 }
 
 test "renaming changes only the name" {
-  scenarios.run(main.main, () => {
+  with_server(() => {
     ann = sign_up("ann")
     plan = add_file(ann, "root", "plan")
     expect ann.patch("/items/{plan}", `{"name":"final"}`).status() == 200
@@ -56,7 +55,7 @@ test "renaming changes only the name" {
 }
 
 test "a file's reference is 1 to 1,024 bytes" {
-  scenarios.run(main.main, () => {
+  with_server(() => {
     ann = sign_up("ann")
     for (size, status) in [(1_024, 201), (0, 400), (1_025, 400)] {
       file = json.object().put("parent", "root").put("name", "plan").put("kind", "file")

@@ -2,15 +2,14 @@ import server/scenarios {
   becomes_true, day, kill, move_clock, set_disk_fault, start, stored_rows, wait,
 }
 import ./helpers {
-  Album, exclude_from, with_album, add_file, add_folder, open_link, post_link, refusal, share,
-  shown, sign_up,
+  Album, add_file, add_folder, exclude_from, open_link, post_link, put_in_trash, refusal, share,
+  shown, sign_up, with_album, with_server,
 }
-import ./main
 
 with scenarios
 
 test "a link shows its folder, down to its depth" {
-  scenarios.run(main.main, () => {
+  with_server(() => {
     ann = sign_up("ann")
     docs = add_folder(ann, "root", "docs")
     _ = add_file(ann, "root", "diary")
@@ -24,7 +23,7 @@ test "a link shows its folder, down to its depth" {
 }
 
 test "a link needs one of the member's own folders, and limits that allow something" {
-  scenarios.run(main.main, () => {
+  with_server(() => {
     (ann, bo) = (sign_up("ann"), sign_up("bo"))
     docs = add_folder(ann, "root", "docs")
     expect post_link(bo, docs).status() == 404
@@ -38,7 +37,7 @@ test "a link needs one of the member's own folders, and limits that allow someth
 }
 
 test "a token is shown only once" {
-  scenarios.run(main.main, () => {
+  with_server(() => {
     ann = sign_up("ann")
     docs = add_folder(ann, "root", "docs")
     with_key = ann.with_header("idempotency-key", "k")
@@ -52,7 +51,7 @@ test "a token is shown only once" {
 }
 
 test "a withdrawn link stops at once, and can be deleted" {
-  scenarios.run(main.main, () => {
+  with_server(() => {
     ann = sign_up("ann")
     docs = add_folder(ann, "root", "docs")
     (link, other) = (share(ann, docs), share(ann, docs))
@@ -68,7 +67,7 @@ test "a withdrawn link stops at once, and can be deleted" {
 }
 
 test "an expired link stays expired, even if it's withdrawn or the clock is set back" {
-  scenarios.run(main.main, () => {
+  with_server(() => {
     ann = sign_up("ann")
     link = share(ann, add_folder(ann, "root", "docs"))
     wait(day + 5m)
@@ -80,7 +79,7 @@ test "an expired link stays expired, even if it's withdrawn or the clock is set 
 
 test "an ended link lists nothing while its rows are swept, and a restart goes on with them" {
   is_deleted = each(false, true)
-  scenarios.run(main.main, () => {
+  with_server(() => {
     ann = sign_up("ann")
     docs = add_folder(ann, "root", "docs")
     for _ in 0..299 { _ = add_file(ann, docs, "plan") }
@@ -109,7 +108,7 @@ test "an ended link lists nothing while its rows are swept, and a restart goes o
 }
 
 test "links are listed oldest first" {
-  scenarios.run(main.main, () => {
+  with_server(() => {
     ann = sign_up("ann")
     docs = add_folder(ann, "root", "docs")
     made = List.filled_by(6, _ => share(ann, docs).id)
@@ -131,11 +130,11 @@ fn Album.links_of(self, item: Str) -> Text {
 
 test "an item's links say how much of it each shows" {
   with_album(album => {
-    Album { photos, trip, visa, tax, .. } = album
+    Album { ann, photos, trip, visa, tax, .. } = album
     expect album.links_of(trip) == "B4 C5"
     expect album.links_of(photos) == "B6 C5" and album.links_of("root") == "B6 C5"
     expect album.links_of(visa) == "C1" and album.links_of(tax) == ""
-    album.trash(trip)
+    put_in_trash(ann, trip)
     expect album.links_of(photos) == "B2"
     expect album.links_of(trip) == "" and album.links_of("trash") == ""
   })
@@ -178,7 +177,7 @@ test "an item's links come in full pages, past those that don't show it" {
 
 test "an ended link counts toward the 1,000 until it's deleted" {
   set_time_limit(120s)
-  scenarios.run(main.main, () => {
+  with_server(() => {
     ann = sign_up("ann")
     docs = add_folder(ann, "root", "docs")
     links = List.filled_by(1_000, _ => share(ann, docs))
@@ -191,7 +190,7 @@ test "an ended link counts toward the 1,000 until it's deleted" {
 }
 
 test "a recipient and a page have limits, and an expiry comes back in UTC" {
-  scenarios.run(main.main, () => {
+  with_server(() => {
     ann = sign_up("ann")
     docs = add_folder(ann, "root", "docs")
     for (recipient, status) in [("r".repeat(255), 201), ("r".repeat(256), 400), (" ", 400)] {

@@ -4,14 +4,12 @@ import server/request_search
 import server/scenarios { TestClient, anonymous, as_user, day, move_clock, wait }
 import server/two_worlds
 import ./helpers {
-  Shared, add_answering, add_file, add_folder, exclude_from, names, open_link, lift_from,
-  post_folder, post_link, get_lift_preview, refusal, relocate, share, sign_up, patch_expiry,
-  time_at,
+  Shared, add_answering, add_file, add_folder, exclude_from, get_lift_preview, lift_from, names,
+  open_link, patch_expiry, post_folder, post_link, put_in_trash, refusal, relocate, share, sign_up,
+  time_at, with_server,
 }
 
 with scenarios
-
-fn with_server(scene: fn()) { scenarios.run(main, scene) }
 
 fn log_in(name: Str) -> TestClient {
   as_user(name)
@@ -23,7 +21,7 @@ fn set_up_customer(name: Str) -> Customer {
   (owner, spare) = (sign_up(name), log_in(name))
   docs = add_folder(owner, "root", "{name} docs")
   plan = add_file(owner, "root", "{name} plan")
-  _ = owner.post("/items/{plan}/trash", "")
+  put_in_trash(owner, plan)
   _ = relocate(owner, "restore", plan, "root")
   _ = relocate(owner, "move", plan, docs)
 
@@ -40,13 +38,13 @@ fn set_up_customer(name: Str) -> Customer {
   old_work = add_folder(owner, "root", "{name} work")
   work_ids = [old_work, add_file(owner, old_work, "{name} draft")]
   work_gains = links.flat_map(link => work_ids.map(id => (link, id)))
-  _ = owner.post("/items/{old_work}/trash", "")
+  put_in_trash(owner, old_work)
   _ = owner.get("/items/{old_work}/restore-preview?to={docs}")
   _ = relocate(owner, "restore", old_work, docs, confirm: work_gains, exclude: work_gains)
-  _ = owner.post("/items/{old_work}/trash", "")
+  put_in_trash(owner, old_work)
 
   junk = add_file(owner, "root", "{name} junk")
-  _ = owner.post("/items/{junk}/trash", "")
+  put_in_trash(owner, junk)
   _ = owner.delete("/items/{junk}")
 
   _ = exclude_from(owner, links[0], [plan, old_work])
@@ -142,7 +140,7 @@ test "another member can't tell of Ann's links" {
       Sharing { ann, link, docs, .. } = set_up_sharing()
       bo = sign_up("bo")
       (photos, trip) = (add_folder(bo, "root", "photos"), add_folder(bo, "root", "trip"))
-      _ = bo.post("/items/{trip}/trash", "")
+      put_in_trash(bo, trip)
 
       // The store's time now stands still, as it does for requests that arrive together. An id from
       // a counter would then show how many links others had made.

@@ -4,9 +4,9 @@ import json { Json }
 import random
 import server/scenarios { Reply, TestClient, kill, start, wait }
 import ./helpers {
-  Shared, choices, exclude_from, open_link, patch_expiry, post_link, refusal, sign_up, time_at,
+  Shared, choices, exclude_from, open_link, patch_expiry, post_link, put_in_trash, refusal, sign_up,
+  time_at, with_server,
 }
-import ./main
 
 // An item, as the model keeps it and as replies show it.
 data Entry is Json { id: Text, parent: Text, name: Text, kind: Text, content: Text? }
@@ -260,7 +260,7 @@ fn Run.trash(edit self) {
   id = @pick(@model.under("root")) else return
   item = Entry { ..@model.items[id], parent: "trash" }
   @model.expect_preview(@ann.get("/items/{id}/trash-preview").body, @model.with_item(item))
-  expect @ann.post("/items/{id}/trash", "").status() == 200
+  put_in_trash(@ann, id)
   @model.trashed_from[id] = @model.items[id].parent
   @model.items[id] = item
 }
@@ -506,7 +506,7 @@ fn Run.expect_showing(edit self) {
 test "the server agrees with a plain model" with scenarios {
   set_time_limit(5m)
   seed = each(0..64)
-  scenarios.run(main.main, () => {
+  with_server(() => {
     var run = Run { ann: sign_up("ann"), rng: random.new(u64(seed)) }
     for _ in 0..10 { run.add() }
     for _ in 0..4 { run.share() }

@@ -3,14 +3,14 @@ import tasks
 import server/scenarios { TestClient, day, move_clock, wait }
 import ./helpers {
   Shared, add_answering, add_file, add_folder, choices, effect_on, exclude_from, gain_counts, names,
-  open_link, post_folder, post_link, refusal, relocate, share, shown, sign_up,
+  open_link, post_folder, post_link, post_trash, put_in_trash, refusal, relocate, share, shown,
+  sign_up, with_server,
 }
-import ./main
 
 with scenarios
 
 test "adding to a shared folder asks about each link, and saves nothing until it's answered" {
-  scenarios.run(main.main, () => {
+  with_server(() => {
     ann = sign_up("ann")
     docs = add_folder(ann, "root", "docs")
     (first, second) = (share(ann, docs), share(ann, docs))
@@ -29,7 +29,7 @@ test "adding to a shared folder asks about each link, and saves nothing until it
 }
 
 test "an exclusion beats a confirmation, and hides what's added inside later" {
-  scenarios.run(main.main, () => {
+  with_server(() => {
     ann = sign_up("ann")
     docs = add_folder(ann, "root", "docs")
     link = share(ann, docs)
@@ -40,7 +40,7 @@ test "an exclusion beats a confirmation, and hides what's added inside later" {
 }
 
 test "adding doesn't ask about a link that's too shallow, or has ended" {
-  scenarios.run(main.main, () => {
+  with_server(() => {
     ann = sign_up("ann")
     docs = add_folder(ann, "root", "docs")
     inner = add_folder(ann, docs, "inner")
@@ -55,7 +55,7 @@ test "adding doesn't ask about a link that's too shallow, or has ended" {
 data Desk { ann: TestClient, docs: Text, taxes: Text, file: Text, link: Shared }
 
 fn with_desk(scene: fn(Desk)) {
-  scenarios.run(main.main, () => {
+  with_server(() => {
     ann = sign_up("ann")
     (docs, taxes) = (add_folder(ann, "root", "docs"), add_folder(ann, "root", "taxes"))
     scene(Desk { ann, docs, taxes, file: add_file(ann, taxes, "return"), link: share(ann, docs) })
@@ -166,7 +166,7 @@ test "an item that's added during a move isn't shown" {
 }
 
 test "two moves at once can't put folders inside each other" {
-  scenarios.run(main.main, () => {
+  with_server(() => {
     ann = sign_up("ann")
     ids = [add_folder(ann, "root", "a"), add_folder(ann, "root", "b")]
     expect refusal(relocate(ann, "move", ids[0], ids[0])) == "409 inside_itself"
@@ -189,14 +189,12 @@ test "whatever fails, a move and its answers are saved together" {
   })
 }
 
-fn Desk.trash(self, id: Str) { expect @ann.post("/items/{id}/trash", "").status() == 200 }
-
 test "a link is paused while its folder is in the trash, and a restore asks about it" {
   with_desk(desk => {
     Desk { ann, docs, taxes, link, .. } = desk
     expect relocate(ann, "move", docs, taxes).status() == 200
     expect effect_on(link, ann.get("/items/{taxes}/trash-preview")) == "-docs"
-    desk.trash(taxes)
+    put_in_trash(ann, taxes)
     expect names(ann.get("/items/trash/children")) == "taxes"
     expect refusal(open_link(link)) == "410 unavailable"
 
@@ -210,7 +208,7 @@ test "a link is paused while its folder is in the trash, and a restore asks abou
 test "a restore asks about a link that was made in the meantime" {
   with_desk(desk => {
     Desk { ann, taxes, file, .. } = desk
-    desk.trash(file)
+    put_in_trash(ann, file)
     later = share(ann, taxes)
     expect effect_on(later, ann.get("/items/{file}/restore-preview")) == "+return"
     expect relocate(ann, "restore", file, taxes, exclude: [(later, file)]).status() == 200
@@ -222,9 +220,9 @@ test "a restore doesn't revive a link that ended before or during its time in th
   with_desk(desk => {
     Desk { ann, docs, link, .. } = desk
     (ending, ends_first) = (each("expired", "withdrawn"), each(true, false))
-    if not ends_first { desk.trash(docs) }
+    if not ends_first { put_in_trash(ann, docs) }
     if ending == "expired" { wait(day) } else { _ = ann.post("/links/{link.id}/withdraw", "") }
-    if ends_first { desk.trash(docs) }
+    if ends_first { put_in_trash(ann, docs) }
 
     expect ann.get("/items/{docs}/restore-preview").int_at("links.size") == 0
     expect relocate(ann, "restore", docs, "root", confirm: [(link, docs)]).status() == 409
@@ -238,7 +236,7 @@ test "a restore doesn't revive a link that ended before or during its time in th
 test "excluding a link's own folder withdraws the link" {
   with_desk(desk => {
     Desk { ann, docs, link, .. } = desk
-    desk.trash(docs)
+    put_in_trash(ann, docs)
     expect relocate(ann, "restore", docs, "root", exclude: [(link, docs)]).status() == 200
     expect refusal(open_link(link)) == "410 withdrawn"
   })
@@ -249,12 +247,12 @@ test "only a restore gets an item out of the trash, and nothing can be put in a 
     Desk { ann, docs, taxes, file, .. } = desk
     expect refusal(relocate(ann, "restore", file, "root")) == "409 not_in_trash"
     expect relocate(ann, "move", file, "trash").status() == 404
-    desk.trash(taxes)
+    put_in_trash(ann, taxes)
     for reply in [
       relocate(ann, "move", file, "root"),
       relocate(ann, "move", docs, taxes),
       relocate(ann, "restore", taxes, taxes),
-      ann.post("/items/{file}/trash", ""),
+      post_trash(ann, file),
       post_folder(ann, taxes, "more"),
       post_link(ann, taxes),
     ] {
@@ -266,8 +264,8 @@ test "only a restore gets an item out of the trash, and nothing can be put in a 
 test "an item whose folder is in the trash has to be given another" {
   with_desk(desk => {
     Desk { ann, taxes, file, .. } = desk
-    if each(true, false) { desk.trash(file) }
-    desk.trash(taxes)
+    if each(true, false) { put_in_trash(ann, file) }
+    put_in_trash(ann, taxes)
     expect refusal(ann.post("/items/{file}/restore", `{}`)) == "409 needs_folder"
     expect relocate(ann, "restore", file, "root").text_at("parent") == "root"
   })
@@ -279,7 +277,7 @@ test "deleting from the trash removes what's inside, and withdraws its links" {
     inner = share(ann, taxes)
     expect refusal(ann.delete("/items/{taxes}")) == "409 not_in_trash"
     expect relocate(ann, "move", taxes, docs, confirm: desk.whole()).status() == 200
-    desk.trash(taxes)
+    put_in_trash(ann, taxes)
     expect ann.delete("/items/{taxes}").status() == 204
     expect ann.get("/items/{file}").status() == 404
     expect refusal(open_link(inner)) == "410 withdrawn"
@@ -290,7 +288,7 @@ test "deleting from the trash removes what's inside, and withdraws its links" {
 test "an item whose folder was deleted has to be given another" {
   with_desk(desk => {
     Desk { ann, taxes, file, .. } = desk
-    for id in [file, taxes] { desk.trash(id) }
+    for id in [file, taxes] { put_in_trash(ann, id) }
     expect ann.delete("/items/{taxes}").status() == 204
     expect refusal(ann.post("/items/{file}/restore", `{}`)) == "409 needs_folder"
   })
@@ -332,11 +330,11 @@ fn add_folder_of_199(owner: TestClient, name: Str) -> (Text, List<Text>) {
 
 test "a restore that was previewed is refused for the quota, until a link makes way" {
   set_time_limit(5m)
-  scenarios.run(main.main, () => {
+  with_server(() => {
     ann = sign_up("ann")
     (old_folder, ids) = add_folder_of_199(ann, "Old")
     old_links = List.filled_by(300, _ => share(ann, old_folder, depth: 1))
-    expect ann.post("/items/{old_folder}/trash", "").status() == 200
+    put_in_trash(ann, old_folder)
     (new_folder, _) = add_folder_of_199(ann, "New")
     new_links = List.filled_by(201, _ => share(ann, new_folder, depth: 1))
 
@@ -354,7 +352,7 @@ test "a restore that was previewed is refused for the quota, until a link makes 
 
 test "a move can be too much to review whatever its answers exclude, unless that's done first" {
   set_time_limit(5m)
-  scenarios.run(main.main, () => {
+  with_server(() => {
     ann = sign_up("ann")
     photos = add_folder(ann, "root", "Photos")
     links = List.filled_by(501, _ => share(ann, photos, depth: 2))
@@ -372,7 +370,7 @@ test "a move can be too much to review whatever its answers exclude, unless that
 
 test "what's too deep for a link to show doesn't make a move too much to review" {
   set_time_limit(5m)
-  scenarios.run(main.main, () => {
+  with_server(() => {
     ann = sign_up("ann")
     photos = add_folder(ann, "root", "Photos")
     links = List.filled_by(501, _ => share(ann, photos, depth: 1))

@@ -1,12 +1,14 @@
 import tasks
 import server/scenarios { anonymous, day, kill, move_clock, start, wait }
-import ./helpers { add_file, add_folder, names, open_link, refusal, relocate, share, sign_up }
-import ./main
+import ./helpers {
+  add_file, add_folder, names, open_link, put_in_trash, refusal, relocate, share, sign_up,
+  with_server,
+}
 
 with scenarios
 
 test "a visitor gets the folder's items, and nothing about what's around them" {
-  scenarios.run(main.main, () => {
+  with_server(() => {
     ann = sign_up("ann")
     work = add_folder(ann, "root", "work")
     docs = add_folder(ann, work, "docs")
@@ -21,7 +23,7 @@ test "a visitor gets the folder's items, and nothing about what's around them" {
 }
 
 test "only a POST of the token opens a link" {
-  scenarios.run(main.main, () => {
+  with_server(() => {
     ann = sign_up("ann")
     link = share(ann, add_folder(ann, "root", "docs"))
     expect anonymous().get("/open/{link.token}").status() == 405
@@ -31,7 +33,7 @@ test "only a POST of the token opens a link" {
 }
 
 test "five openings succeed and the sixth doesn't, even under one idempotency key" {
-  scenarios.run(main.main, () => {
+  with_server(() => {
     ann = sign_up("ann")
     link = share(ann, add_folder(ann, "root", "docs"), max_openings: 5)
     visitor = anonymous().with_header("idempotency-key", "k")
@@ -48,7 +50,7 @@ test "five openings succeed and the sixth doesn't, even under one idempotency ke
 }
 
 test "of eight visitors at once, exactly five get in" {
-  scenarios.run(main.main, () => {
+  with_server(() => {
     ann = sign_up("ann")
     link = share(ann, add_folder(ann, "root", "docs"), max_openings: 5)
     statuses = simulate(only: [], () => tasks.map_index(8, _ => open_link(link).status()))
@@ -57,7 +59,7 @@ test "of eight visitors at once, exactly five get in" {
 }
 
 test "whatever fails, no more listings are sent than a link allows" {
-  scenarios.run(main.main, () => {
+  with_server(() => {
     ann = sign_up("ann")
     link = share(ann, add_folder(ann, "root", "docs"), max_openings: 2)
     during = simulate(() => tasks.map_index(3, _ => open_link(link)))
@@ -69,7 +71,7 @@ test "whatever fails, no more listings are sent than a link allows" {
 }
 
 test "a link stops opening when it expires" {
-  scenarios.run(main.main, () => {
+  with_server(() => {
     ann = sign_up("ann")
     link = share(ann, add_folder(ann, "root", "docs"))
     wait(day - 2m)
@@ -80,12 +82,12 @@ test "a link stops opening when it expires" {
 }
 
 test "a link that told a visitor it had expired stays so, even if the clock is set back at once" {
-  scenarios.run(main.main, () => {
+  with_server(() => {
     ann = sign_up("ann")
     docs = add_folder(ann, "root", "docs")
     link = share(ann, docs)
     is_trashed = each(false, true)
-    if is_trashed { expect ann.post("/items/{docs}/trash", "").status() == 200 }
+    if is_trashed { put_in_trash(ann, docs) }
 
     // The job that saves expiries is asleep through all of this.
     wait(10s)
@@ -102,7 +104,7 @@ test "a link that told a visitor it had expired stays so, even if the clock is s
 }
 
 test "a member's links stop as soon as they leave" {
-  scenarios.run(main.main, () => {
+  with_server(() => {
     ann = sign_up("ann")
     link = share(ann, add_folder(ann, "root", "docs"))
 
@@ -115,7 +117,7 @@ test "a member's links stop as soon as they leave" {
 }
 
 test "whoever joins under a name that has just left gets nothing of theirs" {
-  scenarios.run(main.main, () => {
+  with_server(() => {
     ann = sign_up("ann")
     photos = add_folder(ann, "root", "Photos")
     link = share(ann, photos)
@@ -130,7 +132,7 @@ test "whoever joins under a name that has just left gets nothing of theirs" {
 }
 
 test "one address gets 120 openings at once, and a call past that uses none" {
-  scenarios.run(main.main, () => {
+  with_server(() => {
     ann = sign_up("ann")
     link = share(ann, add_folder(ann, "root", "docs"), max_openings: 999)
     statuses = List.filled_by(130, _ => open_link(link).status())
