@@ -2,9 +2,9 @@ import json
 import tasks
 import server/scenarios { Reply, TestClient, day, kill, move_clock, start, wait }
 import ./helpers {
-  Album, Shared, add_file, add_folder, choices, effect_on, exclude_from, excluded, get_lift_preview,
-  lift_from, open_link, post_folder, post_link, put_in_trash, refusal, relocate, share, sign_up,
-  sorted_names, with_album,
+  Album, Shared, add_file, add_folder, choices, each_way_except, effect_on, end_link, exclude_from,
+  excluded, get_lift_preview, lift_from, open_link, post_folder, post_link, put_in_trash, refusal,
+  relocate, share, sign_up, sorted_names, with_album,
 }
 
 with scenarios
@@ -127,25 +127,11 @@ test "no link is made if one of its exclusions is refused" {
   })
 }
 
-// Ends link C in each way that it can end.
-fn Album.end_c(self) {
-  match each("withdrawn", "used_up", "expired", "expired, and not yet saved") {
-    "withdrawn" => { _ = @ann.post("/links/{@c.id}/withdraw", "") }
-    "used_up" => for _ in 0..20 { _ = open_link(@c) }
-    "expired" => wait(day + 5m)
-    else => {
-      // The job that saves expiries is asleep when the clock jumps.
-      wait(10s)
-      move_clock(day)
-    }
-  }
-}
-
 test "a link that has ended is refused, whatever items are named" {
   with_album(album => {
     Album { ann, trip, map, c, .. } = album
     album.exclude(c, [map])
-    album.end_c()
+    end_link(ann, c, each_way_except(:deleted))
     expect refusal(exclude_from(ann, c, [])) == "409 link_ended"
     for item in [map, trip, "root", "nothing"] {
       expect refusal(exclude_from(ann, c, [item])) == "409 link_ended"
@@ -158,7 +144,7 @@ test "a link that has ended is refused, whatever items are named" {
 test "a link that has ended lists no exclusions" {
   with_album(album => {
     album.exclude(album.c, [album.map])
-    album.end_c()
+    end_link(album.ann, album.c, each_way_except(:deleted))
     expect excluded(album.ann, album.c) == ""
   })
 }

@@ -3,10 +3,10 @@ import server/scenarios {
   TestClient, anonymous, kill, move_clock, power_loss, set_disk_fault, start, stored_rows, wait,
 }
 import ./helpers {
-  Shared, add_file, add_folder, effect_on, excluded, lift_from, names, open_link, patch_expiry,
-  post_file, put_in_trash, refusal, scene_start, share, shown, sign_up, time_at, with_server,
+  Shared, add_file, add_folder, each_way_except, effect_on, end_link, excluded, jump_to, lift_from,
+  names, open_link, patch_expiry, post_file, put_in_trash, refusal, scene_start, share, shown,
+  sign_up, time_at, with_server,
 }
-import ./links { Ending }
 
 with scenarios
 
@@ -130,32 +130,22 @@ test "a bad time, any other field or another member is refused, and changes noth
 }
 
 test "a new expiry doesn't revive a link that has ended" {
-  ending = each(Ending.all)
+  way = each_way_except(:deleted)
   with_photos(scene => {
     Photos { ann, b, .. } = scene
-    match ending {
-      :expired => wait(25h)
-      :used_up => for _ in 0..5 { expect open_link(b).status() == 200 }
-      :withdrawn => {
-        expect ann.post("/links/{b.id}/withdraw", "").status() == 200
-      }
-    }
-
+    end_link(ann, b, way)
     listed = ann.get("/links")
     expect refusal(patch_expiry(ann, b, time_at(72h))) == "409 link_ended"
     expect patch_expiry(ann, b, time_at(-1h)).status() == 400
     expect patch_expiry(sign_up("bo"), b, time_at(72h)).status() == 404
-    expect ann.get("/links").body == listed.body and refusal(open_link(b)) == "410 {ending}"
+    expect ann.get("/links").body == listed.body and refusal(open_link(b)) == way.refusal
   })
 }
 
 test "a new expiry doesn't revive a link whose expiry isn't saved yet" {
   with_photos(scene => {
     Photos { ann, b, .. } = scene
-
-    // The job that saves expiries is asleep when the clock jumps, so the link still has its list.
-    wait(10s)
-    move_clock(24h)
+    jump_to(24h)
     expect refusal(patch_expiry(ann, b, time_at(72h))) == "409 link_ended"
     expect stored_rows("sights.rows").size == 6
     expect refusal(open_link(b)) == "410 expired"
@@ -165,12 +155,10 @@ test "a new expiry doesn't revive a link whose expiry isn't saved yet" {
 test "a link lists nothing from the instant that it expires" {
   with_photos(scene => {
     Photos { ann, b, .. } = scene
-    wait(10s)
-    move_clock(24h - (Clock.now() - scene_start) - 1m)
+    jump_to(24h - 1m)
     expect ann.get("/links/{b.id}").text_at("link.status") == "live"
     expect shown(ann, b) == "Photos beach" and excluded(ann, b) == "passport"
 
-    // The job that saves expiries is asleep when the clock jumps.
     move_clock(1m)
     expect ann.get("/links/{b.id}").text_at("link.status") == "expired"
     expect shown(ann, b) == "" and excluded(ann, b) == ""

@@ -3,18 +3,17 @@
 import runtime
 import server/scenarios { kill, move_clock, power_loss, set_disk_fault, start, stored_rows, wait }
 import ./helpers {
-  add_file, add_folder, open_link, patch_expiry, post_folder, put_in_trash, refusal, share, sign_up,
-  time_at, with_server,
+  add_file, add_folder, each_way_except, end_link, open_link, patch_expiry, post_folder,
+  put_in_trash, refusal, share, sign_up, time_at, with_server,
 }
 
 with scenarios
 
-type Way = withdrawn | deleted | shortened | expired | expired_and_visited | used_up
 type Shape = trashed | small | large
 
 test "a full server saves every ending of every link" {
   set_time_limit(5m)
-  (way, shape, has_many_keys) = (each(Way.all), each(Shape.all), each(false, true))
+  (way, shape, has_many_keys) = (each_way_except(:just_expired), each(Shape.all), each(false, true))
   if way is :used_up and shape is :trashed { return }
   with_server(() => {
     ann = sign_up("ann")
@@ -35,40 +34,15 @@ test "a full server saves every ending of every link" {
     }
 
     owner = if has_many_keys { ann.with_header("idempotency-key", "last") } else { ann }
-    wait(10s)
     runtime.simulate_memory_shortage(true)
     expect post_folder(ann, "root", "more").status() == 507
-    match way {
-      :withdrawn => {
-        expect owner.post("/links/{link.id}/withdraw", "").status() == 200
-      }
-      :deleted => { expect owner.delete("/links/{link.id}").status() == 204 }
-      :shortened => {
-        expect patch_expiry(owner, link, time_at(1h)).status() == 200
-        move_clock(2h)
-        wait(5s)
-        move_clock(-2h)
-      }
-      :expired => {
-        move_clock(24h)
-        wait(5s)
-        move_clock(-24h)
-      }
-      :expired_and_visited => {
-        move_clock(24h)
-        expect refusal(open_link(link)) == "410 expired"
-        move_clock(-24h)
-      }
-      :used_up => { expect open_link(link).status() == 200 }
-    }
+    end_link(owner, link, way)
 
+    // An expiry that wasn't saved would be undone by this.
+    move_clock(-way.jump)
     kill()
     start([])
-    expect refusal(open_link(link)) == match way {
-      :withdrawn | :used_up => "410 {way}"
-      :deleted => "404 not_found"
-      :shortened | :expired | :expired_and_visited => "410 expired"
-    }
+    expect refusal(open_link(link)) == way.refusal
   })
 }
 

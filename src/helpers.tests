@@ -1,6 +1,6 @@
 // Steps that the scenes share. Scenes run the real server on a simulated network, disk and clock.
 import json
-import server/scenarios { Reply, TestClient, anonymous, as_user }
+import server/scenarios { Reply, TestClient, anonymous, as_user, move_clock, wait }
 import ./main
 
 pub fn with_server(scene: fn()) { scenarios.run(main.main, scene) }
@@ -51,6 +51,16 @@ const tomorrow = "2027-03-02T09:00:00Z"
 
 pub fn time_at(since_start: Duration) -> Text { "{scene_start + since_start}" }
 
+// Sets the server's clock while the job that saves expiries is asleep, which it is once it has had
+// nothing to do for a while. So a link that expires by this isn't saved as expired until the scene
+// next waits.
+pub fn jump_to(since_start: Duration) {
+  wait(10s)
+
+  // `move_clock` drops any part of a millisecond, which would leave the clock just short.
+  move_clock(Duration.from_ms((scene_start + since_start).ms() - Clock.now().ms()))
+}
+
 pub fn post_link(
   owner: TestClient,
   folder: Str,
@@ -96,6 +106,50 @@ pub fn excluded(owner: TestClient, link: Shared) -> Text {
 }
 
 pub fn open_link(link: Shared) -> Reply { anonymous().post("/open/{link.token}", "") }
+
+// Each way that a link can end, what its visitor is then told, and the time that the clock has to
+// jump to, if any. Only `just_expired` leaves the ending unsaved.
+pub table WayToEnd    | refusal: Str    | jump: Duration {
+  withdrawn           | "410 withdrawn" | 0s
+  deleted             | "404 not_found" | 0s
+  used_up             | "410 used_up"   | 0s
+  shortened           | "410 expired"   | 1h
+  expired             | "410 expired"   | 24h
+  expired_and_visited | "410 expired"   | 24h
+  just_expired        | "410 expired"   | 24h
+}
+
+// Tries each way but one.
+pub fn each_way_except(left_out: WayToEnd) -> WayToEnd {
+  each(WayToEnd.all.filter(way => way != left_out))
+}
+
+// Ends a link that expires `tomorrow`, and hasn't been opened.
+pub fn end_link(owner: TestClient, link: Shared, way: WayToEnd) {
+  match way {
+    :withdrawn => {
+      expect owner.post("/links/{link.id}/withdraw", "").status() == 200
+    }
+    :deleted => { expect owner.delete("/links/{link.id}").status() == 204 }
+    :used_up => for _ in 0..owner.get("/links/{link.id}").int_at("link.max_openings") {
+      expect open_link(link).status() == 200
+    }
+    :shortened => {
+      expect patch_expiry(owner, link, time_at(way.jump)).status() == 200
+      jump_to(way.jump)
+      wait(5s)
+    }
+    :expired => {
+      jump_to(way.jump)
+      wait(5s)
+    }
+    :expired_and_visited => {
+      jump_to(way.jump)
+      expect refusal(open_link(link)) == way.refusal
+    }
+    :just_expired => jump_to(way.jump)
+  }
+}
 
 // Pairs of a link and an item, as a request's "confirm" or "exclude".
 pub fn choices(pairs: [(Shared, Text)]) -> Map<Text, List<Text>> {

@@ -2,8 +2,8 @@ import server/scenarios {
   becomes_true, day, kill, move_clock, set_disk_fault, start, stored_rows, wait,
 }
 import ./helpers {
-  Album, add_file, add_folder, exclude_from, open_link, post_link, put_in_trash, refusal, share,
-  shown, sign_up, with_album, with_server,
+  Album, add_file, add_folder, exclude_from, jump_to, open_link, post_link, put_in_trash, refusal,
+  share, shown, sign_up, with_album, with_server,
 }
 
 with scenarios
@@ -145,10 +145,7 @@ test "an item's links leave out what's excluded, and links that have just expire
     Album { ann, trip, scans, visa, c, .. } = album
     expect exclude_from(ann, c, [scans]).status() == 200
     expect album.links_of(trip) == "B4 C3" and album.links_of(visa) == ""
-
-    // The job that saves expiries is asleep when the clock jumps.
-    wait(10s)
-    move_clock(day)
+    jump_to(day)
     expect album.links_of(trip) == ""
   })
 }

@@ -1,7 +1,7 @@
 import tasks
 import server/scenarios { anonymous, day, kill, move_clock, start, wait }
 import ./helpers {
-  add_file, add_folder, names, open_link, put_in_trash, refusal, relocate, share, sign_up,
+  add_file, add_folder, jump_to, names, open_link, put_in_trash, refusal, relocate, share, sign_up,
   with_server,
 }
 
@@ -89,9 +89,7 @@ test "a link that told a visitor it had expired stays so, even if the clock is s
     is_trashed = each(false, true)
     if is_trashed { put_in_trash(ann, docs) }
 
-    // The job that saves expiries is asleep through all of this.
-    wait(10s)
-    move_clock(day)
+    jump_to(day)
     expect refusal(open_link(link)) == "410 expired"
     move_clock(-2h)
     if is_trashed {
