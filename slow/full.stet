@@ -1,7 +1,4 @@
-// Runs test/full.stet's first part at 256 MB, which takes too long for the gate.
-import settings
+// Runs test/full.stet at 256 MB, which takes too long for the gate.
 import ../test/full
 
-fn main() {
-  full.try_full(settings.url("URL") else panic("URL isn't set"), "256M")
-}
+fn main() { full.try_ending_links("256M") }

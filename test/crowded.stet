@@ -1,20 +1,18 @@
-// Opens a large link on the built server, while another client's unread listings fill its memory.
-import exec
+// Opens large links on the built server, while it has too little memory for their listings.
 import json
 import net
-import settings
 import tasks
 import web
 import ./driver {
-  Link, Listing, add_folder, add_largest_file, check_listing, join, leave_unread,
-  openings_of_first_link, send, share, start,
+  Link, Listing, add_folder, add_largest_files, check_listing, join, kill, kill_and_erase,
+  leave_unread, openings_of_first_link, send, share, start,
 }
 
 const files = 9_000
 
 fn share_large(api: web.Client) -> Link {
   folder = add_folder(api, "root")
-  _ = tasks.map_index(files, max_tasks: 16, _ => add_largest_file(api, folder))
+  add_largest_files(api, folder, files)
   share(api, folder)
 }
 
@@ -44,13 +42,13 @@ fn try_crowding(ann: web.Client, link: Link, eves: Link, memory: Setting) {
 
   // Unread listings leave room for a small change.
   _ = add_folder(ann, "root")
-  _ = exec.stop(server, :kill, 0s)
+  kill(server)
 }
 
-fn main() {
-  url = settings.url("URL") else panic("URL isn't set")
+// Another client's unread listings fill the memory.
+fn try_unread_listings() {
   server = start("256M")
-  (ann, eve) = (join(url, "ann"), join(url, "eve"))
+  (ann, eve) = (join("ann"), join("eve"))
   (link, eves) = (share_large(ann), share_large(eve))
 
   var unread = leave_unread(eves, 40, 150ms)
@@ -61,8 +59,45 @@ fn main() {
   unread.clear()
   _ = tasks.sleep(1s)
   check_listing(ann, link, files)
-  _ = exec.stop(server, :kill, 0s)
+  kill(server)
 
   limits: List<Setting> = ["128M", "192M", "320M", "512M"]
   for memory in limits { try_crowding(ann, link, eves, memory) }
+}
+
+// However short memory is, an opening is counted just if a listing is sent.
+fn try_short_of_memory() {
+  var server = start()
+  cy = join("cy")
+  folder = add_folder(cy, "root")
+
+  // JSON takes six bytes for each of these, so the reply needs more memory than the rows do.
+  add_largest_files(cy, folder, 5_000, "\u{1}")
+  link = share(cy, folder)
+  kill(server)
+
+  // Memory runs out at a different step under each of these, or not at all.
+  limits: List<Setting> = ["48M", "56M", "64M", "80M", "96M", "112M", "128M", "160M", "256M"]
+  var listings = 0
+  for limit in limits {
+    server = start(limit)
+    status = send(cy, "POST", "/open/{link.token}").status
+    if status == 200 { listings += 1 } else if status != 503 { panic("a visitor got {status}") }
+    kill(server)
+  }
+
+  if listings == limits.size { panic("memory was never short") }
+  server = start()
+  counted = openings_of_first_link(cy)
+  if counted != listings {
+    panic("{counted} openings were counted for {listings} listings")
+  }
+
+  check_listing(cy, link, 5_000)
+  kill_and_erase(server)
+}
+
+fn main() {
+  try_short_of_memory()
+  try_unread_listings()
 }

@@ -1,5 +1,6 @@
 // Steps that the scripts share. They run the built server, on real sockets and files.
 import exec
+import io
 import json { Json }
 import net
 import settings
@@ -11,6 +12,8 @@ data Joined is Json { token: Text }
 pub data Entry is Json { id: Text }
 pub data Listing is Json { items: List<Entry> }
 pub data Link is Json { id: Text, token: Text }
+pub data Status is Json { status: Text }
+pub data Detail is Json { link: Status, items: List<Entry>, excluded: List<Entry> }
 data Count is Json { openings: Int }
 data Counts is Json { links: List<Count> }
 data Refusal is Json { error: Text }
@@ -33,7 +36,16 @@ pub fn start(memory: Setting = "1G", log: exec.Stdio = :inherit) -> exec.Child {
   server
 }
 
-pub fn join(url: Url, name: Str) -> web.Client {
+pub fn kill(server: exec.Child) { _ = exec.stop(server, :kill, 0s) }
+
+// The next server to start has no data.
+pub fn kill_and_erase(server: exec.Child) {
+  kill(server)
+  io.remove_tree("data")
+}
+
+pub fn join(name: Str) -> web.Client {
+  url = settings.url("URL") else panic("URL isn't set")
   var api = web.Client { site: web.site(url) }
   token =
     api.post_json<Joined>("/join", json.encode(Login { name, password: "a long password" })).token
@@ -75,8 +87,10 @@ fn largest_file_in(parent: Str, filler: Str = "c") -> Text {
   file_in(parent, "n".repeat(255), filler.repeat(1_024))
 }
 
-pub fn add_largest_file(api: web.Client, parent: Str, filler: Str = "c") {
-  _ = call(api, 201, "POST", "/items", largest_file_in(parent, filler))
+pub fn add_largest_files(api: web.Client, parent: Str, count: Size, filler: Str = "c") {
+  _ = tasks.map_index(count, max_tasks: 16, _ => {
+    _ = call(api, 201, "POST", "/items", largest_file_in(parent, filler))
+  })
 }
 
 // Returns the new files' ids.
@@ -121,6 +135,16 @@ pub fn link_to(folder: Str, depth: Int = max_items, exclude: [Text] = []) -> Tex
 
 pub fn share(api: web.Client, folder: Str, depth: Int = max_items, exclude: [Text] = []) -> Link {
   json.decode<Link>(call(api, 201, "POST", "/links", link_to(folder, depth, exclude)))
+}
+
+pub fn withdraw(api: web.Client, link: Link) {
+  _ = call(api, 200, "POST", "/links/{link.id}/withdraw")
+}
+
+pub fn delete(api: web.Client, link: Link) { _ = call(api, 204, "DELETE", "/links/{link.id}") }
+
+pub fn detail_of(api: web.Client, link: Link) -> Detail {
+  json.decode<Detail>(call(api, 200, "GET", "/links/{link.id}"))
 }
 
 pub fn check_listing(api: web.Client, link: Link, size: Int) {

@@ -1,32 +1,23 @@
 // Ends large links on the built server, once other members have filled its memory.
-import exec
-import io
 import json { Json }
-import settings
 import tasks
 import web
 import ./driver {
-  Entry, Link, add_folder, add_largest_file, add_photos, leave_unread, call, check_refused, fill,
-  join, link_to, max_items, share, start,
+  Detail, Link, Status, add_folder, add_largest_files, add_photos, call, check_refused, delete,
+  detail_of, fill, join, kill, leave_unread, share, start, withdraw,
 }
 
-data Status is Json { status: Text }
 data Statuses is Json { links: List<Status> }
-data Detail is Json { link: Status, items: List<Entry>, excluded: List<Entry> }
-
-fn withdraw(api: web.Client, link: Link) { _ = call(api, 200, "POST", "/links/{link.id}/withdraw") }
-
-fn delete(api: web.Client, link: Link) { _ = call(api, 204, "DELETE", "/links/{link.id}") }
 
 fn check_first_three_ended(api: web.Client, links: [Link]) {
   for link in links[..2] { check_refused(api, link, 410, "withdrawn") }
   check_refused(api, links[2], 404, "not_found")
 }
 
-pub fn try_full(url: Url, memory: Setting) {
+pub fn try_ending_links(memory: Setting) {
   var server = start(memory)
-  ann = join(url, "ann")
-  others = List.filled_by(16, i => join(url, "other{i}"))
+  ann = join("ann")
+  others = List.filled_by(16, i => join("other{i}"))
   photos = add_folder(ann, "root")
   files = add_photos(ann, photos, 9_000)
   links =
@@ -34,7 +25,7 @@ pub fn try_full(url: Url, memory: Setting) {
 
   eve = others[0]
   eves_folder = add_folder(eve, "root")
-  for _ in 0..300 { add_largest_file(eve, eves_folder) }
+  add_largest_files(eve, eves_folder, 300)
   eves = share(eve, eves_folder)
 
   // Each ending frees some memory, so the others fill it again. For the second and the third,
@@ -47,7 +38,7 @@ pub fn try_full(url: Url, memory: Setting) {
   }
 
   check_first_three_ended(ann, links)
-  _ = exec.stop(server, :kill, 0s)
+  kill(server)
   server = start(memory)
   check_first_three_ended(ann, links)
   listed = json.decode<Statuses>(call(ann, 200, "GET", "/links")).links.map(link => link.status)
@@ -59,34 +50,13 @@ pub fn try_full(url: Url, memory: Setting) {
   soon = json.object().put("expires_at", Clock.now() + 5s).finish()
   _ = call(ann, 200, "PATCH", "/links/{links[3].id}", soon)
   _ = tasks.sleep(10s)
-  detail = json.decode<Detail>(call(ann, 200, "GET", "/links/{links[3].id}"))
+  detail = detail_of(ann, links[3])
   if detail != Detail { link: Status { status: "expired" }, items: [], excluded: [] } {
     panic("the link didn't expire")
   }
 
   check_refused(ann, links[3], 410, "expired")
-  _ = exec.stop(server, :kill, 0s)
-  io.remove_tree("data")
+  kill(server)
 }
 
-// A link that has ended takes none of the quota, even a moment later.
-fn try_quota(url: Url) {
-  server = start()
-  ann = join(url, "ann")
-  photos = add_folder(ann, "root")
-  _ = add_photos(ann, photos, max_items - 1)
-  links = List.filled_by(10, _ => share(ann, photos))
-  for at, link in links {
-    _ = call(ann, 409, "POST", "/links", link_to(photos))
-    if at % 2 == 0 { withdraw(ann, link) } else { delete(ann, link) }
-    _ = share(ann, photos)
-  }
-
-  _ = exec.stop(server, :kill, 0s)
-}
-
-fn main() {
-  url = settings.url("URL") else panic("URL isn't set")
-  try_full(url, "128M")
-  try_quota(url)
-}
+fn main() { try_ending_links("128M") }

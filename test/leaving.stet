@@ -1,14 +1,13 @@
 // Deletes large accounts on the built server while its memory is short, and reads what's left.
 import exec
 import io
-import settings
 import tasks
 import web
 import server/saved_state
 import ../src/state { database }
 import ./driver {
-  Link, add_folder, add_largest_file, add_photos, call, check_listing, check_refused, fill, join,
-  max_items, share, start,
+  Link, add_folder, add_largest_files, add_photos, call, check_listing, check_refused, fill, join,
+  kill, max_items, share, start,
 }
 
 const log_file: Path = "server.log"
@@ -29,7 +28,7 @@ fn wait_for_removals() {
 
 // Stops the server, checks how many items, links and sights it has saved, and removes its files.
 fn check_stored(server: exec.Child, expected: (Int, Int, Int)) {
-  _ = exec.stop(server, :kill, 0s)
+  kill(server)
   if io.read_text(log_file).contains("stuck") { panic("a job was stuck") }
   with saved_state.Store = database.open_in("data") {
     saved = database.state()
@@ -49,10 +48,10 @@ fn share_many(api: web.Client, count: Size) -> Link {
   tasks.map_index(count, max_tasks: 16, _ => share(api, folder))[0]
 }
 
-pub fn try_full(url: Url, memory: Setting, links_each: Size, has_crash: Bool) {
+pub fn try_leaving_full_server(memory: Setting, links_each: Size, has_crash: Bool) {
   var server = start_logging(memory)
-  bo = join(url, "bo")
-  leavers = List.filled_by(3, i => join(url, "leaver{i}"))
+  bo = join("bo")
+  leavers = List.filled_by(3, i => join("leaver{i}"))
   folder = add_folder(bo, "root")
   _ = add_photos(bo, folder, 1)
   kept = share(bo, folder)
@@ -61,23 +60,23 @@ pub fn try_full(url: Url, memory: Setting, links_each: Size, has_crash: Bool) {
   fill(leavers)
   for leaver in leavers { _ = call(leaver, 204, "DELETE", "/me") }
   if has_crash {
-    _ = exec.stop(server, :kill, 0s)
+    kill(server)
     server = start_logging(memory)
   }
 
   for link in links { check_refused(bo, link, 404, "not_found") }
   wait_for_removals()
   _ = add_folder(bo, "root")
-  _ = join(url, "newcomer")
+  _ = join("newcomer")
   check_listing(bo, kept, 1)
   check_stored(server, (3, 1, 2))
 }
 
-fn try_largest(url: Url) {
+fn try_largest() {
   server = start_logging("128M")
-  ann = join(url, "ann")
+  ann = join("ann")
   folder = add_folder(ann, "root")
-  _ = tasks.map_index(max_items - 1, max_tasks: 16, _ => add_largest_file(ann, folder))
+  add_largest_files(ann, folder, max_items - 1)
   for _ in 0..10 { _ = share(ann, folder) }
   _ = call(ann, 204, "DELETE", "/me")
   wait_for_removals()
@@ -85,7 +84,6 @@ fn try_largest(url: Url) {
 }
 
 fn main() {
-  url = settings.url("URL") else panic("URL isn't set")
-  try_largest(url)
-  try_full(url, "48M", links_each: 100, has_crash: true)
+  try_largest()
+  try_leaving_full_server("48M", links_each: 100, has_crash: true)
 }

@@ -1,18 +1,16 @@
 // Takes the built server to each quota, on real sockets and files.
 import exec
 import json { Json }
-import settings
 import tasks
 import unix
 import web
 import ./driver {
-  Entry, Link, add_folder, add_largest_file, call, check_listing, folder_in, join, link_to,
-  max_items, max_links, openings_of_first_link, send, share, start,
+  Link, add_folder, add_largest_files, add_photos, call, check_listing, delete, detail_of,
+  folder_in, join, kill, kill_and_erase, link_to, max_items, max_links, share, start, withdraw,
 }
 
 data Effect is Json { id: Text, gains: List<Text> }
 data Preview is Json { links: List<Effect> }
-data Detail is Json { items: List<Entry>, excluded: List<Entry> }
 data Showing is Json { shows: Int }
 data Showings is Json { links: List<Showing> }
 data Expiry is Json { expires_at: Text }
@@ -24,10 +22,6 @@ fn confirm_all(api: web.Client, action: Str, id: Str, to: Str) {
   confirm = Map.of(preview.links, link => (link.id, link.gains))
   body = json.object().put("to", to).put("confirm", confirm).finish()
   _ = call(api, 200, "POST", "/items/{id}/{action}", body)
-}
-
-fn detail_of(api: web.Client, link: Link) -> Detail {
-  json.decode<Detail>(call(api, 200, "GET", "/links/{link.id}"))
 }
 
 fn extend(api: web.Client, link: Link) {
@@ -71,7 +65,7 @@ fn try_exclusions(api: web.Client, shared: Str, link: Link) {
   exclude(api, 409, link, files)
   lift_confirming_all(api, 409, link, big)
   check_listing(api, link, 0)
-  _ = call(api, 204, "DELETE", "/links/{shallow.id}")
+  delete(api, shallow)
   lift_confirming_all(api, 200, link, big)
 
   exclude(api, 200, link, files)
@@ -79,7 +73,7 @@ fn try_exclusions(api: web.Client, shared: Str, link: Link) {
   excluded = detail_of(api, link).excluded.map(item => item.id)
   if excluded.sorted() != files.sorted() { panic("the exclusions weren't listed") }
 
-  _ = call(api, 204, "DELETE", "/links/{link.id}")
+  delete(api, link)
   check_listing(api, share(api, shared, exclude: excluded), 1)
   check_links_of_root(api, 10, 9 * max_items + 2)
 }
@@ -87,7 +81,7 @@ fn try_exclusions(api: web.Client, shared: Str, link: Link) {
 // Moves a folder of the largest files under ten links, which then cover all that they may.
 fn fill_wide(api: web.Client) -> (Text, Link) {
   (shared, big) = (add_folder(api, "root"), add_folder(api, "root"))
-  _ = tasks.map_index(max_items - 2, max_tasks: 16, _ => add_largest_file(api, big))
+  add_largest_files(api, big, max_items - 2)
   _ = call(api, 409, "POST", "/items", folder_in("root"))
   links = List.filled_by(10, _ => share(api, shared))
   _ = call(api, 409, "POST", "/items/{big}/move", json.object().put("to", shared).finish())
@@ -137,58 +131,41 @@ fn try_deep(api: web.Client) {
   _ = call(api, 204, "DELETE", "/me")
 }
 
-// However short memory is, an opening is counted just if a listing is sent.
-fn try_short_of_memory(url: Url) {
-  var server = start()
-  cy = join(url, "cy")
-  folder = add_folder(cy, "root")
-
-  // JSON takes six bytes for each of these, so the reply needs more memory than the rows do.
-  _ = tasks.map_index(5_000, max_tasks: 16, _ => add_largest_file(cy, folder, "\u{1}"))
-  link = share(cy, folder)
-  _ = exec.stop(server, :kill, 0s)
-
-  // Memory runs out at a different step under each of these, or not at all.
-  limits: List<Setting> = ["48M", "56M", "64M", "80M", "96M", "112M", "128M", "160M", "256M"]
-  var listings = 0
-  for limit in limits {
-    server = start(limit)
-    status = send(cy, "POST", "/open/{link.token}").status
-    if status == 200 { listings += 1 } else if status != 503 { panic("a visitor got {status}") }
-    _ = exec.stop(server, :kill, 0s)
-  }
-
-  if listings == limits.size { panic("memory was never short") }
+// A link that has ended takes none of the quota, even a moment later.
+fn try_ending_at_quota() {
   server = start()
-  counted = openings_of_first_link(cy)
-  if counted != listings {
-    panic("{counted} openings were counted for {listings} listings")
+  ann = join("ann")
+  photos = add_folder(ann, "root")
+  _ = add_photos(ann, photos, max_items - 1)
+  links = List.filled_by(10, _ => share(ann, photos))
+  for at, link in links {
+    _ = call(ann, 409, "POST", "/links", link_to(photos))
+    if at % 2 == 0 { withdraw(ann, link) } else { delete(ann, link) }
+    _ = share(ann, photos)
   }
 
-  check_listing(cy, link, 5_000)
-  _ = exec.stop(server, :kill, 0s)
+  kill_and_erase(server)
 }
 
 fn main() {
-  url = settings.url("URL") else panic("URL isn't set")
-  try_short_of_memory(url)
+  try_ending_at_quota()
 
   var server = start()
-  ann = join(url, "ann")
+  ann = join("ann")
   (shared, link) = fill_wide(ann)
   extend(ann, link)
 
   // It's all really on the disk.
-  _ = exec.stop(server, :kill, 0s)
+  kill(server)
   server = start()
   check_listing(ann, link, max_items - 1)
   expiry = json.decode<Expiry>(call(ann, 200, "POST", "/open/{link.token}"))
   if expiry != last_expiry { panic("the new expiry was lost") }
-  _ = call(ann, 200, "POST", "/links/{link.id}/withdraw")
+  withdraw(ann, link)
   _ = call(ann, 200, "POST", "/items/{shared}/trash")
   _ = call(ann, 204, "DELETE", "/items/{shared}")
 
-  try_deep(join(url, "bo"))
+  try_deep(join("bo"))
 
   // On Windows, :term is a kill.
   stopped = exec.stop(server, :term, 10s)
