@@ -1,12 +1,18 @@
 # Expiring Share Links
 
-An HTTP service that keeps each member's folder tree and its share links, each with an expiry, a depth and a limit on openings. Before an item is moved, restored or added, it lists who would gain or lose sight of what, and the owner confirms or excludes each gain. They can also exclude an item from a link at any time, lift that later, and change when a live link expires. A file's contents live elsewhere: the service keeps only a reference to them.
+People share a folder by link, forget about it, and later drop something private inside. This HTTP service stops that from exposing anything. Before you move, restore or add an item, it tells you which links would come to show what, and you confirm or exclude each item.
+
+Each member has their own folder tree and their own links. A link has an expiry, a depth and a limit on how many times it can be opened, and whoever has its token can open it without an account. Its owner can exclude an item from it at any time, lift that exclusion later, change its expiry or withdraw it. A file's contents live elsewhere, and the service keeps only a reference to them.
+
+## Try it
+Build the server and start it:
 
     stet build && tmp/main
 
 It serves http://127.0.0.1:8080 and saves its data in data/. Set HOST, PORT or DATA to change those.
 
-## Try it
+Then run this in another shell, which needs curl and Python 3. It signs up `ann`, so it works once on each data folder.
+
 ```sh
 url=http://127.0.0.1:8080
 field() { python3 -c "import json, sys; print(json.load(sys.stdin)['$1'])"; }
@@ -25,7 +31,7 @@ ann "/items/$trip/move-preview?to=$photos"
 ann /items/$trip/move '{"to":"'$photos'","confirm":{"'$link'":["'$trip'"]},"exclude":{"'$link'":["'$passport'"]}}'
 
 # Bo sees Trip, and not the passport.
-curl -s -X POST $url/open/$token
+curl -s -w '\n' -X POST $url/open/$token
 
 # Later she lifts that exclusion, asks who can see the passport, and hides all of Trip.
 ann /links/$link/lift '{"item":"'$passport'","confirm":{"'$link'":["'$passport'"]}}'
@@ -33,8 +39,20 @@ ann /items/$passport/links
 ann /links/$link/exclude '{"items":["'$trip'"]}'
 
 # Bo needs another week, and keeps the token that he has.
-curl -s -X PATCH -H "Authorization: Bearer $session" $url/links/$link --json '{"expires_at":"2099-01-08T00:00:00Z"}'
+curl -s -w '\n' -X PATCH -H "Authorization: Bearer $session" $url/links/$link --json '{"expires_at":"2099-01-08T00:00:00Z"}'
 ```
+
+It prints seven lines of JSON, whose ids differ from run to run:
+1. The preview says that Bo's link `gains` Trip and passport.pdf, and `loses` nothing.
+2. The move returns Trip, whose `parent` is now Photos.
+3. Bo's listing has Trip and no passport:
+   ```json
+   {"id":"…","name":"Photos","expires_at":"2099-01-01T00:00:00.000Z","openings_left":4,"items":[{"id":"…","parent":"…","name":"Trip","kind":"folder"}]}
+   ```
+4. The lift returns the link, with `"openings":1` and `"status":"live"`.
+5. The passport's links are just Bo's, with `"shows":1`.
+6. Excluding Trip returns the link again.
+7. So does the last request, now with `"expires_at":"2099-01-08T00:00:00.000Z"`.
 
 ## Routes
 Bodies are JSON, and `?` marks a field that may be left out. All but `/join`, `/login`, `/open` and `/healthz` need a session's bearer token. Lists take `limit` and `from`, which is the previous page's `next`.
@@ -62,19 +80,23 @@ Bodies are JSON, and `?` marks a field that may be left out. All but `/join`, `/
 
 A preview has `links`, each with its `id`, its `recipient` and the item ids that it `gains` and `loses`, and `items`, which describes those items.
 
-The answers are `confirm` and `exclude`, each an object from a link's id to a list of item ids. They have to cover every gain and name nothing else. Otherwise nothing changes, and the reply is 409 `needs_confirmation` with a fresh `preview`. An exclusion beats a confirmation, and answers for everything inside a folder. An item that's being added has no id yet, so it's called `new`.
+The answers are `confirm` and `exclude`, each an object from a link's id to a list of item ids. They have to cover every gain and name nothing else. Otherwise nothing changes, and the reply is 409 `needs_confirmation` with a fresh `preview`. A change that only takes sight away needs no answers. An exclusion beats a confirmation, and answers for everything inside a folder. An item that's being added has no id yet, so it's called `new`.
 
 Excluding, lifting and changing the expiry return the link. Naming the link's folder, or one that now holds it, gives 409 `holds_link_folder`, and lifting an item that isn't itself excluded gives 409 `not_excluded`. Once a link has ended, these and the lift's preview give 409 `link_ended`, and its `items` and `excluded` are empty. So a link can only be extended before it expires.
 
 ## A full server
 Once three quarters of the memory limit (`STET_MEMORY`) is in use, adding anything gets 507. Strangers can cause that, just by joining and adding files. These still work then, for any link or account within the quotas, and outlast a restart:
-- Withdrawing a link, deleting it, and moving its expiry earlier.
-- Saving an expiry, and telling a visitor that a link has ended.
-- Deleting an account. Its links give 404 at once, and its rows go within a minute.
+- An owner can withdraw a link, delete it, or move its expiry earlier.
+- An expiry is saved, and a visitor is told that a link has ended.
+- A member can delete their account. Its links give 404 at once, and its rows go within a minute.
 
 Other changes, including trashing, excluding and extending a link, may get 507 and change nothing, and a large listing may get 503. Logging in may be refused too, so keep a session. So may checking a password, which `DELETE /me` does once a session is ten minutes old.
 
 ## Limits
+- **Quotas.** A member may have 10,000 items and 1,000 links, and their live links may show or exclude 100,000 items in all. NOTES.md says how those are counted.
+- **A restore may not fit.** A link shows nothing while its folder is in the trash, so other links can take its share of the quota. A restore can then be previewed, and still be refused with 409 `conflict`. It works once enough other links have ended.
+- **A move may be too large to review.** One change may ask about 100,000 items, counted once for each link. Past that it gets 409 `too_much_to_review`, even if its answers exclude the item from every link. Excluding the item beforehand, by `POST /links/:id/exclude`, works.
+- **A damaged journal.** If the store's journal is cut inside its last write after a crash, the server starts without that write, and logs that it dropped some bytes. That write may be a withdrawal, and the link then works again.
 - **The clock.** An expiry is final only once it's saved, which normally takes about two seconds at most. If the machine's clock is set back before that, as while the server is down or its disk is full, the link works again, even if its owner has seen it listed as `expired` or been told `link_ended`.
 - **A last-moment extension.** If the old time passes while a new one is still being saved, the owner's other reads treat the link as expired until it is. Visitors wait for the save, and get in.
 - **Unread replies.** A listing is sent whole, and is kept until it's read or a minute has passed. So a client that asks for many and reads none can fill memory, and other large listings then get 503, which uses no opening. If the data already takes about half of the limit, the server may be full meanwhile. A proxy that buffers replies should help.
@@ -83,15 +105,34 @@ Other changes, including trashing, excluding and extending a link, may get 507 a
 - **Reply times.** An opening takes longer for each excluded item that it passes over. So a visitor could tell a link that hides none from one that hides thousands, though no reply says so.
 
 ## What's proved, and what isn't
+Some of what this service promises is proved, which means that the compiler has checked it for every possible input. The rest is tested, which covers only the cases that were tried.
+
+These things are proved:
+- Moving, restoring or adding an item, or lifting an exclusion, makes a link show only the new items that its owner confirmed.
+- A preview names exactly the items that each link would gain or lose.
+- The items picked for a visitor are in the shared folder now, within the link's depth, and not excluded. An exclusion from a working link lasts until its owner lifts it, or deletes the item for good.
+- Each successful visit uses one opening, and a link that has none left is refused.
+- Once the server has saved that a link expired, was used up or was withdrawn, no request or job makes it work again.
+- Only its owner can change an item, or make, withdraw or delete a link.
+
+These things are only tested:
+- Each request reaches that proved code with the right member, link and items, and its reply says what the code decided.
+- No reply gives away a hidden item or another member's data, and the log never holds a token.
+- The promises hold through crashes, disk failures and many requests at once.
+- Links can be ended, and accounts deleted, when the server's memory is full.
+
+The proofs trust the library that stores the data, and some assume that only proved versions of this program have written it. `stet prove` checks them, and `stet test --scripts` runs the tests.
+
+### The exact account
 A link is *live* until it expires, is used up or is withdrawn. That ending is then *saved*, which for an expiry takes a moment (see Limits).
 
-A link *ought to show* its folder and what's now in it, down to its depth, apart from each excluded item there and all inside that. It ought to show nothing while its folder is in the trash, or once its ending is saved. Each link also has a saved *list* of the items that it may show. The list is *right* if it has exactly what the link ought to show, and the rules marked † rest on that. Once a link's ending is saved, or it's deleted, its list is no longer used, and is right if it's empty or is waiting for a job to *sweep* it away.
+A link *ought to show* its folder and what's now in it, down to its depth, apart from each excluded item there and all inside that. It ought to show nothing while its folder is in the trash, or once its ending is saved. Each link also has a saved *list* of the items that it may show. The code calls a list's entries *sights*, and keeps the link's exclusions among them. The list is *right* if it has exactly what the link ought to show, and the rules marked † rest on that. Once a link's ending is saved, or it's deleted, its list is no longer used, and is right if it's empty or is waiting for a job to *sweep* it away.
 
 **Proved of every route and job**
 - A new server's lists are right, and every change keeps them right. So an item that leaves a link's reach leaves its list, and is asked about if it comes back.
-- An exclusion lasts until its owner lifts that very one, its item is deleted for good, or its link ends or is deleted. The compiler lets only src/exclusion_routes.stet start a lift. Only a live link's list grows.
+- An exclusion lasts until its owner lifts that very one, its item is deleted for good, or its link ends or is deleted. The compiler lets only src/exclusion_routes.stet start a lift, apart from the modules that carry one out. Only a live link's list grows.
 - Nothing changes a link's token or any term but its expiry, lowers its count or undoes a saved ending (expired, used up or withdrawn). So a restore can't revive one.
-- A link's expiry changes only while it's live, and only to the time that its owner sets for it in that change. The compiler lets no module set one but src/expiry_routes.stet, which has just `PATCH /links/:id`, and the State's own module, which has the rules.
+- A link's expiry changes only while it's live, and only to the time that its owner sets for it in that change. The compiler lets no module set one but src/expiry_routes.stet, which has just `PATCH /links/:id`, and the State's own module, which carries it out.
 - Only its owner can change an item, make, withdraw or delete a link, or add to a link's list.
 - No visitor's opening is counted once the link's owner has deleted their account.
 
@@ -124,18 +165,19 @@ A link *ought to show* its folder and what's now in it, down to its depth, apart
 **Checked on every change, which is refused if it fails**
 - A link's count stays within its limit.
 - No folder is put inside itself. That's checked whenever an item is placed.
-- The quotas in NOTES.md.
+- The member stays within their quotas.
 - No list is swept unless its link's ending is saved, or the link is deleted.
 
 **Only tested**
-- Which moves and restores are possible, and where a restore goes without `to`. Random histories are compared with a plain model.
-- How replies describe an item or a link, including its `status`, `expires_at` and `openings_left`. A preview's `items`, the wording of refusals, that `GET /links` leaves no link out, and that nothing is listed twice.
-- That the routes pass on the right caller, link, answers, items and time, send what those functions return, and change nothing more. That a token opens only its own link, that only the lift's route lifts, and that a new link's `exclude` is saved with it. That the job which saves expiries ends only links that have expired.
-- That a new expiry outlasts a restart, that the job goes by it, and that each reply gives it. Which refusal a bad request for one gets.
-- That no reply at all, by its ids, order or refusal, tells a visitor of an item that's excluded or too deep, or tells one member of another's items or links. Scenes are played with and without the secret, and compared.
-- That the limit on openings holds with visitors at once, crashes and disk failures, and that a move or a lift is saved together with its answers.
-- That the built server works at each quota, and that a listing which it has no memory for gets 503 and uses no opening.
-- All that works on a full server. That sweeping and removing an account come to an end, even across a crash, and that an ended link frees its quota at once. The largest cases are the scripts in slow/, which the gate doesn't run.
-- That no route logs a token, and that each write to a link or an item logs its id.
+- Random histories are compared with a plain model, to check which moves and restores are possible, and where a restore goes without `to`.
+- Replies describe an item or a link correctly, including its `status`, `expires_at` and `openings_left`. The same goes for a preview's `items` and the wording of refusals. `GET /links` leaves no link out, and nothing is listed twice.
+- The routes pass on the right caller, link, answers, items and time, send what those functions return, and change nothing more. A token opens only its own link, only the lift's route lifts, and a new link's `exclude` is saved with it. The job that saves expiries ends only links that have expired.
+- A new expiry outlasts a restart, the job goes by it, and each reply gives it. A bad request for one gets the right refusal.
+- No reply at all, by its ids, order or refusal, tells a visitor of an item that's excluded or too deep, or tells one member of another's items or links. Each such test is played with and without the secret, and the replies are compared.
+- The limit on openings holds with visitors at once, crashes and disk failures. A move or a lift is saved together with its answers.
+- The built server works at each quota. A listing that it has no memory for gets 503, and uses no opening.
+- A full server does all that "A full server" says. Sweeping and removing an account come to an end, even across a crash, and an ended link frees its quota at once. The largest cases are the scripts in slow/, which `stet test` doesn't run.
+- No route logs a token, and each write to a link or an item logs its id.
 
-Start reading at src/placing.stet, which changes the tree, src/review.stet, which previews, src/exclusions.stet and src/lifting.stet, which change what a link hides, and src/rules.stet, which has the rules on every change. src/reach.stet says what a link ought to show, and the lemmas are in src/proofs/.
+## Reading the code
+Start at src/placing.stet, which changes the tree, and src/review.stet, which previews. src/sharing.stet makes, opens and ends links, and src/exclusions.stet and src/lifting.stet change what a link hides. src/state.stet has the data, and src/rules.stet has the rules on every change. src/reach.stet says what a link ought to show, and the lemmas are in src/proofs/. AGENTS.md has advice for changing the code.
