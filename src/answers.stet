@@ -55,6 +55,7 @@ pub fn decide(state: State, owner: Str, planned: Plan, answers: Answers) -> List
           and answers.reveal(state, owner, planned, pair.0, pair.1)
       }
 
+      // No gain is passed over: each so far is hidden, or is to be shown.
       invariant every each in effect.gains[..at] {
         hidden.has(each) or to_show.has((effect.link, each))
       }
